@@ -1,0 +1,68 @@
+// A melody that contains itself, and the ways to change one.
+import ./families { Families, follows }
+import ./notes { Note }
+import ./shapes { Shape, fits, zoomed }
+
+// The page keeps its melody in a Tune, so no handler can leave it in a state that breaks this.
+pub type Tune { pub readonly families: Families, pub readonly notes: List<Note> }
+  claim fits(@notes, @families.shape)
+
+// Every family takes the note that `sketch` has at its head. The sketch's other notes are ignored.
+pub fn Tune.new(take families: Families, sketch: [Note]) -> Tune {
+  require sketch.size == families.shape.length
+  claim result.families == families
+  claim every step in 0..sketch.size { result.notes[step] == sketch[families.heads[step]] }
+
+  notes = families.heads.map(head => sketch[head])
+  Tune { families, notes }
+}
+
+// Accepts notes from outside, but only if they already contain themselves.
+pub fn Tune.checked(shape: Shape, notes: List<Note>) -> Tune? {
+  claim (result is not none) == fits(notes, shape)
+  claim if result is some(tune) { tune.notes == notes and tune.shape() == shape }
+
+  if notes.size != shape.length { return none }
+  tune = Tune(Families(shape), notes)
+  if tune.notes == notes { tune } else { none }
+}
+
+pub fn Tune.shape(self) -> Shape { @families.shape }
+
+// Gives `note` to a step and to all of its family, and changes nothing else.
+pub fn Tune.with_note(self, step: Size, note: Note) -> Tune {
+  require step < @notes.size
+  claim result.families == @families
+  claim every other in 0..@notes.size {
+    result.notes[other]
+      == if @families.heads[other] == @families.heads[step] { note } else { @notes[other] }
+  }
+
+  var sketch = copy @notes
+  sketch[@families.heads[step]] = note
+  Tune(@families, sketch)
+}
+
+// Carries the melody over to another shape. It's cut short or repeated to fill the new length, and
+// then each family follows its head.
+pub fn Tune.reshaped(self, shape: Shape) -> Tune {
+  claim result.shape() == shape
+
+  // Nothing is lost if the melody already fits, as it does when a second zoom is taken away.
+  claim if fits(@notes, shape) { result.notes == @notes }
+
+  Tune(Families(shape), List.filled_by(shape.length, step => @notes[step % @notes.size]))
+}
+
+// Taking every chosen step, wrapping around the loop, reproduces the melody exactly.
+pub proof fn contains_itself(tune: Tune) {
+  claim every zoom in tune.shape().zooms() { zoomed(tune.notes, zoom) == tune.notes }
+}
+
+// Linked steps are forced to match: any melody at all that gave them different notes would be
+// changed by one of the zooms.
+pub proof fn links_are_forced(families: Families, melody: List<Note>, a: Size, b: Size) {
+  require melody.size == families.shape.length and a < melody.size and b < melody.size
+  require families.are_linked(a, b) and melody[a] != melody[b]
+  claim any zoom in families.shape.zooms() { zoomed(melody, zoom) != melody }
+}
