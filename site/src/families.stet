@@ -90,4 +90,4 @@ pub fn Families.all(self) -> List<Size> { @steps().filter(step => @heads[step] =
 // How many notes the composer is free to choose.
 pub fn Families.count(self) -> Size { @all().size }
 
-fn Families.steps(self) -> List<Size> { List.filled_by(@heads.size, step => step) }
+pub fn Families.steps(self) -> List<Size> { List.filled_by(@heads.size, step => step) }

@@ -1,0 +1,79 @@
+// A second zoom joins families that may hold different notes. A Merge is the proposed outcome,
+// which the composer can inspect and adjust while their own tune stays as it was.
+import ./notes { Note }
+import ./shapes { Shape }
+import ./tunes { Tune }
+
+pub type Merge { pub readonly before: Tune, pub readonly after: Tune }
+  claim @before.notes.size == @after.notes.size
+  // A merge invents nothing: each family ends up with a note that one of its steps already had.
+  claim every step in 0..@after.notes.size {
+    any donor in 0..@after.notes.size {
+      @after.families.heads[donor] == @after.families.heads[step]
+        and @before.notes[donor] == @after.notes[step]
+    }
+  }
+
+// One of the notes that a joined family could keep, and the steps that have it now.
+pub data Candidate { note: Note, steps: List<Size> }
+
+// To begin with, each family keeps the note of its first step.
+pub fn Merge.new(take tune: Tune, shape: Shape) -> Merge {
+  require shape.length == tune.notes.size
+  claim result.before == tune and result.after.shape() == shape
+
+  Merge { after: tune.reshaped(shape), before: tune }
+}
+
+// The heads of the joined families whose steps disagree.
+pub fn Merge.conflicts(self) -> List<Size> {
+  // Every disagreement is listed.
+  claim every a in 0..@before.notes.size {
+    every b in 0..@before.notes.size {
+      if @after.families.are_linked(a, b) and @before.notes[a] != @before.notes[b] {
+        result.has(@after.families.heads[a])
+      }
+    }
+  }
+
+  // Nothing else is.
+  claim every head in result {
+    any step in 0..@before.notes.size {
+      @after.families.heads[step] == head and @before.notes[step] != @before.notes[head]
+    }
+  }
+
+  // No note is overwritten without the composer having been shown it.
+  claim every step in 0..@before.notes.size {
+    @after.notes[step] == @before.notes[step] or result.has(@after.families.heads[step])
+  }
+
+  var found = List<Size>()
+  for step, head in @after.families.heads {
+    if @before.notes[step] != @before.notes[head] and not found.has(head) { found.push(head) }
+  }
+
+  found.sorted()
+}
+
+// The different notes in a joined family, in the order in which they're first played.
+pub fn Merge.candidates(self, head: Size) -> List<Candidate> {
+  var steps_by_note = Map<Note, List<Size>>()
+  for step in @after.families.relatives(head) {
+    steps_by_note.get_or_insert(@before.notes[step], []).push(step)
+  }
+
+  steps_by_note.map((note, steps) => Candidate { note, steps })
+}
+
+// Settles a conflict in favor of the note that `step` had, and leaves the other families alone.
+pub fn Merge.keeping(self, step: Size) -> Merge {
+  require step < @before.notes.size
+  claim result.before == @before and result.after == @after.with_note(step, @before.notes[step])
+
+  Merge { before: @before, after: @after.with_note(step, @before.notes[step]) }
+}
+
+pub fn Merge.changes(self, step: Size) -> Bool { @before.notes[step] != @after.notes[step] }
+
+pub fn Merge.change_count(self) -> Size { @after.families.steps().count(step => @changes(step)) }
