@@ -6,7 +6,8 @@ import ./tunes { Tune }
 
 pub fn encode(tune: Tune) -> Text {
   zooms = tune.shape().zooms().map(zoom => "{zoom}").join("x")
-  "{zooms}-{tune.notes.map(encode_note).join("")}"
+  steps = tune.notes.map(note => "{note.number()}").join("")
+  "{zooms}-{steps}"
 }
 
 // Gives none unless the text is a melody that contains itself.
@@ -16,13 +17,6 @@ pub fn decode(code: Str) -> Tune? {
   var melody = List<Note>()
   for symbol in steps.bytes { melody.push(try decode_note(symbol)) }
   Tune.checked(shape, melody)
-}
-
-fn encode_note(note: Note) -> Text {
-  match note {
-    :rest => "0"
-    :pitch(degree) => "{degree + 1}"
-  }
 }
 
 fn decode_note(symbol: u8) -> Note? {

@@ -1,0 +1,15 @@
+// Numbers and lists as they're written in a sentence.
+
+pub fn ordinal(number: Int) -> Text {
+  suffix = match number % 10 {
+    _ if 11 <= number % 100 <= 13 => "th"
+    1 => "st"
+    2 => "nd"
+    3 => "rd"
+    else => "th"
+  }
+
+  "{number}{suffix}"
+}
+
+expect [2, 3, 9, 12, 81].map(ordinal) == ["2nd", "3rd", "9th", "12th", "81st"]
