@@ -38,11 +38,19 @@ main {
 }
 
 main > header { display: flex; flex-wrap: wrap; align-items: baseline; gap: 0.1rem 1.25rem }
-main > header h1 { font-size: clamp(1.5rem, 4vw, 2rem); font-weight: 500; color: var(--paper) }
-main > header p { color: #b9d0d3 }
+main > header h1 { margin: 0; font-size: clamp(1.5rem, 4vw, 2rem); font-weight: 500; color: var(--paper) }
+main > header p { margin: 0; color: #b9d0d3 }
 
 .front-and-back { display: grid; grid-template-columns: minmax(0, 4fr) minmax(0, 3fr); gap: 0.9rem }
 
 @media (width < 60rem) {
   .front-and-back { grid-template-columns: minmax(0, 1fr) }
 }
+
+/* Each part of the page is a sheet of paper on the desk. */
+.sheet { padding: 0.7rem 1rem 1rem; border-radius: 8px; background: var(--paper) }
+.sheet > header { display: flex; flex-wrap: wrap; align-items: center; gap: 0.1rem 1rem }
+.sheet h2 { margin: 0; font-size: 1.3rem; font-style: italic; font-weight: 500 }
+
+/* These captions change under the pointer, so they keep their size and nothing moves. */
+.sheet > header p { flex: 1 1 20rem; align-content: center; min-height: 2lh; margin: 0; line-height: 1.25 }

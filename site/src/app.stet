@@ -1,3 +1,4 @@
+import ./editor { Editor }
 import ./postcards { Postcards }
 import ./studio
 import ./wording { ordinal }
@@ -13,5 +14,6 @@ view Page() {
     <div class="front-and-back">
       <Postcards/>
     </div>
+    <Editor/>
   </main>
 }

@@ -12,3 +12,10 @@ pub type Note = rest | pitch(Degree)
 pub fn Note.number(self) -> Int {
   if self is :pitch(degree) { degree + 1 } else { 0 }
 }
+
+// Every note in order of its number, so from the rest up to the highest pitch.
+pub const all_notes: List<Note> = [
+  :rest, :pitch(0), :pitch(1), :pitch(2), :pitch(3), :pitch(4), :pitch(5), :pitch(6), :pitch(7),
+]
+
+expect all_notes.map(note => note.number()) == List.filled_by(degree_count + 1, number => number)

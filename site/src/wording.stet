@@ -13,3 +13,11 @@ pub fn ordinal(number: Int) -> Text {
 }
 
 expect [2, 3, 9, 12, 81].map(ordinal) == ["2nd", "3rd", "9th", "12th", "81st"]
+
+pub fn listed(numbers: [Int]) -> Text {
+  words = numbers.map(number => "{number}")
+  if words.size < 2 { return words.join("") }
+  "{words[..words.size - 1].join(", ")} and {words[words.size - 1]}"
+}
+
+expect listed([4]) == "4" and listed([2, 6]) == "2 and 6" and listed([1, 3, 9]) == "1, 3 and 9"

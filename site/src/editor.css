@@ -1,0 +1,58 @@
+.tools { display: flex; flex-wrap: wrap; margin-inline-start: auto }
+
+.scroller { overflow-x: auto }
+
+.roll {
+  --row: 1.15rem;
+  display: grid;
+  grid-template-columns: 64px minmax(0, 1fr);
+  font-size: 0.75rem;
+  line-height: var(--row);
+  user-select: none;
+}
+
+@media (pointer: coarse) {
+  .roll { --row: 1.75rem }
+}
+
+.margin {
+  position: sticky;
+  left: 0;
+  z-index: 1;
+  display: grid;
+  padding-right: 0.4rem;
+  background: var(--paper);
+  color: var(--faint-ink);
+  text-align: right;
+  white-space: nowrap;
+}
+
+.links { width: 100%; height: 2.25rem }
+.links path, .zoom-title { color: var(--airmail-red) }
+.links path.second, .zoom-title.second { color: var(--airmail-blue) }
+.links path { fill: none; stroke: currentColor; opacity: 0.13; vector-effect: non-scaling-stroke }
+.links path.featured { stroke-width: 2; opacity: 1 }
+
+.steps {
+  display: grid;
+  grid-auto-flow: column;
+  grid-auto-columns: minmax(0, 1fr);
+  text-align: center;
+  white-space: nowrap;
+}
+.crowded .steps { font-size: 0.6rem; letter-spacing: -0.04em }
+
+.step { display: grid; grid-auto-rows: var(--row); border-radius: 5px; outline-offset: -2px }
+.step.featured { background: #efdfb9 }
+.step-number { color: var(--faint-ink) }
+.featured .step-number { color: var(--airmail-red); font-weight: bold }
+
+.cell { min-width: 0; box-shadow: inset -1px -1px 0 #8a744326; font-weight: 600; cursor: pointer }
+.cell:hover { border-radius: 5px; background: color-mix(in srgb, var(--note) 45%, transparent) }
+.cell.written { border-radius: 5px; background: var(--note) }
+
+.zoom-title { align-content: end; font-weight: 600 }
+.zoomed { margin: 0.3rem 0 0; padding: 0; list-style: none }
+.zoomed li { display: grid; margin: 0; padding-right: 1px }
+.zoomed small { color: var(--faint-ink); font-size: inherit }
+.zoomed b { min-width: 0; border-radius: 5px; background: var(--note) }

@@ -1,0 +1,46 @@
+import test_tabs { css, open_tab }
+import ./page_helpers { click_cell, first_melody, melody }
+
+with test_tabs
+
+test "a click changes a step's whole family, and the zoomed row still agrees" {
+  tab = open_tab("/")
+  expect melody(tab) == first_melody
+  click_cell(tab, 9, 2)
+  click_cell(tab, 4, 0)
+  expect melody(tab) == "C D G D – A G A E′ D – D – A – A"
+  expect tab.texts(css(".zoomed b")).join(" ") == melody(tab)
+  expect tab.texts(css(".zoomed small")).join(" ") == "0 3 6 9 12 15 2 5 8 11 14 1 4 7 10 13"
+}
+
+test "pointing at a step shows its family and the links in it" {
+  tab = open_tab("/")
+  tab.hover("Step 7")
+  expect tab.texts(css("#family strong")) == ["Steps 5, 7, 13 and 15"]
+  expect tab.texts(css(".featured .step-number")) == ["5", "7", "13", "15"]
+  expect tab.count(css(".links .featured")) == 4
+  expect tab.count(css(".links .featured[d^='M5.5 '][d$=' 15.5 1']")) == 1
+  tab.hover("Step 8")
+  expect tab.has_text(css("#family"), "Step 8 is a family of one.")
+  expect tab.count(css(".links .featured")) == 0
+}
+
+test "the keyboard moves between steps and writes notes" {
+  tab = open_tab("/")
+  tab.press_in("Step 0", "down")
+  tab.press("down")
+  tab.press("left")
+  expect tab.is_focused("Step 15")
+  for key in ["8", "up", "9", "left", "up"] { tab.press(key) }
+  expect melody(tab) == "– E G E C′ E′ G E′ E′ E C E C′ E′ C E′"
+}
+
+test "an edit can be undone and redone, and a repeated click isn't a second edit" {
+  tab = open_tab("/")
+  click_cell(tab, 0, 2)
+  click_cell(tab, 0, 2)
+  tab.click("Undo")
+  expect melody(tab) == first_melody and tab.is_disabled("Undo")
+  tab.click("Redo")
+  expect melody(tab).starts_with("D E G") and tab.is_disabled("Redo")
+}

@@ -1,0 +1,11 @@
+import test_tabs { BrowserTab, css }
+
+pub const first_melody = "C E G E C′ A G A E′ E – E C′ A – A"
+
+// The notes that the grid shows, from left to right.
+pub fn melody(tab: BrowserTab) -> Text { tab.texts(css(".cell.written")).join(" ") }
+
+// Clicks a cell of the grid. Rows are counted up from 0, which is the rest.
+pub fn click_cell(tab: BrowserTab, step: Int, row: Int) {
+  tab.click(css("#step-{step} .note-{row}"))
+}
