@@ -54,3 +54,37 @@ main > header p { margin: 0; color: #b9d0d3 }
 
 /* These captions change under the pointer, so they keep their size and nothing moves. */
 .sheet > header p { flex: 1 1 20rem; align-content: center; min-height: 2lh; margin: 0; line-height: 1.25 }
+
+/* The controls are on the back of a card, which has an airmail border. */
+.back {
+  display: grid;
+  grid-template-columns: minmax(0, 1fr);
+  align-content: space-evenly;
+  gap: 0.6rem;
+  margin-block: 4px;
+  padding-block: 0.7rem;
+  border: 7px solid transparent;
+  background:
+    linear-gradient(var(--paper), var(--paper)) padding-box,
+    repeating-linear-gradient(
+      135deg,
+      var(--airmail-red) 0 16px, var(--paper) 0 28px, var(--airmail-blue) 0 44px, var(--paper) 0 56px
+    ) border-box;
+}
+.back .stack { --gap: 0.45rem }
+
+.setting {
+  display: grid;
+  grid-template-columns: 6.2rem minmax(0, 1fr);
+  align-items: center;
+  gap: 0.15rem 0.5rem;
+  font-weight: 500;
+}
+
+.choices { display: flex; gap: 3px }
+.choices button { flex: 1; min-width: 0; padding-inline: 0; font-size: 0.8rem }
+.choices [aria-pressed="true"] { border-color: transparent; background: var(--airmail-red); color: #fff }
+
+@media (width < 30rem) {
+  .setting:has(.choices) { grid-template-columns: minmax(0, 1fr) }
+}

@@ -1,5 +1,6 @@
 import ./editor { Editor }
 import ./postcards { Postcards }
+import ./settings { Settings }
 import ./studio
 import ./wording { ordinal }
 
@@ -13,6 +14,9 @@ view Page() {
     </header>
     <div class="front-and-back">
       <Postcards/>
+      <div class="sheet back">
+        <Settings/>
+      </div>
     </div>
     <Editor/>
   </main>

@@ -2,9 +2,20 @@
 import extra/undo { History }
 import ./notes { Note }
 import ./pieces { Piece }
+import ./scales { Scale }
+import ./shapes { Length, Shape, Zoom }
+import ./tunes { Tune }
+
+// A run of changes from one slider is undone as one.
+type Slider = length | tempo
 
 pub var piece = pieces.first_piece()
 var history = History<Piece>.new()
+var last_slider: Slider? = none
+
+// The tune as it was when its notes were last chosen. Each new shape is worked out from this one,
+// so passing through a length with few families doesn't flatten the melody for good.
+var original = @piece.tune
 
 pub live tune = @piece.tune
 pub live shape = @tune.shape()
@@ -13,15 +24,40 @@ pub live can_undo = @history.can_undo()
 pub live can_redo = @history.can_redo()
 
 pub fn set_note(step: Size, note: Note) {
-  commit(Piece { ..@piece, tune: @tune.with_note(step, note) })
+  if @tune.notes[step] != note { compose(@tune.with_note(step, note)) }
 }
 
-pub fn go_back() { @history.undo(edit @piece) }
+pub fn set_length(length: Length) { reshape(Shape { ..@shape, length }, slider: :length) }
 
-pub fn go_forward() { @history.redo(edit @piece) }
+pub fn set_zoom(zoom: Zoom) { reshape(Shape { ..@shape, zoom }) }
 
-fn commit(take changed: Piece) {
+pub fn set_scale(chosen: Scale) { commit(Piece { ..@piece, scale: chosen }) }
+
+pub fn go_back() {
+  if @history.undo(edit @piece) { start_from_here() }
+}
+
+pub fn go_forward() {
+  if @history.redo(edit @piece) { start_from_here() }
+}
+
+fn start_from_here() {
+  @original = @tune
+  @last_slider = none
+}
+
+fn compose(take composed: Tune) {
+  commit(Piece { ..@piece, tune: composed })
+  start_from_here()
+}
+
+fn reshape(wanted: Shape, slider: Slider? = none) {
+  commit(Piece { ..@piece, tune: @original.reshaped(wanted) }, slider: slider)
+}
+
+fn commit(take changed: Piece, slider: Slider? = none) {
   if changed == @piece { return }
-  @history.record(@piece)
+  if slider is none or slider != @last_slider { @history.record(@piece) }
+  @last_slider = slider
   @piece = changed
 }

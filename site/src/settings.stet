@@ -1,0 +1,46 @@
+// The choices that shape the loop.
+import ./scales { Scale }
+import ./shapes { Zoom, max_length, max_zoom, min_length, min_zoom }
+import ./studio
+import ./wording { ordinal }
+
+pub view Settings() {
+  <section class="stack" aria-labelledby="loop-title">
+    <div class="row">
+      <h2 id="loop-title">"The loop"</h2>
+      <p id="summary" class="end" role="status">
+        "{studio.shape.length} steps in {studio.tune.families.count().with_noun("family", "families")}"
+      </p>
+    </div>
+    <label class="setting">
+      "Length"
+      <input
+        type="range"
+        min={min_length}
+        max={max_length}
+        value={studio.shape.length}
+        on.input={studio.set_length(value)}
+      />
+    </label>
+    <div class="setting">
+      "Zoom"
+      <div class="choices" role="group" aria-label="Zoom">
+        for zoom in min_zoom..=max_zoom {
+          <button
+            aria-label="Every {ordinal(zoom)} note"
+            aria-pressed={zoom == studio.shape.zoom}
+            on.click={studio.set_zoom(zoom)}
+          >
+            {ordinal(zoom)}
+          </button>
+        }
+      </div>
+    </div>
+    <label class="setting">
+      "Scale"
+      <select value={studio.scale} on.change={studio.set_scale(value)}>
+        for scale in Scale.all { <option value={scale.name}>{scale.title}</option> }
+      </select>
+    </label>
+  </section>
+}

@@ -1,0 +1,48 @@
+import test_tabs { css, open_tab }
+import ./page_helpers { click_cell, first_melody, melody }
+
+with test_tabs
+
+test "a new length or zoom regroups the steps, and carries the melody over" {
+  tab = open_tab("/")
+  expect tab.texts(css("#summary")) == ["16 steps in 7 families"]
+  tab.type("Length", "8")
+  expect tab.texts(css("#summary")) == ["8 steps in 5 families"]
+  expect melody(tab) == "C E G E C′ A G A"
+  tab.click("Every 7th note")
+  expect melody(tab) == "C E G E C′ E G E"
+  expect tab.texts(css(".zoomed small")).join(" ") == "0 7 6 5 4 3 2 1"
+}
+
+test "passing through a length with one family doesn't lose the melody" {
+  tab = open_tab("/")
+  tab.type("Length", "9")
+  expect melody(tab) == "C C C C C C C C C"
+  expect tab.has_text(css("#family"), "All 9 steps are one family.")
+  tab.type("Length", "16")
+  expect melody(tab) == first_melody
+}
+
+test "a slide through several lengths is undone at once, and keeps the edit before it" {
+  tab = open_tab("/")
+  click_cell(tab, 15, 1)
+  edited = melody(tab)
+  for length in ["12", "9", "4"] { tab.type("Length", length) }
+  expect tab.texts(css("#family strong")) == ["Steps 1 and 3"]
+  tab.click("Undo")
+  expect melody(tab) == edited
+}
+
+test "an edit that was undone doesn't come back with a new length" {
+  tab = open_tab("/")
+  click_cell(tab, 0, 8)
+  tab.click("Undo")
+  tab.type("Length", "4")
+  expect melody(tab) == "C E G E"
+}
+
+test "another scale renames the notes" {
+  tab = open_tab("/")
+  tab.type("Scale", "Minor")
+  expect melody(tab) == "C E♭ F E♭ A♭ G F G C′ E♭ – E♭ A♭ G – G"
+}
