@@ -84,6 +84,7 @@ main > header p { margin: 0; color: #b9d0d3 }
 .choices { display: flex; gap: 3px }
 .choices button { flex: 1; min-width: 0; padding-inline: 0; font-size: 0.8rem }
 .choices [aria-pressed="true"] { border-color: transparent; background: var(--airmail-red); color: #fff }
+.choices.second [aria-pressed="true"] { background: var(--airmail-blue) }
 
 @media (width < 30rem) {
   .setting:has(.choices) { grid-template-columns: minmax(0, 1fr) }

@@ -1,4 +1,5 @@
 import ./editor { Editor }
+import ./merge_review { MergeReview }
 import ./postcards { Postcards }
 import ./settings { Settings }
 import ./studio
@@ -19,5 +20,6 @@ view Page() {
       </div>
     </div>
     <Editor/>
+    if studio.pending_merge is some(merge) { <MergeReview merge={merge}/> }
   </main>
 }

@@ -1,6 +1,6 @@
 // The choices that shape the loop.
 import ./scales { Scale }
-import ./shapes { Zoom, max_length, max_zoom, min_length, min_zoom }
+import ./shapes { max_length, max_zoom, min_length, min_zoom }
 import ./studio
 import ./wording { ordinal }
 
@@ -22,20 +22,8 @@ pub view Settings() {
         on.input={studio.set_length(value)}
       />
     </label>
-    <div class="setting">
-      "Zoom"
-      <div class="choices" role="group" aria-label="Zoom">
-        for zoom in min_zoom..=max_zoom {
-          <button
-            aria-label="Every {ordinal(zoom)} note"
-            aria-pressed={zoom == studio.shape.zoom}
-            on.click={studio.set_zoom(zoom)}
-          >
-            {ordinal(zoom)}
-          </button>
-        }
-      </div>
-    </div>
+    <ZoomChoices/>
+    <SecondZoomChoices/>
     <label class="setting">
       "Scale"
       <select value={studio.scale} on.change={studio.set_scale(value)}>
@@ -43,4 +31,46 @@ pub view Settings() {
       </select>
     </label>
   </section>
+}
+
+view ZoomChoices() {
+  <div class="setting">
+    "Zoom"
+    <div class="choices" role="group" aria-label="Zoom">
+      for zoom in min_zoom..=max_zoom {
+        <button
+          aria-label="Every {ordinal(zoom)} note"
+          aria-pressed={zoom == studio.shape.zoom}
+          disabled={zoom == studio.shape.second_zoom}
+          on.click={studio.set_zoom(zoom)}
+        >
+          {ordinal(zoom)}
+        </button>
+      }
+    </div>
+  </div>
+}
+
+view SecondZoomChoices() {
+  <div class="setting">
+    "Second zoom"
+    <div class="choices second" role="group" aria-label="Second zoom">
+      <button
+        aria-pressed={studio.shape.second_zoom is none}
+        on.click={studio.set_second_zoom(none)}
+      >
+        "Off"
+      </button>
+      for zoom in min_zoom..=max_zoom {
+        <button
+          aria-label="Also every {ordinal(zoom)} note"
+          aria-pressed={zoom == studio.shape.second_zoom}
+          disabled={zoom == studio.shape.zoom}
+          on.click={studio.set_second_zoom(zoom)}
+        >
+          {ordinal(zoom)}
+        </button>
+      }
+    </div>
+  </div>
 }

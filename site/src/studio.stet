@@ -1,5 +1,6 @@
 // The piece that's being composed, and every change that can be made to it.
 import extra/undo { History }
+import ./merges { Merge }
 import ./notes { Note }
 import ./pieces { Piece }
 import ./scales { Scale }
@@ -17,6 +18,9 @@ var last_slider: Slider? = none
 // so passing through a length with few families doesn't flatten the melody for good.
 var original = @piece.tune
 
+// A second zoom whose conflicts are being shown. The piece doesn't change until it's accepted.
+pub var pending_merge: Merge? = none
+
 pub live tune = @piece.tune
 pub live shape = @tune.shape()
 pub live scale = @piece.scale
@@ -29,7 +33,26 @@ pub fn set_note(step: Size, note: Note) {
 
 pub fn set_length(length: Length) { reshape(Shape { ..@shape, length }, slider: :length) }
 
-pub fn set_zoom(zoom: Zoom) { reshape(Shape { ..@shape, zoom }) }
+pub fn set_zoom(zoom: Zoom) {
+  wanted = Shape { ..@shape, zoom }
+  if wanted.second_zoom is none { reshape(wanted) } else { propose_merge(wanted) }
+}
+
+pub fn set_second_zoom(second_zoom: Zoom?) { propose_merge(Shape { ..@shape, second_zoom }) }
+
+fn propose_merge(wanted: Shape) {
+  if wanted == @shape { return }
+  merge = Merge(@tune, wanted)
+  if merge.conflicts().is_empty() { compose(merge.after) } else { @pending_merge = merge }
+}
+
+pub fn keep_note_of(step: Size) { @pending_merge = @pending_merge?.keeping(step) }
+
+pub fn accept_merge() {
+  if @pending_merge.take() is some(merge) { compose(merge.after) }
+}
+
+pub fn cancel_merge() { @pending_merge = none }
 
 pub fn set_scale(chosen: Scale) { commit(Piece { ..@piece, scale: chosen }) }
 

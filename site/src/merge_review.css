@@ -1,0 +1,24 @@
+.review { width: min(44rem, 100vw - 1.5rem); max-width: none; background: var(--paper); color: var(--ink) }
+h2 { font-size: 1.5rem; font-style: italic; font-weight: 500 }
+
+figure { margin: 0 }
+figcaption { margin: 0; color: var(--faint-ink) }
+
+.skyline { display: flex; align-items: end; gap: 1px; height: 4rem }
+.skyline div { flex: 1; min-width: 0; text-align: center }
+.skyline i { display: block; border-radius: 4px 4px 0 0; background: #e8dfca }
+.skyline small { display: block; color: var(--faint-ink); font-size: 0.65rem }
+.skyline .marked i { background: var(--note); box-shadow: inset 0 0 0 1px var(--ink) }
+.skyline .marked small { color: var(--ink); font-weight: bold }
+.crowded div:not(:nth-child(5n + 1)) small { visibility: hidden }
+.crowded small { white-space: nowrap }
+
+.conflicts { display: grid; grid-template-columns: repeat(auto-fill, minmax(15rem, 1fr)); gap: 0.9rem }
+fieldset { display: grid; align-content: start; gap: 0.3rem; margin: 0 }
+label b {
+  display: inline-block;
+  min-width: 2.3rem;
+  border-radius: 5px;
+  background: var(--note);
+  text-align: center;
+}

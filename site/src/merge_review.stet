@@ -1,0 +1,78 @@
+// Shows the notes that two zooms disagree about, before any of them is changed.
+import widgets/dialog { Dialog }
+import ./merges { Merge }
+import ./notes { Note }
+import ./studio
+import ./wording { listed, ordinal }
+
+pub view MergeReview(merge: Merge) {
+  conflicts = merge.conflicts()
+  zooms = merge.after.shape().zooms().map(zoom => "every {ordinal(zoom)}").join(" and ")
+  heads = merge.after.families.heads
+
+  <Dialog class="review" aria-labelledby="review-title" on.close={studio.cancel_merge()}>
+    <h2 id="review-title">"{conflicts.size.with_noun("conflict", "conflicts")} to settle"</h2>
+    <p>
+      "For {zooms} note to both give the tune, some steps that differ now have to match. "
+      "Choose which note they keep. Nothing changes until you merge."
+    </p>
+    <Skyline
+      id="before"
+      title="Now, with the conflicting notes in color"
+      melody={merge.before.notes}
+      marked={heads.map(head => conflicts.has(head))}
+    />
+    <Skyline
+      id="after"
+      title="After merging, with the changed notes in color"
+      melody={merge.after.notes}
+      marked={merge.after.families.steps().map(step => merge.changes(step))}
+    />
+    <div class="conflicts">
+      for index, head in conflicts key head {
+        <Conflict merge={merge} head={head} number={index + 1}/>
+      }
+    </div>
+    <footer class="row">
+      <button class="end" on.click={studio.cancel_merge()}>"Cancel"</button>
+      <button class="primary" on.click={studio.accept_merge()}>
+        "Merge, changing {merge.change_count().with_noun("note", "notes")}"
+      </button>
+    </footer>
+  </Dialog>
+}
+
+view Skyline(title: Str, melody: List<Note>, marked: List<Bool>, ...figure) {
+  <figure ...>
+    <figcaption>{title}</figcaption>
+    <div class="skyline" class.crowded={melody.size > 26} aria-hidden="true">
+      for step, note in melody key step {
+        <div class="note-{note.number()}" class.marked={marked[step]}>
+          <i style.height="{4 + note.number() * 5}px"></i>
+          <small>"{step}"</small>
+        </div>
+      }
+    </div>
+  </figure>
+}
+
+view Conflict(merge: Merge, head: Size, number: Int) {
+  <fieldset>
+    <legend>"Conflict {number}: keep"</legend>
+    for candidate in merge.candidates(head) key candidate.note.number() {
+      <label class="note-{candidate.note.number()}">
+        <input
+          type="radio"
+          name="conflict-{head}"
+          checked={merge.after.notes[head] == candidate.note}
+          on.change={studio.keep_note_of(candidate.steps[0])}
+        />
+        <span>
+          <b>{studio.scale.name_of(candidate.note)}</b>
+          if candidate.steps.size == 1 { " from step " } else { " from steps " }
+          {listed(candidate.steps)}
+        </span>
+      </label>
+    }
+  </fieldset>
+}

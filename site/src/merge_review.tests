@@ -1,0 +1,64 @@
+import test_tabs { css, open_tab, role }
+import ./page_helpers { click_cell, first_melody, melody }
+
+with test_tabs
+
+test "a second zoom shows the conflicting notes, and changes nothing yet" {
+  tab = open_tab("/")
+  tab.click("Also every 5th note")
+  expect tab.is_visible("2 conflicts to settle")
+  expect tab.texts(css("dialog label")) == [
+    "E from steps 1, 3, 9 and 11",
+    "A from steps 5, 7, 13 and 15",
+    "G from steps 2 and 6",
+    "rest from steps 10 and 14",
+  ]
+  expect tab.texts(css("#before .marked")).join(" ") == "1 2 3 5 6 7 9 10 11 13 14 15"
+  expect tab.texts(css("#after .marked")).join(" ") == "5 7 10 13 14 15"
+  expect melody(tab) == first_melody
+}
+
+test "merging keeps the chosen notes, opens a second hole, and can be undone" {
+  tab = open_tab("/")
+  tab.click("Also every 5th note")
+  tab.click("rest from steps 10 and 14")
+  expect tab.texts(css("#after .marked")).join(" ") == "2 5 6 7 13 15"
+  tab.click("Merge, changing 6 notes")
+  merged = "C E – E C′ E – E E′ E – E C′ E – E"
+  expect melody(tab) == merged
+  expect tab.texts(css(".zoomed b")).join(" ") == "{merged} {merged}"
+  expect tab.texts(css("#summary")) == ["16 steps in 5 families"]
+  expect tab.count(css("[data-pace='3']")) == 1 and tab.count(css("[data-pace='5']")) == 1
+  tab.click("Undo")
+  expect melody(tab) == first_melody and tab.attribute("Off", "aria-pressed") == "true"
+}
+
+test "backing out leaves the tune alone, and forgets the choices" {
+  tab = open_tab("/")
+  tab.click("Also every 5th note")
+  tab.click("rest from steps 10 and 14")
+  if each(true, false) { tab.click("Cancel") } else { tab.press("escape") }
+  expect not tab.is_visible(role(:dialog))
+  expect melody(tab) == first_melody and tab.is_disabled("Undo")
+  tab.click("Also every 5th note")
+  expect tab.is_checked("G from steps 2 and 6")
+}
+
+test "a second zoom with no conflicts is added at once, and taking it away frees the steps" {
+  tab = open_tab("/")
+  click_cell(tab, 5, 3)
+  click_cell(tab, 10, 4)
+  agreed = melody(tab)
+  tab.click("Also every 5th note")
+  expect tab.texts(css("#summary")) == ["16 steps in 5 families"] and melody(tab) == agreed
+  expect tab.is_disabled("Every 5th note") and tab.is_disabled("Also every 3rd note")
+  tab.click("Off")
+  expect tab.texts(css("#summary")) == ["16 steps in 7 families"] and melody(tab) == agreed
+}
+
+test "changing either of two zooms shows its conflicts too" {
+  tab = open_tab("/")
+  tab.click("Also every 9th note")
+  tab.click(each("Every 5th note", "Also every 5th note"))
+  expect tab.is_visible(role(:dialog)) and melody(tab) == first_melody
+}
