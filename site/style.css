@@ -24,6 +24,9 @@
 .note-7 { --note: #a98fe8 }
 .note-8 { --note: #f08fbf }
 
+button:where(:not(.primary, .ghost, .plain)) { background-color: #efe3c8 }
+button:where(:not(.primary, .ghost, .plain)):hover { background-color: #e6d6b1 }
+
 html, body { background: var(--desk) }
 
 main {
@@ -50,7 +53,7 @@ main > header p { margin: 0; color: #b9d0d3 }
 /* Each part of the page is a sheet of paper on the desk. */
 .sheet { padding: 0.7rem 1rem 1rem; border-radius: 8px; background: var(--paper) }
 .sheet > header { display: flex; flex-wrap: wrap; align-items: center; gap: 0.1rem 1rem }
-.sheet h2 { margin: 0; font-size: 1.3rem; font-style: italic; font-weight: 500 }
+h2 { margin: 0; font: italic 500 1.4rem / 1.2 var(--font-heading) }
 
 /* These captions change under the pointer, so they keep their size and nothing moves. */
 .sheet > header p { flex: 1 1 20rem; align-content: center; min-height: 2lh; margin: 0; line-height: 1.25 }
@@ -80,6 +83,7 @@ main > header p { margin: 0; color: #b9d0d3 }
   gap: 0.15rem 0.5rem;
   font-weight: 500;
 }
+.setting > * { grid-column: auto }
 
 .choices { display: flex; gap: 3px }
 .choices button { flex: 1; min-width: 0; padding-inline: 0; font-size: 0.8rem }

@@ -1,4 +1,5 @@
 import ./editor { Editor }
+import ./freedom_chart { FreedomChart }
 import ./merge_review { MergeReview }
 import ./postcards { Postcards }
 import ./settings { Settings }
@@ -20,6 +21,7 @@ view Page() {
       </div>
     </div>
     <Editor/>
+    <FreedomChart/>
     if studio.pending_merge is some(merge) { <MergeReview merge={merge}/> }
   </main>
 }

@@ -1,7 +1,7 @@
 .review { width: min(44rem, 100vw - 1.5rem); max-width: none; background: var(--paper); color: var(--ink) }
-h2 { font-size: 1.5rem; font-style: italic; font-weight: 500 }
+h2 { margin-bottom: 0.5rem }
 
-figure { margin: 0 }
+figure { margin: 0 0 1rem }
 figcaption { margin: 0; color: var(--faint-ink) }
 
 .skyline { display: flex; align-items: end; gap: 1px; height: 4rem }

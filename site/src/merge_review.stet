@@ -3,17 +3,16 @@ import widgets/dialog { Dialog }
 import ./merges { Merge }
 import ./notes { Note }
 import ./studio
-import ./wording { listed, ordinal }
+import ./wording { listed }
 
 pub view MergeReview(merge: Merge) {
   conflicts = merge.conflicts()
-  zooms = merge.after.shape().zooms().map(zoom => "every {ordinal(zoom)}").join(" and ")
   heads = merge.after.families.heads
 
   <Dialog class="review" aria-labelledby="review-title" on.close={studio.cancel_merge()}>
     <h2 id="review-title">"{conflicts.size.with_noun("conflict", "conflicts")} to settle"</h2>
     <p>
-      "For {zooms} note to both give the tune, some steps that differ now have to match. "
+      "For {wording.zooms(merge.after.shape())} to both give the tune, some steps that differ now have to match. "
       "Choose which note they keep. Nothing changes until you merge."
     </p>
     <Skyline

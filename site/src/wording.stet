@@ -1,4 +1,5 @@
 // Numbers and lists as they're written in a sentence.
+import ./shapes { Shape }
 
 pub fn ordinal(number: Int) -> Text {
   suffix = match number % 10 {
@@ -21,3 +22,7 @@ pub fn listed(numbers: [Int]) -> Text {
 }
 
 expect listed([4]) == "4" and listed([2, 6]) == "2 and 6" and listed([1, 3, 9]) == "1, 3 and 9"
+
+pub fn zooms(shape: Shape) -> Text {
+  shape.zooms().map(zoom => "every {ordinal(zoom)}").join(" and ") + " note"
+}

@@ -1,0 +1,34 @@
+// Compares loop lengths by how many families they have, since each family is a note to choose.
+import ./families { Families }
+import ./shapes { Length, Shape, Zoom, max_length, min_length }
+
+pub data Survey { key length: Length, families: Size, is_roomy: Bool }
+
+// Every length, from the shortest to the longest.
+pub fn survey(zoom: Zoom, second_zoom: Zoom?) -> List<Survey> {
+  counts = List.filled_by(
+    max_length - min_length + 1,
+    index => Families(Shape { length: min_length + index, zoom, second_zoom }).count(),
+  )
+
+  List.filled_by(counts.size, index => Survey {
+    length: min_length + index,
+    families: counts[index],
+    is_roomy: stands_out(counts, index),
+  })
+}
+
+// A length stands out if it beats every shorter one, or if no length at all beats it.
+fn stands_out(counts: [Size], index: Size) -> Bool {
+  counts[..index].all(count => count < counts[index]) or counts.all(count => count <= counts[index])
+}
+
+// The lengths that have the most families of all.
+pub fn freest(surveys: [Survey]) -> List<Survey> {
+  surveys.filter(one => surveys.all(other => other.families <= one.families))
+}
+
+expect [0, 1, 2, 3, 4, 5].filter(index => stands_out([2, 3, 3, 1, 5, 5], index)) == [0, 1, 4, 5]
+
+// There are 13 necklaces of six black and white beads, if the all-white one is left out.
+expect freest(survey(2, none)) == [Survey { length: 63, families: 13, is_roomy: true }]

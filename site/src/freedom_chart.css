@@ -1,0 +1,29 @@
+.chart { display: flex; overflow-x: auto }
+
+button {
+  display: flex;
+  flex: 1 0 17px;
+  flex-direction: column;
+  align-items: stretch;
+  justify-content: end;
+  gap: 0;
+  height: auto;
+  min-width: 0;
+  padding: 0 1px;
+  border-radius: 4px;
+  color: var(--faint-ink);
+  font-size: 0.68rem;
+  line-height: 1.5;
+  text-align: center;
+  outline-offset: -2px;
+}
+button:hover, button[aria-pressed="true"] { background: #efdfb9 }
+
+.bar { border-radius: 3px 3px 0 0; background: #a9c3cf }
+.star { color: #b5760a; font-size: 0.9rem; line-height: 1 }
+.roomy { color: var(--ink); font-weight: bold }
+.roomy .bar { background: #eab036 }
+[aria-pressed="true"] .bar { background: var(--airmail-red) }
+[aria-pressed="true"] .length { color: var(--airmail-red); font-weight: bold }
+
+.legend { margin: 0.5rem 0 0; color: var(--faint-ink) }
