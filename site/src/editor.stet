@@ -145,6 +145,7 @@ view Column(step: Size, note: Note) {
     for row in all_notes.reversed() key row.number() {
       <span
         class="cell note-{row.number()}"
+        role="presentation"
         class.written={row == note}
         on.click={write(step, row)}
       >

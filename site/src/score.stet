@@ -1,0 +1,78 @@
+// What the fast and slow copies play. Time is counted in ticks, one for each step of the fastest.
+import ./instruments { Instrument }
+import ./notes { Note }
+import ./shapes { Shape, Zoom, max_zoom, survives, zoomed_step }
+import ./tunes { Tune }
+
+// How many ticks each of a copy's notes lasts.
+pub type Pace = Int where 1 <= it <= max_zoom * max_zoom
+
+pub data Voice { key instrument: Instrument, pace: Pace }
+
+// A note that a voice begins on some tick.
+pub data Entry { voice: Voice, note: Note }
+
+// The copies that are heard, from the fastest to the slowest: the tune, what's seen through each
+// hole, and what's seen through two holes.
+pub fn voices(shape: Shape) -> List<Voice> {
+  other = shape.second_zoom else shape.zoom
+  var band: List<Voice> = [
+    Voice { instrument: :chimes, pace: 1 },
+    Voice { instrument: :harp, pace: min(shape.zoom, other) },
+  ]
+  if other != shape.zoom {
+    band.push(Voice { instrument: :reed, pace: max(shape.zoom, other) })
+  }
+
+  band.push(Voice { instrument: :bass, pace: Int(shape.zoom) * other })
+  band
+}
+
+// The step that a copy has reached. Each copy just plays the tune from the top, at its own pace.
+pub fn step_at(tune: Tune, pace: Pace, tick: Size) -> Size { tick / pace % tune.notes.size }
+
+pub fn entries(tune: Tune, tick: Size) -> List<Entry> {
+  // Whenever a slow copy begins a note or a rest, the fast one is beginning the same.
+  claim every entry in result { entry.note == tune.notes[tick % tune.notes.size] }
+
+  var begun = List<Entry>()
+  for voice in voices(tune.shape()) {
+    invariant every entry in begun { entry.note == tune.notes[tick % tune.notes.size] }
+
+    if tick % voice.pace != 0 { continue }
+    proof voice_agrees(tune, voice, tick)
+    begun.push(Entry { voice, note: tune.notes[step_at(tune, voice.pace, tick)] })
+  }
+
+  begun
+}
+
+proof fn voice_agrees(tune: Tune, voice: Voice, tick: Size) {
+  require voices(tune.shape()).has(voice) and tick % voice.pace == 0
+  claim tune.notes[step_at(tune, voice.pace, tick)] == tune.notes[tick % tune.notes.size]
+
+  zoom = tune.shape().zoom
+  other = tune.shape().second_zoom else zoom
+  count = tick / voice.pace
+  prove count * voice.pace == tick
+  if voice.pace == zoom or voice.pace == other {
+    survives_on_any_lap(tune.notes, voice.pace, count)
+  } else if voice.pace != 1 {
+    prove count * zoom * other == tick
+    survives_on_any_lap(tune.notes, zoom, count)
+    survives_on_any_lap(tune.notes, other, count * zoom)
+  }
+}
+
+proof fn survives_on_any_lap(melody: [Note], zoom: Zoom, count: Int) {
+  require melody.size > 0 and count >= 0 and survives(melody, zoom)
+  claim melody[count * zoom % melody.size] == melody[count % melody.size]
+
+  wraps_either_way(count, zoom, melody.size)
+  prove zoomed_step(count % melody.size, zoom, melody.size) == count * zoom % melody.size
+}
+
+proof fn wraps_either_way(count: Int, zoom: Int, length: Int) {
+  require count >= 0 and zoom >= 0 and length > 0
+  claim count % length * zoom % length == count * zoom % length
+}
