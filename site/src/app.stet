@@ -3,8 +3,12 @@ import ./freedom_chart { FreedomChart }
 import ./merge_review { MergeReview }
 import ./postcards { Postcards }
 import ./settings { Settings }
+import ./speaker { Speaker, WebSpeaker }
 import ./studio
+import ./transport { Transport }
 import ./wording { ordinal }
+
+with Speaker = WebSpeaker {}
 
 view Page() {
   <main class="light">
@@ -17,6 +21,7 @@ view Page() {
     <div class="front-and-back">
       <Postcards/>
       <div class="sheet back">
+        <Transport/>
         <Settings/>
       </div>
     </div>

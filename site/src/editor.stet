@@ -2,6 +2,7 @@
 import icons { Icon }
 import widgets/list_keys
 import ./notes { Note, all_notes }
+import ./player
 import ./shapes { Zoom, zoomed_step }
 import ./studio
 import ./wording { listed, ordinal }
@@ -20,6 +21,7 @@ live featured_step: Size = min(@hovered_step else @current_step, @length - 1)
 fn write(step: Size, note: Note) {
   @chosen_step = step
   studio.set_note(step, note)
+  player.audition(note)
 }
 
 fn press_key(step: Size, event: KeyEvent) {

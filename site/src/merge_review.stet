@@ -2,6 +2,7 @@
 import widgets/dialog { Dialog }
 import ./merges { Merge }
 import ./notes { Note }
+import ./player
 import ./studio
 import ./wording { listed }
 
@@ -33,6 +34,9 @@ pub view MergeReview(merge: Merge) {
       }
     </div>
     <footer class="row">
+      <button on.click={player.toggle()}>
+        if player.is_playing { "Stop listening" } else { "Hear the result" }
+      </button>
       <button class="end" on.click={studio.cancel_merge()}>"Cancel"</button>
       <button class="primary" on.click={studio.accept_merge()}>
         "Merge, changing {merge.change_count().with_noun("note", "notes")}"

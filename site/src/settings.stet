@@ -1,5 +1,4 @@
 // The choices that shape the loop.
-import ./scales { Scale }
 import ./shapes { max_length, max_zoom, min_length, min_zoom }
 import ./studio
 import ./wording { ordinal }
@@ -24,12 +23,6 @@ pub view Settings() {
     </label>
     <ZoomChoices/>
     <SecondZoomChoices/>
-    <label class="setting">
-      "Scale"
-      <select value={studio.scale} on.change={studio.set_scale(value)}>
-        for scale in Scale.all { <option value={scale.name}>{scale.title}</option> }
-      </select>
-    </label>
   </section>
 }
 

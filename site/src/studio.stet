@@ -2,7 +2,7 @@
 import extra/undo { History }
 import ./merges { Merge }
 import ./notes { Note }
-import ./pieces { Piece }
+import ./pieces { Piece, Tempo }
 import ./scales { Scale }
 import ./shapes { Length, Shape, Zoom }
 import ./tunes { Tune }
@@ -55,6 +55,8 @@ pub fn accept_merge() {
 pub fn cancel_merge() { @pending_merge = none }
 
 pub fn set_scale(chosen: Scale) { commit(Piece { ..@piece, scale: chosen }) }
+
+pub fn set_tempo(tempo: Tempo) { commit(Piece { ..@piece, tempo }, slider: :tempo) }
 
 pub fn go_back() {
   if @history.undo(edit @piece) { start_from_here() }

@@ -1,0 +1,55 @@
+// The controls for listening.
+import icons { Icon }
+import ./pieces { max_tempo, min_tempo }
+import ./player
+import ./scales { Scale }
+import ./studio
+
+pub view Transport() {
+  <section class="stack" aria-label="Listen">
+    <div class="row">
+      <button class="primary large" on.click={player.toggle()}>
+        if player.is_playing {
+          <Icon name={icons.square}/>"Stop"
+        } else {
+          <Icon name={icons.play}/>"Play"
+        }
+      </button>
+    </div>
+    <div class="voices" role="group" aria-label="Copies to hear">
+      for voice in player.voices {
+        <label>
+          <input
+            type="checkbox"
+            checked={not player.muted.has(voice.instrument)}
+            on.change={player.toggle_voice(voice.instrument)}
+          />
+          <span>
+            "{voice.instrument.title} "
+            <small>
+              if voice.pace == 1 { "full speed" } else { "1/{voice.pace} speed" }
+            </small>
+          </span>
+        </label>
+      }
+    </div>
+    <label class="setting">
+      "Tempo"
+      <input
+        type="range"
+        min={min_tempo}
+        max={max_tempo}
+        step="10"
+        aria-valuetext="{studio.piece.tempo} steps a minute"
+        value={studio.piece.tempo}
+        on.input={studio.set_tempo(value)}
+      />
+    </label>
+    <label class="setting">
+      "Scale"
+      <select value={studio.scale} on.change={studio.set_scale(value)}>
+        for scale in Scale.all { <option value={scale.name}>{scale.title}</option> }
+      </select>
+    </label>
+  </section>
+}
