@@ -56,3 +56,6 @@
 .zoomed li { display: grid; margin: 0; padding-right: 1px }
 .zoomed small { color: var(--faint-ink); font-size: inherit }
 .zoomed b { min-width: 0; border-radius: 5px; background: var(--note) }
+
+.heard .written, .heard b { box-shadow: inset 0 0 0 2px var(--ink) }
+.heard .step-number, .heard small { border-radius: 5px; background: var(--ink); color: var(--paper) }

@@ -130,6 +130,7 @@ view Column(step: Size, note: Note) {
     id="step-{step}"
     class="step"
     class.featured={@families.are_linked(step, @featured_step)}
+    class.heard={step == player.step_heard(1)}
     role="slider"
     tabindex={if step == @current_step { 0 } else { -1 }}
     aria-label="Step {step}"
@@ -166,7 +167,9 @@ view ZoomedRow(zoom: Zoom) {
     for step in @families.steps() {
       source = zoomed_step(step, zoom, @length)
       note = studio.tune.notes[source]
-      <li class="note-{note.number()}"><small>"{source}"</small><b><NoteName note={note}/></b></li>
+      <li class="note-{note.number()}" class.heard={step == player.step_heard(zoom)}>
+        <small>"{source}"</small><b><NoteName note={note}/></b>
+      </li>
     }
   </ol>
 }

@@ -31,6 +31,13 @@ pub fn toggle_voice(instrument: Instrument) {
   if @muted.has(instrument) { @muted.swap_remove(instrument) } else { @muted.add(instrument) }
 }
 
+// The step that the copy at this pace is playing, or none if that copy isn't being heard.
+pub fn step_heard(pace: Int) -> Size? {
+  voice = try @voices.first_where(other => other.pace == pace)
+  if @muted.has(voice.instrument) { return none }
+  score.step_at(studio.tune, voice.pace, try @tick)
+}
+
 // Sounds a note that has just been written, unless the loop is going to play it anyway.
 pub fn audition(note: Note) {
   if not @is_playing { sound(note, :harp, page_seconds(), audition_seconds) }

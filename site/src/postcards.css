@@ -52,3 +52,27 @@ text { font-family: var(--font-heading); text-anchor: middle }
 .stamp-value { font-size: 24px; font-weight: bold; fill: #fff }
 .stamp-unit { font-size: 12px; letter-spacing: 1.5px; fill: #fff }
 .postmark { fill: none; stroke: #1d2b3655; stroke-width: 2 }
+
+.lit { fill: #fff5; stroke: #fff; stroke-width: 4; stroke-linejoin: round }
+.balloon { transition: translate 90ms ease-out; pointer-events: none }
+.balloon.setting-off { transition: none }
+.balloon text { font: bold 26px var(--font-sans); fill: var(--ink) }
+.envelope { fill: var(--note); stroke: #fff; stroke-width: 3 }
+.basket { fill: none; stroke: #6b4a35; stroke-width: 2.5 }
+.chime {
+  fill: var(--note);
+  opacity: 0;
+  transform-box: fill-box;
+  transform-origin: center;
+  animation: chime 500ms ease-out;
+}
+
+@keyframes chime {
+  from { opacity: 0.8 }
+  to { scale: 2.4 }
+}
+
+@media (prefers-reduced-motion: reduce) {
+  .balloon { transition: none }
+  .chime { animation: none }
+}

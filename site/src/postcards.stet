@@ -1,5 +1,6 @@
 // The stack of postcards. Each shows a melody as a row of houses, and the next card through a hole.
 import ./notes { Note }
+import ./player
 import ./scenery { Hole, card_height, card_width, street_y }
 import ./shapes { zoomed }
 import ./studio
@@ -57,6 +58,7 @@ view Postcard(melody: List<Note>, place: Place) {
         }
       </Peephole>
     }
+    <Balloon melody={melody} pace={place.pace}/>
   </g>
 }
 
@@ -122,6 +124,28 @@ view Street(melody: List<Note>, is_detailed: Bool) {
         }
       </g>
     }
+  </g>
+}
+
+// A balloon hops from roof to roof on each card that's being heard, and lights the house below.
+view Balloon(melody: List<Note>, pace: Int) {
+  live heard = player.step_heard(pace)
+
+  step = @heard else return
+  note = melody.get(step) else return
+  lot = scenery.lot(melody, step)
+
+  <path class="lit" d={lot.walls()}/>
+  <g
+    class="balloon note-{note.number()}"
+    class.setting-off={step == 0}
+    style.translate="{lot.middle()}px {lot.ridge()}px"
+    data-step={step}
+  >
+    <circle key={step} class="chime" cy="-52" r="27"/>
+    <path class="basket" d="M-11-26L-6-12H6L11-26M-6-12v8H6v-8"/>
+    <path class="envelope" d="M-9-22C-16-32-27-39-27-53a27 27 0 0 1 54 0C27-39 16-32 9-22z"/>
+    if note != :rest { <text y="-42">{studio.scale.name_of(note)}</text> }
   </g>
 }
 

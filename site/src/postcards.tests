@@ -1,4 +1,4 @@
-import test_tabs { BrowserTab, css, open_tab }
+import test_tabs { BrowserTab, css, open_tab, wait }
 
 with test_tabs
 
@@ -19,4 +19,20 @@ test "every card shows the melody, with taller houses for higher pitches and non
   }
 
   expect tab.texts(css("[data-pace='9'] > .greeting")) == ["Greetings from every 9th note"]
+}
+
+test "balloons and the grid show where each copy has got to, until it's muted or stopped" {
+  tab = open_tab("/")
+  tab.click("Play")
+  wait(3s)  // This is during tick 13.
+  expect tab.attribute(css("[data-pace='1'] > .balloon"), "data-step") == "13"
+  expect tab.attribute(css("[data-pace='3'] > .balloon"), "data-step") == "4"
+  expect tab.attribute(css("[data-pace='9'] > .balloon"), "data-step") == "1"
+  expect tab.texts(css(".balloon")) == ["E", "C′", "A"]
+  expect tab.texts(css(".heard .step-number, .heard small")) == ["13", "12"]
+  tab.click("Harp 1/3 speed")
+  expect tab.texts(css(".balloon")) == ["E", "A"]
+  tab.click("Stop")
+  wait(1s)
+  expect tab.count(css(".balloon, .heard")) == 0
 }

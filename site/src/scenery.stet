@@ -37,6 +37,8 @@ pub fn Lot.middle(self) -> F64 { @left + @width / 2.0 }
 
 pub fn Lot.ridge(self) -> F64 { @eaves - min(@width * 0.6, 20.0) }
 
+pub fn Lot.walls(self) -> Text { "M{@left} {street_y} V{@eaves} h{@width} V{street_y} z" }
+
 // The outline of a roof, as an SVG path. There are three styles, which `style` goes round.
 pub fn Lot.roof(self, style: Int) -> Text {
   rise = @eaves - @ridge()
