@@ -1,30 +1,58 @@
 // Plays the piece, and says how far it has got.
 import ./instruments { Instrument }
 import ./notes { Note }
+import ./playheads { Cue, Playhead }
 import ./score
+import ./shapes { Zoom }
 import ./speaker { Speaker, Tone, page_seconds }
 import ./studio
 
 // Tones are scheduled this far ahead, so that a busy page doesn't make them late.
 const lead_seconds = 0.15
-const audition_seconds = 0.4
 
 pub var is_playing = false
+pub var is_endless = false
 pub var muted = Set<Instrument>()
 
-// The tick that's being heard, which is behind the one that's being scheduled.
-pub var tick: Size? = none
+// `upcoming` is the next tick to be scheduled, and `heard` follows it as the sound comes out.
+var upcoming = Playhead {}
+pub var heard = Playhead {}
+var heard_since: F64? = none
+
+// How far the dive that's being heard has gone, from 0 to 1.
+pub var descent = 0.0
 
 // While a merge is under review, it's the outcome that's heard.
 live tune = studio.pending_merge?.after else studio.tune
+live zooms = @tune.shape().zooms()
+live beat_seconds = 60.0 / F64(studio.piece.tempo)
 pub live voices = score.voices(studio.shape)
 
 pub fn toggle() {
-  @is_playing = not @is_playing
-  if @is_playing { return }
+  if @is_playing { stop() } else { @is_playing = true }
+}
+
+fn stop() {
   show.stop()
-  @tick = none
   Speaker.hush()
+  @is_playing = false
+  @heard = Playhead { depth: @heard.depth }
+  @upcoming = @heard
+  @heard_since = none
+  @descent = 0.0
+}
+
+pub fn dive_through(zoom: Zoom) {
+  @is_playing = true
+  if @upcoming.dive is none { @upcoming.begin_dive(zoom) }
+}
+
+// With two holes, this takes each in turn.
+pub fn dive() { dive_through(@zooms[@upcoming.depth % @zooms.size]) }
+
+pub fn set_endless(is_on: Bool) {
+  @is_endless = is_on
+  if is_on { dive() }
 }
 
 pub fn toggle_voice(instrument: Instrument) {
@@ -34,45 +62,74 @@ pub fn toggle_voice(instrument: Instrument) {
 // The step that the copy at this pace is playing, or none if that copy isn't being heard.
 pub fn step_heard(pace: Int) -> Size? {
   voice = try @voices.first_where(other => other.pace == pace)
-  if @muted.has(voice.instrument) { return none }
-  score.step_at(studio.tune, voice.pace, try @tick)
+  if @heard_since is none or @muted.has(voice.instrument) { return none }
+  score.step_at(studio.tune, voice.pace, @heard.tick)
 }
 
 // Sounds a note that has just been written, unless the loop is going to play it anyway.
 pub fn audition(note: Note) {
-  if not @is_playing { sound(note, :harp, page_seconds(), audition_seconds) }
+  if @is_playing { return }
+  sound(Cue { instrument: :harp, note, beats: 2.0, volume: 1.0 }, page_seconds())
 }
 
 task perform {
   run while @is_playing
 
-  var next: Size = 0, due = page_seconds() + lead_seconds
+  var due = page_seconds() + lead_seconds
   loop {
     // After a stall, the tune goes on from where it was, and doesn't rush to catch up.
     due = max(due, page_seconds())
-    seconds = 60.0 / F64(studio.piece.tempo)
-    for entry in score.entries(@tune, next) {
-      if @muted.has(entry.voice.instrument) { continue }
-      sound(entry.note, entry.voice.instrument, due, seconds * F64(entry.voice.pace))
+    steer()
+    for cue in @upcoming.cues(@tune) {
+      if not @muted.has(cue.instrument) { sound(cue, due) }
     }
 
-    show(next, due)
-    next += 1
-    due += seconds
+    show(@upcoming, due)
+    due += @upcoming.beats(1) * @beat_seconds
+    @upcoming.advance()
     await sleep_until(due - lead_seconds)
   }
 }
 
-fn sound(note: Note, instrument: Instrument, start: F64, seconds: F64) {
-  :pitch(degree) = note else return
-  Speaker.play(Tone { instrument, semitones: studio.scale.semitones[degree], start, seconds })
+// A dive is given up if its hole has been closed by a change of zoom.
+fn steer() {
+  if @upcoming.dive is some(current) and not @zooms.has(current.zoom) { @upcoming.dive = none }
+  if @is_endless { dive() }
 }
 
-action show(reached: Size, due: F64) {
+fn sound(cue: Cue, start: F64) {
+  :pitch(degree) = cue.note else return
+  Speaker.play(Tone {
+    instrument: cue.instrument,
+    semitones: studio.scale.semitones[degree],
+    start,
+    seconds: cue.beats * @beat_seconds,
+    volume: cue.volume,
+  })
+}
+
+action show(reached: Playhead, due: F64) {
   queue if running
 
   await sleep_until(due)
-  @tick = reached
+  @heard = reached
+  @heard_since = due
+  update_descent()
+}
+
+task follow_dive {
+  run while @heard.dive is not none
+
+  loop {
+    _ = await Window.next_frame()
+    update_descent()
+  }
+}
+
+fn update_descent() {
+  since = @heard_since else return
+  part = (page_seconds() - since) / (@heard.beats(1) * @beat_seconds)
+  @descent = @heard.progress(part.clamp(0.0, 1.0))
 }
 
 fn sleep_until(time: F64) {

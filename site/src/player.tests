@@ -1,4 +1,4 @@
-import test_tabs { open_tab, wait }
+import test_tabs { BrowserTab, css, open_tab, wait }
 import ./page_helpers { click_cell }
 
 data FakeSpeaker {}
@@ -84,4 +84,55 @@ test "a merge can be heard before it's accepted" {
   tab.click("Hear the result")
   wait(1200ms)
   expect pitches(:chimes) == [0, 9, 7, 9, 12, 9] and pitches(:reed) == [0, 9]
+}
+
+fn front_sky(tab: BrowserTab) -> Int? {
+  [0, 1, 2, 3].first_where(sky => tab.count(css(".camera > .sky-{sky}")) == 1)
+}
+
+test "stepping through brings the next card to the front, and the same tune at the same speed" {
+  tab = open_tab("/")
+  tab.type("Tempo", "300")
+  tab.double_click("Step through")
+  wait(2s)
+  expect tab.attribute(css(".camera"), "transform") is not none and front_sky(tab) == 0
+  wait(10s)
+  expect tab.attribute(css(".camera"), "transform") is none and front_sky(tab) == 1
+
+  // Only the first note of the dive was at full volume, and it landed on step 12.
+  landed = tones(:chimes).filter(tone => tone.volume == 1.0)[1..]
+  expect landed[..7].map(tone => tone.semitones) == [12, 9, 9, 0, 4, 7, 4]
+  expect landed.all(tone => tone.seconds == 0.2)
+}
+
+test "a dive that's interrupted by Stop or a new zoom leaves the front card in place" {
+  tab = open_tab("/")
+  tab.click("Step through")
+  wait(2s)
+  tab.click(each("Stop", "Every 5th note"))
+  wait(5s)
+  expect tab.attribute(css(".camera"), "transform") is none and front_sky(tab) == 0
+}
+
+test "it keeps falling until that's switched off" {
+  tab = open_tab("/")
+  tab.set_frame_rate(4)
+  tab.click("Keep falling")
+  wait(10s)
+  expect front_sky(tab) == 2
+  tab.click("Keep falling")
+  wait(10s)
+  expect front_sky(tab) == 3
+}
+
+test "with two holes, a click goes through the one that was clicked" {
+  tab = open_tab("/")
+  tab.set_frame_rate(4)
+  tab.click("Also every 5th note")
+  tab.click("Merge, changing 6 notes")
+  tab.click(css("[data-pace='5'] > .greeting"))
+  wait(5200ms)
+  frame = tab.bounding_box(css(".postcards"))
+  card = tab.bounding_box(css("[data-pace='5'] > .paper"))
+  expect card.x.is_near(frame.x, 50.0) and card.width.is_near(frame.width, 60.0)
 }

@@ -41,6 +41,7 @@
 .gap, .cut-edge { stroke-width: 20; stroke-linecap: round; stroke-dasharray: 0 20 }
 .gap { fill: var(--desk); stroke: var(--desk) }
 .cut-edge { fill: var(--paper); stroke: var(--paper) }
+.hole { cursor: zoom-in }
 .cast-shadow { fill: #08161c38 }
 
 text { font-family: var(--font-heading); text-anchor: middle }
@@ -73,6 +74,7 @@ text { font-family: var(--font-heading); text-anchor: middle }
 }
 
 @media (prefers-reduced-motion: reduce) {
+  .camera { transform: none }
   .balloon { transition: none }
   .chime { animation: none }
 }

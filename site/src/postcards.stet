@@ -21,6 +21,8 @@ fn Place.through(self, hole: Hole) -> Place {
 }
 
 live holes = scenery.holes(studio.shape)
+live entered_hole = @holes.first_where(hole => hole.zoom == player.heard.dive?.zoom)
+live camera = @entered_hole?.camera(player.descent)
 
 pub view Postcards() {
   <svg
@@ -37,7 +39,10 @@ pub view Postcards() {
         </linearGradient>
       }
     </defs>
-    <Postcard melody={studio.tune.notes} place={Place {}}/>
+    // The key keeps the balloons from sliding over when the next card becomes the front one.
+    <g key={player.heard.depth} class="camera" transform={@camera}>
+      <Postcard melody={studio.tune.notes} place={Place { depth: player.heard.depth }}/>
+    </g>
   </svg>
 }
 
@@ -51,7 +56,7 @@ view Postcard(melody: List<Note>, place: Place) {
     <Street melody={melody} is_detailed={place.scale >= smallest_detailed_card}/>
     <Lettering pace={place.pace}/>
     for hole in @holes {
-      <Peephole hole={hole}>
+      <Peephole hole={hole} on.enter={if place.pace == 1 { player.dive_through(hole.zoom) }}>
         // The inner card is really read off this one, so the likeness is no trick of the drawing.
         if place.through(hole).scale >= smallest_card {
           <Postcard melody={zoomed(melody, hole.zoom)} place={place.through(hole)}/>
@@ -62,8 +67,14 @@ view Postcard(melody: List<Note>, place: Place) {
   </g>
 }
 
-view Peephole(hole: Hole, children: view()) {
-  <g transform="translate({hole.x} {hole.y}) scale({hole.scale})">
+view Peephole(hole: Hole, on.enter, children: view()) {
+  // The keyboard has the Step through button in place of this click.
+  <g
+    class="hole"
+    role="presentation"
+    on.click={on.enter()}
+    transform="translate({hole.x} {hole.y}) scale({hole.scale})"
+  >
     <rect class="cut-edge" x="3" y="5" width={card_width} height={card_height}/>
     <rect class="gap" width={card_width} height={card_height}/>
     children()

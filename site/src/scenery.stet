@@ -23,6 +23,17 @@ pub fn holes(shape: Shape) -> List<Hole> {
   ]
 }
 
+// The SVG transform for a camera that's on its way through the hole. At a `progress` of 1, the hole
+// exactly fills the picture. It zooms about the point where the holes within holes converge.
+pub fn Hole.camera(self, progress: F64) -> Text {
+  growth = @scale.pow(-progress)
+  shift = (1.0 - growth) / (1.0 - @scale)
+  "translate({@x * shift} {@y * shift}) scale({growth})"
+}
+
+expect Hole { zoom: 3, x: 250.0, y: 50.0, scale: 0.5 }.camera(1.0)
+  == "translate(-500 -100) scale(2)"
+
 // The patch of street that belongs to one step. `eaves` is the top of its house's walls, which is
 // level with the street for a rest.
 pub data Lot { left: F64, width: F64, eaves: F64 }

@@ -15,6 +15,18 @@ pub view Transport() {
           <Icon name={icons.play}/>"Play"
         }
       </button>
+      <button class="large" on.click={player.dive()}>
+        <Icon name={icons.zoom_in}/>"Step through"
+      </button>
+      <label class="end">
+        <input
+          type="checkbox"
+          role="switch"
+          checked={player.is_endless}
+          on.change={player.set_endless(checked)}
+        />
+        "Keep falling"
+      </label>
     </div>
     <div class="voices" role="group" aria-label="Copies to hear">
       for voice in player.voices {
