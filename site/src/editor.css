@@ -1,5 +1,3 @@
-.tools { display: flex; flex-wrap: wrap; margin-inline-start: auto }
-
 .scroller { overflow-x: auto }
 
 .roll {

@@ -1,10 +1,10 @@
 // The grid in which the melody is written, with a column for each step.
-import icons { Icon }
 import widgets/list_keys
 import ./notes { Note, all_notes }
 import ./player
 import ./shapes { Zoom, zoomed_step }
 import ./studio
+import ./toolbar { Toolbar }
 import ./wording { listed, ordinal }
 
 // Step 0 is often alone in its family, so step 1 makes a better first example.
@@ -53,14 +53,7 @@ pub view Editor() {
     <header>
       <h2 id="melody-title">"The melody"</h2>
       <FamilyCaption/>
-      <div class="tools">
-        <button class="ghost small" disabled={not studio.can_undo} on.click={studio.go_back()}>
-          <Icon name={icons.undo_2}/>"Undo"
-        </button>
-        <button class="ghost small" disabled={not studio.can_redo} on.click={studio.go_forward()}>
-          <Icon name={icons.redo_2}/>"Redo"
-        </button>
-      </div>
+      <Toolbar/>
     </header>
     <div class="scroller">
       <div class="roll" class.crowded={@length > 36} style.min-width="{@length * 16 + 64}px">

@@ -1,6 +1,8 @@
 // The piece that's being composed, and every change that can be made to it.
 import extra/undo { History }
+import ./album { Sample }
 import ./merges { Merge }
+import ./muse
 import ./notes { Note }
 import ./pieces { Piece, Tempo }
 import ./scales { Scale }
@@ -10,7 +12,7 @@ import ./tunes { Tune }
 // A run of changes from one slider is undone as one.
 type Slider = length | tempo
 
-pub var piece = pieces.first_piece()
+pub var piece = Sample.harbor.piece()
 var history = History<Piece>.new()
 var last_slider: Slider? = none
 
@@ -29,6 +31,15 @@ pub live can_redo = @history.can_redo()
 
 pub fn set_note(step: Size, note: Note) {
   if @tune.notes[step] != note { compose(@tune.with_note(step, note)) }
+}
+
+pub fn clear() { compose(Tune(@tune.families, List.filled(@shape.length, Note.rest))) }
+
+pub fn invent() { compose(muse.invent(@tune.families, u32(Random.below(1 << 32)))) }
+
+pub fn open(take opened: Piece) {
+  commit(opened)
+  start_from_here()
 }
 
 pub fn set_length(length: Length) { reshape(Shape { ..@shape, length }, slider: :length) }
@@ -71,10 +82,7 @@ fn start_from_here() {
   @last_slider = none
 }
 
-fn compose(take composed: Tune) {
-  commit(Piece { ..@piece, tune: composed })
-  start_from_here()
-}
+fn compose(take composed: Tune) { open(Piece { ..@piece, tune: composed }) }
 
 fn reshape(wanted: Shape, slider: Slider? = none) {
   commit(Piece { ..@piece, tune: @original.reshaped(wanted) }, slider: slider)

@@ -1,0 +1,2 @@
+.tools { display: flex; flex-wrap: wrap }
+small { display: block; color: var(--faint-ink) }

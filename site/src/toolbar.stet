@@ -1,0 +1,34 @@
+// The buttons that act on the whole melody.
+import icons { Icon }
+import widgets/menus { Menu, MenuItem }
+import ./album { Sample }
+import ./studio
+import ./wording
+
+pub view Toolbar() {
+  <div class="tools">
+    <Menu class="ghost small">
+      view label() { <Icon name={icons.images}/>"Album" }
+      for sample in Sample.all {
+        shape = sample.piece().tune.shape()
+        <MenuItem on.click={studio.open(sample.piece())}>
+          <span>
+            "{sample.title} " <small>"{shape.length} steps, {wording.zooms(shape)}"</small>
+          </span>
+        </MenuItem>
+      }
+    </Menu>
+    <button class="ghost small" on.click={studio.invent()}>
+      <Icon name={icons.dices}/>"Surprise me"
+    </button>
+    <button class="ghost small" on.click={studio.clear()}>
+      <Icon name={icons.eraser}/>"Clear"
+    </button>
+    <button class="ghost small" disabled={not studio.can_undo} on.click={studio.go_back()}>
+      <Icon name={icons.undo_2}/>"Undo"
+    </button>
+    <button class="ghost small" disabled={not studio.can_redo} on.click={studio.go_forward()}>
+      <Icon name={icons.redo_2}/>"Redo"
+    </button>
+  </div>
+}

@@ -1,0 +1,30 @@
+import test_tabs { css, open_tab }
+import ./page_helpers { first_melody, melody }
+
+with test_tabs
+
+test "a tune from the album brings its own loop, scale and tempo" {
+  tab = open_tab("/")
+  tab.click("Album")
+  tab.click("Alberti bass 8 steps, every 3rd and every 5th note")
+  expect melody(tab) == "C G E G C G E G" and tab.value("Tempo") == "360"
+  tab.type("Length", "12")
+  expect melody(tab) == "C G E G C G E G C G E G"
+}
+
+test "each surprise is a new melody that contains itself" {
+  tab = open_tab("/")
+  tab.click("Surprise me")
+  surprise = melody(tab)
+  expect surprise != first_melody and tab.texts(css(".zoomed b")).join(" ") == surprise
+  tab.click("Surprise me")
+  expect melody(tab) != surprise
+}
+
+test "Clear leaves only rests, and one Undo takes back two presses of it" {
+  tab = open_tab("/")
+  tab.double_click("Clear")
+  expect melody(tab) == "– ".repeat(16).trim()
+  tab.click("Undo")
+  expect melody(tab) == first_melody
+}
