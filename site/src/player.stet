@@ -28,13 +28,16 @@ live zooms = @tune.shape().zooms()
 live beat_seconds = 60.0 / F64(studio.piece.tempo)
 pub live voices = score.voices(studio.shape)
 
+// With two holes, dives take each in turn.
+live next_hole = @zooms[@upcoming.depth % @zooms.size]
+
 pub fn toggle() {
   if @is_playing { stop() } else { @is_playing = true }
 }
 
 fn stop() {
   show.stop()
-  Speaker.hush()
+  for instrument in Instrument.all { Speaker.hush(instrument) }
   @is_playing = false
   @heard = Playhead { depth: @heard.depth }
   @upcoming = @heard
@@ -47,8 +50,7 @@ pub fn dive_through(zoom: Zoom) {
   if @upcoming.dive is none { @upcoming.begin_dive(zoom) }
 }
 
-// With two holes, this takes each in turn.
-pub fn dive() { dive_through(@zooms[@upcoming.depth % @zooms.size]) }
+pub fn dive() { dive_through(@next_hole) }
 
 pub fn set_endless(is_on: Bool) {
   @is_endless = is_on
@@ -56,7 +58,12 @@ pub fn set_endless(is_on: Bool) {
 }
 
 pub fn toggle_voice(instrument: Instrument) {
-  if @muted.has(instrument) { @muted.swap_remove(instrument) } else { @muted.add(instrument) }
+  if @muted.has(instrument) {
+    @muted.swap_remove(instrument)
+  } else {
+    @muted.add(instrument)
+    Speaker.hush(instrument)
+  }
 }
 
 // The step that the copy at this pace is playing, or none if that copy isn't being heard.
@@ -94,7 +101,7 @@ task perform {
 // A dive is given up if its hole has been closed by a change of zoom.
 fn steer() {
   if @upcoming.dive is some(current) and not @zooms.has(current.zoom) { @upcoming.dive = none }
-  if @is_endless { dive() }
+  if @is_endless and @upcoming.dive is none { @upcoming.begin_dive(@next_hole) }
 }
 
 fn sound(cue: Cue, start: F64) {

@@ -5,7 +5,7 @@ data FakeSpeaker {}
 
 FakeSpeaker is Speaker {
   fn play(self, _tone: Tone) {}
-  fn hush(self) {}
+  fn hush(self, _instrument: Instrument) {}
 }
 
 with test_tabs, Speaker = FakeSpeaker {}
@@ -15,6 +15,8 @@ fn tones(instrument: Instrument) -> List<Tone> {
 }
 
 fn pitches(instrument: Instrument) -> List<Int> { tones(instrument).map(tone => tone.semitones) }
+
+fn hushed() -> List<Instrument> { Speaker.hush.calls.map(call => call.args.instrument) }
 
 test "three copies play the same tune in time with each other, and keep its rests" {
   tab = open_tab("/")
@@ -42,7 +44,7 @@ test "Stop silences everything, and Play starts again from the top" {
   wait(500ms)
   tab.click("Stop")
   wait(3s)
-  expect pitches(:chimes) == [0, 4, 7] and Speaker.hush.calls.size == 1
+  expect pitches(:chimes) == [0, 4, 7] and hushed() == Instrument.all
   tab.click("Play")
   wait(300ms)
   expect pitches(:chimes) == [0, 4, 7, 0, 4]
@@ -56,6 +58,17 @@ test "a slow copy can be heard alone, in the chosen scale" {
   tab.click("Play")
   wait(1500ms)
   expect pitches(:harp) == [0, 3, 5] and Speaker.play.calls.size == 3
+}
+
+test "muting a copy cuts off the long note that it's holding, and it can join in again" {
+  tab = open_tab("/")
+  tab.click("Play")
+  tab.click("Bass 1/9 speed")
+  wait(3s)
+  expect hushed() == [:bass] and pitches(:bass) == [0]
+  tab.click("Bass 1/9 speed")
+  wait(1s)
+  expect pitches(:bass) == [0, 7]
 }
 
 test "a note is sounded as it's written, or else when the loop reaches it" {

@@ -15,8 +15,8 @@ pub data Tone {
 pub port Speaker {
   play(tone: Tone)
 
-  // Silences every tone, including those that haven't started.
-  hush()
+  // Silences an instrument's tones, including those that haven't started.
+  hush(instrument: Instrument)
 }
 
 pub fn page_seconds() -> F64 { F64(Clock.monotonic_micros()) / 1_000_000.0 }
@@ -25,7 +25,7 @@ pub data WebSpeaker {}
 
 pub WebSpeaker is Speaker {
   fn play(self, tone: Tone) { schedule(tone) }
-  fn hush(self) { fade_out() }
+  fn hush(self, instrument: Instrument) { fade_out(instrument) }
 }
 
 // Four voices at once, and their echo, stay below full scale.
@@ -38,6 +38,7 @@ const most_drift_seconds = 0.05
 // A browser allows sound only after a click or a key press, so these are made for the first tone.
 var audio: AudioContext? = none
 var mixer: GainNode? = none
+var faders = Map<Instrument, GainNode>()
 var recordings = Map<(Instrument, Int), AudioBuffer>()
 var clock_offset = 0.0
 
@@ -51,7 +52,7 @@ fn schedule(tone: Tone) {
   damper = GainNode(context, gain: tone.volume)
   damper.gain.set_target_at_time(0, start + tone.seconds, damper_seconds)
   source.connect(damper)
-  damper.connect(open_mixer(context))
+  damper.connect(open_fader(context, tone.instrument))
   source.start(start)
   source.stop(start + tone.seconds + 8.0 * damper_seconds)
 }
@@ -63,10 +64,10 @@ action wake(context: AudioContext) {
   await context.resume()
 }
 
-// The next tone gets a new mixer, so those that were scheduled on this one stay silent.
-fn fade_out() {
-  old_mixer = @mixer.take() else return
-  old_mixer.gain.set_target_at_time(0, old_mixer.context.current_time, damper_seconds)
+// The next tone gets a new fader, so those that were scheduled on this one stay silent.
+fn fade_out(instrument: Instrument) {
+  fader = @faders.swap_remove(instrument) else return
+  fader.gain.set_target_at_time(0, fader.context.current_time, damper_seconds)
 }
 
 // The audio clock moves in jumps, so comparing it with the page's for every tone would make the
@@ -84,6 +85,14 @@ fn recording(context: AudioContext, tone: Tone) -> AudioBuffer {
   buffer.copy_to_channel(samples, 0)
   @recordings[(tone.instrument, tone.semitones)] = buffer
   buffer
+}
+
+fn open_fader(context: AudioContext, instrument: Instrument) -> GainNode {
+  if @faders.get(instrument) is some(open) { return open }
+  fader = GainNode(context)
+  fader.connect(open_mixer(context))
+  @faders[instrument] = fader
+  fader
 }
 
 fn open_mixer(context: AudioContext) -> GainNode {
