@@ -1,8 +1,10 @@
+import widgets/toasts { ToastList }
 import ./editor { Editor }
 import ./freedom_chart { FreedomChart }
 import ./merge_review { MergeReview }
 import ./postcards { Postcards }
 import ./settings { Settings }
+import ./sharing { ShareButton }
 import ./speaker { Speaker, WebSpeaker }
 import ./studio
 import ./transport { Transport }
@@ -17,6 +19,7 @@ view Page() {
       <p>
         "Play every {ordinal(studio.shape.zoom)} note of this melody, and you hear the very same melody, slower."
       </p>
+      <ShareButton/>
     </header>
     <div class="front-and-back">
       <Postcards/>
@@ -28,5 +31,6 @@ view Page() {
     <Editor/>
     <FreedomChart/>
     if studio.pending_merge is some(merge) { <MergeReview merge={merge}/> }
+    <ToastList/>
   </main>
 }

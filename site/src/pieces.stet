@@ -1,4 +1,5 @@
 // A tune together with how it's to be played.
+import ./codes
 import ./scales { Scale }
 import ./tunes { Tune }
 
@@ -9,3 +10,15 @@ pub const max_tempo = 600
 pub type Tempo = Int where min_tempo <= it <= max_tempo
 
 pub data Piece { tune: Tune, scale: Scale, tempo: Tempo }
+
+// The tune's code, the scale and the tempo, as in "3-12324535.major.280".
+pub fn Piece.encode(self) -> Text { "{codes.encode(@tune)}.{@scale.name}.{@tempo}" }
+
+pub fn decode(code: Str) -> Piece? {
+  [tune, scale, tempo] = code.split('.').list() else return none
+  Piece {
+    tune: try codes.decode(tune),
+    scale: try Scale.from_name(scale),
+    tempo: try Tempo.of(try tempo.to_int()),
+  }
+}

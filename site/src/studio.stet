@@ -1,5 +1,8 @@
 // The piece that's being composed, and every change that can be made to it.
 import extra/undo { History }
+import router
+import storage
+import widgets/toasts
 import ./album { Sample }
 import ./merges { Merge }
 import ./muse
@@ -12,7 +15,9 @@ import ./tunes { Tune }
 // A run of changes from one slider is undone as one.
 type Slider = length | tempo
 
-pub var piece = Sample.harbor.piece()
+live saved = storage.slot("piece", Text())
+
+pub var piece = pieces.decode(@saved.value) else Sample.harbor.piece()
 var history = History<Piece>.new()
 var last_slider: Slider? = none
 
@@ -28,6 +33,19 @@ pub live shape = @tune.shape()
 pub live scale = @piece.scale
 pub live can_undo = @history.can_undo()
 pub live can_redo = @history.can_redo()
+
+// A piece from a link isn't saved until it's changed, and Undo leads back to one's own.
+task open_link {
+  code = router.query("tune") else return
+  linked = pieces.decode(code) else {
+    toasts.show("That link doesn't hold a tune that contains itself.", kind: :warning)
+    return
+  }
+
+  @history.record(@piece)
+  @piece = linked
+  start_from_here()
+}
 
 pub fn set_note(step: Size, note: Note) {
   if @tune.notes[step] != note { compose(@tune.with_note(step, note)) }
@@ -70,11 +88,15 @@ pub fn set_scale(chosen: Scale) { commit(Piece { ..@piece, scale: chosen }) }
 pub fn set_tempo(tempo: Tempo) { commit(Piece { ..@piece, tempo }, slider: :tempo) }
 
 pub fn go_back() {
-  if @history.undo(edit @piece) { start_from_here() }
+  if not @history.undo(edit @piece) { return }
+  start_from_here()
+  save()
 }
 
 pub fn go_forward() {
-  if @history.redo(edit @piece) { start_from_here() }
+  if not @history.redo(edit @piece) { return }
+  start_from_here()
+  save()
 }
 
 fn start_from_here() {
@@ -93,4 +115,12 @@ fn commit(take changed: Piece, slider: Slider? = none) {
   if slider is none or slider != @last_slider { @history.record(@piece) }
   @last_slider = slider
   @piece = changed
+  save()
+}
+
+fn save() {
+  @saved.set(@piece.encode())
+
+  // A reload would otherwise open the link's piece over the changed one.
+  if router.query("tune") is not none { router.replace("./") }
 }

@@ -1,0 +1,18 @@
+// Sends a piece to someone, as a link that holds the whole of it.
+import browser
+import icons { Icon }
+import widgets/toasts
+import ./studio
+
+pub view ShareButton() {
+  <button on.click={await copy_link()}><Icon name={icons.send}/>"Copy a link"</button>
+}
+
+fn copy_link() {
+  link = "{window.origin}{window.location.pathname}?tune={studio.piece.encode()}"
+  if await Clipboard.write(link) {
+    toasts.show("A link to this postcard is copied, ready to send.", kind: :success)
+  } else {
+    toasts.show("The browser wouldn't copy it, so here it is: {link}", kind: :error, duration: 0s)
+  }
+}

@@ -1,0 +1,50 @@
+import test_tabs { open_tab }
+import ./page_helpers { click_cell, first_melody, melody }
+
+with test_tabs
+
+const alberti_link = "/?tune=3x5-15351535.major.360"
+
+test "the piece is still there after a reload, and so is an Undo" {
+  tab = open_tab("/")
+  tab.type("Length", "8")
+  tab.type("Scale", "Minor")
+  tab.type("Tempo", "120")
+  tab.click("Clear")
+  tab.click("Undo")
+  tab.reload()
+  expect melody(tab) == "C E♭ F E♭ A♭ G F G" and tab.value("Tempo") == "120"
+}
+
+test "a copied link opens the same piece in another browser" {
+  tab = open_tab("/")
+  tab.click("Surprise me")
+  tab.type("Scale", "Dorian")
+  tab.click("Copy a link")
+  link = tab.copied() else panic("nothing was copied")
+  friend = open_tab("/?{link.cut('?').1 else ""}", browser: "friend")
+  expect melody(friend) == melody(tab)
+}
+
+test "looking at a link doesn't replace one's own piece" {
+  tab = open_tab("/")
+  tab.type("Length", "4")
+  tab.visit(alberti_link)
+  expect melody(tab) == "C G E G C G E G"
+  if each(true, false) { tab.visit("/") } else { tab.click("Undo") }
+  expect melody(tab) == "C E G E"
+}
+
+test "a change to a link's piece survives a reload" {
+  tab = open_tab(alberti_link)
+  click_cell(tab, 4, 0)
+  tab.reload()
+  expect melody(tab) == "C G E G – G E G" and tab.address() == "/"
+}
+
+test "a damaged link is explained, and isn't opened" {
+  code = each("3-1234.major.280", "3-1232.blues.280", "3-1232.major.0", "3-1232", "")
+  tab = open_tab("/?tune={code}")
+  expect tab.is_visible("That link doesn't hold a tune that contains itself.")
+  expect melody(tab) == first_melody
+}
