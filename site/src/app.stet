@@ -1,6 +1,8 @@
 import widgets/toasts { ToastList }
+import ./commands
 import ./editor { Editor }
 import ./freedom_chart { FreedomChart }
+import ./guide { Guide }
 import ./merge_review { MergeReview }
 import ./postcards { Postcards }
 import ./settings { Settings }
@@ -13,7 +15,7 @@ import ./wording { ordinal }
 with Speaker = WebSpeaker {}
 
 view Page() {
-  <main class="light">
+  <main class="light" on.keydown={commands.press_key(event)}>
     <header>
       <h1>"The Tune Inside the Postcard"</h1>
       <p>
@@ -30,6 +32,7 @@ view Page() {
     </div>
     <Editor/>
     <FreedomChart/>
+    <Guide/>
     if studio.pending_merge is some(merge) { <MergeReview merge={merge}/> }
     <ToastList/>
   </main>
