@@ -18,9 +18,11 @@ pub fn survey(zoom: Zoom, second_zoom: Zoom?) -> List<Survey> {
   })
 }
 
-// A length stands out if it beats every shorter one, or if no length at all beats it.
+// A length stands out if it beats every shorter one, or if no length at all beats it. The shortest
+// has none to beat, and would otherwise be recommended even with a single family.
 fn stands_out(counts: [Size], index: Size) -> Bool {
-  counts[..index].all(count => count < counts[index]) or counts.all(count => count <= counts[index])
+  is_record = index > 0 and counts[..index].all(count => count < counts[index])
+  is_record or counts.all(count => count <= counts[index])
 }
 
 // The lengths that have the most families of all.
@@ -28,7 +30,8 @@ pub fn freest(surveys: [Survey]) -> List<Survey> {
   surveys.filter(one => surveys.all(other => other.families <= one.families))
 }
 
-expect [0, 1, 2, 3, 4, 5].filter(index => stands_out([2, 3, 3, 1, 5, 5], index)) == [0, 1, 4, 5]
+expect [0, 1, 2, 3, 4, 5].filter(index => stands_out([2, 3, 3, 1, 5, 5], index)) == [1, 4, 5]
+expect stands_out([4, 2, 4], 0)
 
 // There are 13 necklaces of six black and white beads, if the all-white one is left out.
 expect freest(survey(2, none)) == [Survey { length: 63, families: 13, is_roomy: true }]

@@ -8,7 +8,7 @@ test "the chart counts the families at every length, and stars the roomiest" {
   expect tab.texts(css(".chart .count")).join(" ")
     == "3 2 2 2 5 1 4 3 3 5 4 2 7 2 2 2 7 2 6 3 5 3 10 1 7 2 4 2 9 3 4 5 3 3 4 5 13 6 4 2 9 2 "
       + "6 3 7 3 6 2 15 2 2 6 13 2 4 3 7 7 4 2 11"
-  expect tab.texts(css(".roomy .length")) == ["4", "8", "16", "26", "40", "52"]
+  expect tab.texts(css(".roomy .length")) == ["8", "16", "26", "40", "52"]
   expect tab.texts(css("#freest"))
     == ["For every 3rd note, the most freedom is at 52 steps, with 15 notes to choose."]
   expect tab.bounding_box(css("#length-26 .bar")).height == 80.0
@@ -19,7 +19,7 @@ test "the chart allows for a second zoom, and names every length in a tie" {
   tab = open_tab("/")
   tab.click("Also every 5th note")
   tab.click("Merge, changing 6 notes")
-  expect tab.texts(css(".roomy .length")) == ["4", "8", "16", "22", "44", "56"]
+  expect tab.texts(css(".roomy .length")) == ["8", "16", "22", "44", "56"]
   expect tab.has_text(
     css("#freest"),
     "every 5th note, the most freedom is at 44 and 56 steps, with 9 notes",
