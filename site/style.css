@@ -24,9 +24,6 @@
 .note-7 { --note: #a98fe8 }
 .note-8 { --note: #f08fbf }
 
-button:where(:not(.primary, .ghost, .plain)) { background-color: #efe3c8 }
-button:where(:not(.primary, .ghost, .plain)):hover { background-color: #e6d6b1 }
-
 html, body { background: var(--desk) }
 
 main {
@@ -37,13 +34,16 @@ main {
   margin: 0 auto;
   padding: 0.9rem clamp(0.6rem, 2.5vw, 2rem) 3rem;
   background: none;
+  --secondary: #efe3c8;
+  --accent: #efe3c8;
+  --popover: #fffaf0;
   color: var(--ink);
 }
 
 main > header { display: flex; flex-wrap: wrap; align-items: baseline; gap: 0.1rem 1.25rem }
 main > header h1 { margin: 0; font-size: clamp(1.5rem, 4vw, 2rem); font-weight: 500; color: var(--paper) }
 main > header button { align-self: center; margin-inline-start: auto }
-main > header p { margin: 0; color: #b9d0d3 }
+main > header p { flex: 1 1 12rem; margin: 0; color: #b9d0d3 }
 
 .front-and-back { display: grid; grid-template-columns: minmax(0, 4fr) minmax(0, 3fr); gap: 0.9rem }
 
@@ -57,7 +57,7 @@ main > header p { margin: 0; color: #b9d0d3 }
 h2 { margin: 0; font: italic 500 1.4rem / 1.2 var(--font-heading) }
 
 /* These captions change under the pointer, so they keep their size and nothing moves. */
-.sheet > header p { flex: 1 1 20rem; align-content: center; min-height: 2lh; margin: 0; line-height: 1.25 }
+.sheet > header p { flex: 1 1 26rem; align-content: center; min-height: 2lh; margin: 0; line-height: 1.25 }
 
 /* The controls are on the back of a card, which has an airmail border. */
 .back {
@@ -92,5 +92,6 @@ h2 { margin: 0; font: italic 500 1.4rem / 1.2 var(--font-heading) }
 .choices.second [aria-pressed="true"] { background: var(--airmail-blue) }
 
 @media (width < 30rem) {
+  .sheet > header p { min-height: 3lh }
   .setting:has(.choices) { grid-template-columns: minmax(0, 1fr) }
 }

@@ -15,6 +15,13 @@ test "the shortcuts play, invent, undo and redo" {
   expect melody(tab) == surprise
 }
 
+test "holding the key for Play doesn't stop it again" {
+  tab = open_tab("/")
+  tab.key_down("p")
+  tab.key_repeat("p")
+  expect tab.is_visible("Stop")
+}
+
 test "a shortcut can't change the tune behind a merge that's under review" {
   tab = open_tab("/")
   tab.click("Also every 5th note")

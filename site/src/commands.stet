@@ -18,7 +18,7 @@ var listener = Listener()
 pub fn press_key(event: KeyEvent) {
   chosen = @listener.press(event, @all) else return
   match chosen {
-    :play => player.toggle()
+    :play => if not event.repeat { player.toggle() }
     :dive => player.dive()
     :surprise => studio.invent()
     :undo => studio.go_back()

@@ -1,8 +1,16 @@
-.chart { display: flex; overflow-x: auto }
+/* On a narrow screen the bars wrap, so that the best length is never out of sight. */
+.chart { display: grid; grid-template-columns: repeat(var(--across, 61), minmax(0, 1fr)); row-gap: 0.6rem }
+
+@media (width < 64rem) {
+  .chart { --across: 31 }
+}
+
+@media (width < 36rem) {
+  .chart { --across: 21 }
+}
 
 button {
   display: flex;
-  flex: 1 0 17px;
   flex-direction: column;
   align-items: stretch;
   justify-content: end;

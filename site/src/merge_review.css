@@ -22,3 +22,16 @@ label b {
   background: var(--note);
   text-align: center;
 }
+
+/* The buttons stay in sight however many conflicts there are. */
+footer {
+  position: sticky;
+  bottom: 0;
+  padding-top: 0.6rem;
+  background: var(--paper);
+  box-shadow: 0 2rem var(--paper);
+}
+
+@media (width < 30rem) {
+  footer button { flex: auto }
+}

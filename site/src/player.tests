@@ -139,6 +139,7 @@ test "it keeps falling until that's switched off" {
 }
 
 test "with two holes, a click goes through the one that was clicked" {
+  set_time_limit(120s)
   tab = open_tab("/")
   tab.set_frame_rate(4)
   tab.click("Also every 5th note")

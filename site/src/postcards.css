@@ -1,4 +1,4 @@
-.postcards { display: block; width: 100%; border-radius: 10px; user-select: none }
+.postcards { align-self: center; display: block; width: 100%; border-radius: 10px; user-select: none }
 
 /* Noon, sunset, night and dawn. */
 .sky-0 {

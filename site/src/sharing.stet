@@ -11,7 +11,7 @@ pub view ShareButton() {
 fn copy_link() {
   link = "{window.origin}{window.location.pathname}?tune={studio.piece.encode()}"
   if await Clipboard.write(link) {
-    toasts.show("A link to this postcard is copied, ready to send.", kind: :success)
+    toasts.show("Link copied, and ready to send.", kind: :success)
   } else {
     toasts.show("The browser wouldn't copy it, so here it is: {link}", kind: :error, duration: 0s)
   }

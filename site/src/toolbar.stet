@@ -12,7 +12,7 @@ pub view Toolbar() {
       for sample in Sample.all {
         shape = sample.piece().tune.shape()
         <MenuItem on.click={studio.open(sample.piece())}>
-          <span>
+          <span class="sample">
             "{sample.title} " <small>"{shape.length} steps, {wording.zooms(shape)}"</small>
           </span>
         </MenuItem>
