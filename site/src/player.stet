@@ -82,20 +82,31 @@ pub fn audition(note: Note) {
 task perform {
   run while @is_playing
 
+  // Starting the audio can take longer than the lead, which would crowd the first notes together.
+  _ = await Speaker.warm_up()
   var due = page_seconds() + lead_seconds
   loop {
     // After a stall, the tune goes on from where it was, and doesn't rush to catch up.
-    due = max(due, page_seconds())
-    steer()
-    for cue in @upcoming.cues(@tune) {
-      if not @muted.has(cue.instrument) { sound(cue, due) }
-    }
+    now = page_seconds()
+    due = max(due, now)
 
-    show(@upcoming, due)
-    due += @upcoming.beats(1) * @beat_seconds
-    @upcoming.advance()
+    // Late in a dive, ticks can come faster than the page's timers do.
+    while due <= now + lead_seconds { due += schedule_tick(due) }
     await sleep_until(due - lead_seconds)
   }
+}
+
+// Returns how many seconds the tick lasts.
+fn schedule_tick(due: F64) -> F64 {
+  steer()
+  for cue in @upcoming.cues(@tune) {
+    if not @muted.has(cue.instrument) { sound(cue, due) }
+  }
+
+  show(@upcoming, due)
+  seconds = @upcoming.beats(1) * @beat_seconds
+  @upcoming.advance()
+  seconds
 }
 
 // A dive is given up if its hole has been closed by a change of zoom.
@@ -118,7 +129,7 @@ fn sound(cue: Cue, start: F64) {
 action show(reached: Playhead, due: F64) {
   queue if running
 
-  await sleep_until(due)
+  if due > page_seconds() { await sleep_until(due) }
   @heard = reached
   @heard_since = due
   update_descent()
@@ -140,5 +151,5 @@ fn update_descent() {
 }
 
 fn sleep_until(time: F64) {
-  await sleep(Duration.from_ms(((time - page_seconds()) * 1000.0).to_int_clamped(low: 0)))
+  await sleep(Duration.from_ms(((time - page_seconds()) * 1000.0).ceil().to_int_clamped(low: 0)))
 }

@@ -4,6 +4,7 @@ import ./page_helpers { click_cell }
 data FakeSpeaker {}
 
 FakeSpeaker is Speaker {
+  fn warm_up(self) -> Speaker.warm_up { :ready }
   fn play(self, _tone: Tone) {}
   fn hush(self, _instrument: Instrument) {}
 }

@@ -44,7 +44,8 @@
 .hole { cursor: zoom-in }
 .cast-shadow { fill: #08161c38 }
 
-text { font-family: var(--font-heading); text-anchor: middle }
+/* Precise text scales smoothly in a dive, without being laid out again for each frame. */
+text { font-family: var(--font-heading); text-anchor: middle; text-rendering: geometricPrecision }
 .greeting { font-size: 33px; font-style: italic; fill: var(--ink) }
 .stamp-edge {
   fill: #fff; stroke: #fff; stroke-width: 6; stroke-linecap: round; stroke-dasharray: 0 8;

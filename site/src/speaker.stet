@@ -13,6 +13,7 @@ pub data Tone {
 }
 
 pub port Speaker {
+  warm_up() within 1s -> ready | unavailable
   play(tone: Tone)
 
   // Silences an instrument's tones, including those that haven't started.
@@ -24,6 +25,13 @@ pub fn page_seconds() -> F64 { F64(Clock.monotonic_micros()) / 1_000_000.0 }
 pub data WebSpeaker {}
 
 pub WebSpeaker is Speaker {
+  fn warm_up(self) -> Speaker.warm_up {
+    context = open_audio() else return :unavailable
+    _ = open_mixer(context)
+    await context.resume() catch _ { return :unavailable }
+    :ready
+  }
+
   fn play(self, tone: Tone) { schedule(tone) }
   fn hush(self, instrument: Instrument) { fade_out(instrument) }
 }
@@ -42,9 +50,13 @@ var faders = Map<Instrument, GainNode>()
 var recordings = Map<(Instrument, Int), AudioBuffer>()
 var clock_offset = 0.0
 
-fn schedule(tone: Tone) {
+fn open_audio() -> AudioContext? {
   if @audio is none and window.supports("AudioContext") { @audio = AudioContext() }
-  context = @audio else return
+  @audio
+}
+
+fn schedule(tone: Tone) {
+  context = open_audio() else return
   if context.state != :running { wake(context) }
 
   source = AudioBufferSourceNode(context, buffer: recording(context, tone))

@@ -1,7 +1,7 @@
 // The piece that's being composed, and every change that can be made to it.
-import extra/undo { History }
 import router
 import storage
+import extra/undo { History }
 import widgets/toasts
 import ./album { Sample }
 import ./merges { Merge }
@@ -51,9 +51,13 @@ pub fn set_note(step: Size, note: Note) {
   if @tune.notes[step] != note { compose(@tune.with_note(step, note)) }
 }
 
-pub fn clear() { compose(Tune(@tune.families, List.filled(@shape.length, Note.rest))) }
+pub fn clear() {
+  compose(Tune(@tune.families, List.filled(@shape.length, Note.rest)))
+}
 
-pub fn invent() { compose(muse.invent(@tune.families, u32(Random.below(1 << 32)))) }
+pub fn invent() {
+  compose(muse.invent(@tune.families, u32(Random.below(1 << 32))))
+}
 
 pub fn open(take opened: Piece) {
   commit(opened)
