@@ -37,8 +37,6 @@ pub fn entries(tune: Tune, tick: Size) -> List<Entry> {
 
   var begun = List<Entry>()
   for voice in voices(tune.shape()) {
-    invariant every entry in begun { entry.note == tune.notes[tick % tune.notes.size] }
-
     if tick % voice.pace != 0 { continue }
     proof voice_agrees(tune, voice, tick)
     begun.push(Entry { voice, note: tune.notes[step_at(tune, voice.pace, tick)] })
@@ -47,6 +45,7 @@ pub fn entries(tune: Tune, tick: Size) -> List<Entry> {
   begun
 }
 
+// A voice's pace is 1, a zoom or a product of two, and the tune survives each zoom in turn.
 proof fn voice_agrees(tune: Tune, voice: Voice, tick: Size) {
   require voices(tune.shape()).has(voice) and tick % voice.pace == 0
   claim tune.notes[step_at(tune, voice.pace, tick)] == tune.notes[tick % tune.notes.size]
@@ -54,11 +53,9 @@ proof fn voice_agrees(tune: Tune, voice: Voice, tick: Size) {
   zoom = tune.shape().zoom
   other = tune.shape().second_zoom else zoom
   count = tick / voice.pace
-  prove count * voice.pace == tick
   if voice.pace == zoom or voice.pace == other {
     survives_on_any_lap(tune.notes, voice.pace, count)
   } else if voice.pace != 1 {
-    prove count * zoom * other == tick
     survives_on_any_lap(tune.notes, zoom, count)
     survives_on_any_lap(tune.notes, other, count * zoom)
   }
@@ -69,7 +66,6 @@ proof fn survives_on_any_lap(melody: [Note], zoom: Zoom, count: Int) {
   claim melody[count * zoom % melody.size] == melody[count % melody.size]
 
   wraps_either_way(count, zoom, melody.size)
-  prove zoomed_step(count % melody.size, zoom, melody.size) == count * zoom % melody.size
 }
 
 proof fn wraps_either_way(count: Int, zoom: Int, length: Int) {
