@@ -6,6 +6,7 @@ with test_tabs
 test "a click changes a step's whole family, and the zoomed row still agrees" {
   tab = open_tab("/")
   expect melody(tab) == first_melody
+  expect tab.texts(css(".margin span")).join(" ") == "step E′ D′ C′ A G E D C rest"
   click_cell(tab, 9, 2)
   click_cell(tab, 4, 0)
   expect melody(tab) == "C D G D – A G A E′ D – D – A – A"

@@ -44,6 +44,7 @@ fn linked(heads: [Size], zoom: Zoom) -> List<Size> {
   var merged: List<Size> = heads
   for step in 0..heads.size {
     invariant every done in 0..step { merged[zoomed_step(done, zoom, heads.size)] == merged[done] }
+
     // Each join is one that the zoom demands, so no melody that survives the zoom is ruled out.
     invariant every melody: List<Note> {
       if follows(melody, heads) and survives(melody, zoom) { follows(melody, merged) }

@@ -23,10 +23,13 @@ test "merging keeps the chosen notes, opens a second hole, and can be undone" {
   tab.click("Also every 5th note")
   tab.click("rest from steps 10 and 14")
   expect tab.texts(css("#after .marked")).join(" ") == "2 5 6 7 13 15"
+  expect tab.texts(css("#before .note-0")) == ["10", "14"]
+  expect tab.texts(css("#after .note-0")) == ["2", "6", "10", "14"]
   tab.click("Merge, changing 6 notes")
   merged = "C E – E C′ E – E E′ E – E C′ E – E"
   expect melody(tab) == merged
   expect tab.texts(css(".zoomed b")).join(" ") == "{merged} {merged}"
+  expect tab.texts(css(".zoomed small"))[16..].join(" ") == "0 5 10 15 4 9 14 3 8 13 2 7 12 1 6 11"
   expect tab.texts(css("#summary")) == ["16 steps in 5 families"]
   expect tab.count(css("[data-pace='3']")) == 1 and tab.count(css("[data-pace='5']")) == 1
   tab.click("Undo")

@@ -151,3 +151,16 @@ test "with two holes, a click goes through the one that was clicked" {
   card = tab.bounding_box(css("[data-pace='5'] > .paper"))
   expect card.x.is_near(frame.x, 50.0) and card.width.is_near(frame.width, 60.0)
 }
+
+test "with two holes, falling takes each in turn" {
+  tab = open_tab("/?tune=3x5-1535.major.600")
+  tab.set_frame_rate(4)
+  tab.click("Keep falling")
+
+  // A tick takes 100 ms, and by the end of a dive that has been divided by its zoom.
+  for zoom in [3.0, 5.0] {
+    wait(2400ms)
+    shortest = tones(:chimes).map(tone => tone.seconds).min() else 0.0
+    expect shortest.is_near(0.1 / zoom, 0.001)
+  }
+}

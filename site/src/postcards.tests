@@ -18,6 +18,8 @@ test "every card shows the melody, with taller houses for higher pitches and non
     expect heights(tab, pace) == [36, 64, 78, 64, 106, 92, 78, 92, 134, 64, 0, 64, 106, 92, 0, 92]
   }
 
+  // Step 8 of 16 begins at the middle of the card, and its wall is set in by 1.
+  expect tab.attribute(css("[data-pace='1'] > .street > .note-8 .wall"), "x") == "501"
   expect tab.texts(css("[data-pace='9'] > .greeting")) == ["Greetings from every 9th note"]
 }
 
