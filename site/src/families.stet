@@ -82,6 +82,11 @@ pub fn Families.are_linked(self, a: Size, b: Size) -> Bool { @heads[a] == @heads
 
 // The steps in the same family as `step`, in order, including itself.
 pub fn Families.relatives(self, step: Size) -> List<Size> {
+  require step < @heads.size
+  claim every other: Size {
+    result.has(other) == (other < @heads.size and @are_linked(step, other))
+  }
+
   @steps().filter(other => @are_linked(step, other))
 }
 

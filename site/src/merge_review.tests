@@ -65,3 +65,13 @@ test "changing either of two zooms shows its conflicts too" {
   tab.click(each("Every 5th note", "Also every 5th note"))
   expect tab.is_visible(role(:dialog)) and melody(tab) == first_melody
 }
+
+test "a conflict among eight notes offers them all, and the last can be kept" {
+  tab = open_tab("/?tune=9-31024568.major.280")
+  tab.click("Also every 2nd note")
+  expect tab.is_visible("1 conflict to settle")
+  expect tab.texts(css("dialog label b")) == ["E", "C", "rest", "D", "F", "G", "A", "C′"]
+  tab.click("C′ from step 7")
+  tab.click("Merge, changing 7 notes")
+  expect melody(tab) == "C′ C′ C′ C′ C′ C′ C′ C′"
+}

@@ -48,6 +48,9 @@ pub fn Merge.conflicts(self) -> List<Size> {
     @after.notes[step] == @before.notes[step] or result.has(@after.families.heads[step])
   }
 
+  // No conflict is counted twice.
+  claim every head in result { result.count_of(head) == 1 }
+
   var found = List<Size>()
   for step, head in @after.families.heads {
     if @before.notes[step] != @before.notes[head] and not found.has(head) { found.push(head) }
@@ -58,12 +61,46 @@ pub fn Merge.conflicts(self) -> List<Size> {
 
 // The different notes in a joined family, in the order in which they're first played.
 pub fn Merge.candidates(self, head: Size) -> List<Candidate> {
+  require head < @before.notes.size
+
+  // No note is merged away without being offered: each step of the family is listed under its note.
+  claim every step in 0..@before.notes.size {
+    if @after.families.are_linked(head, step) {
+      any offered in result {
+        offered.note == @before.notes[step] and offered.steps.has(step)
+      }
+    }
+  }
+
+  // Nothing else is offered, and no note is offered twice.
+  claim every offered in result { @all_have(head, offered.steps, offered.note) }
+  claim every later in 0..result.size {
+    every earlier in 0..later { result[earlier].note != result[later].note }
+  }
+
   var steps_by_note = Map<Note, List<Size>>()
-  for step in @after.families.relatives(head) {
-    steps_by_note.get_or_insert(@before.notes[step], []).push(step)
+  for step, note in @before.notes {
+    invariant every done in 0..step {
+      if @after.families.are_linked(head, done) {
+        steps_by_note.get(@before.notes[done]) is some(steps) and steps.has(done)
+      }
+    }
+
+    invariant every seen, steps in steps_by_note { @all_have(head, steps, seen) }
+
+    if @after.families.are_linked(head, step) { steps_by_note.get_or_insert(note, []).push(step) }
   }
 
   steps_by_note.map((note, steps) => Candidate { note, steps })
+}
+
+// Whether `steps` are one or more of the relatives of `head`, which all have `note` now.
+pub spec fn Merge.all_have(self, head: Size, steps: [Size], note: Note) -> Bool {
+  head < @before.notes.size and steps.size > 0 and every step in steps {
+    step < @before.notes.size
+      and @after.families.are_linked(head, step)
+      and @before.notes[step] == note
+  }
 }
 
 // Settles a conflict in favor of the note that `step` had, and leaves the other families alone.
