@@ -80,6 +80,11 @@ spec fn keeps_links(before: [Size], after: [Size]) -> Bool {
 
 pub fn Families.are_linked(self, a: Size, b: Size) -> Bool { @heads[a] == @heads[b] }
 
+// Whether no earlier step is in this one's family.
+pub spec fn Families.is_first(self, step: Int) -> Bool {
+  0 <= step < @heads.size and every earlier in 0..step { not @are_linked(earlier, step) }
+}
+
 // The steps in the same family as `step`, in order, including itself.
 pub fn Families.relatives(self, step: Size) -> List<Size> {
   require step < @heads.size

@@ -48,6 +48,15 @@ pub fn Tune.with_note(self, step: Size, note: Note) -> Tune {
 pub fn Tune.reshaped(self, shape: Shape) -> Tune {
   claim result.shape() == shape
 
+  // Each family takes the note that its first step had.
+  claim every first in 0..shape.length {
+    every step in 0..shape.length {
+      if result.families.is_first(first) and result.families.are_linked(first, step) {
+        result.notes[step] == @notes[first % @notes.size]
+      }
+    }
+  }
+
   // Nothing is lost if the melody already fits, as it does when a second zoom is taken away.
   claim if fits(@notes, shape) { result.notes == @notes }
 
@@ -65,4 +74,12 @@ pub proof fn links_are_forced(families: Families, melody: List<Note>, a: Size, b
   require melody.size == families.shape.length and a < melody.size and b < melody.size
   require families.are_linked(a, b) and melody[a] != melody[b]
   claim any zoom in families.shape.zooms() { zoomed(melody, zoom) != melody }
+}
+
+// Steps that aren't linked are free: one can be given any note while the other stays as it is.
+pub proof fn others_are_free(tune: Tune, a: Size, b: Size, note: Note) {
+  require a < tune.notes.size and b < tune.notes.size and not tune.families.are_linked(a, b)
+
+  spec edited = tune.with_note(a, note)
+  claim edited.notes[a] == note and edited.notes[b] == tune.notes[b]
 }
