@@ -3,11 +3,11 @@ import ./families { Families }
 test "a code reads back as the same tune" (shape: Shape, first: Note, others: List<Note>) {
   sketch = List.filled_by(shape.length, step => others.get(step) else first)
   tune = Tune(Families(shape), sketch)
-  if shape.second_zoom == shape.zoom {
-    expect decode(encode(tune)) is none
-  } else {
-    expect decode(encode(tune)) == tune
-  }
+  expect decode(encode(tune)) == tune
+}
+
+test "a code with two equal zooms is refused" (zoom: Zoom, length: Length) {
+  expect decode("{zoom}x{zoom}-{"1".repeat(length)}") is none
 }
 
 expect decode("3-1808")?.notes == [:pitch(0), :pitch(7), :rest, :pitch(7)]

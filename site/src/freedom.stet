@@ -6,6 +6,8 @@ pub data Survey { key length: Length, families: Size, is_roomy: Bool }
 
 // Every length, from the shortest to the longest.
 pub fn survey(zoom: Zoom, second_zoom: Zoom?) -> List<Survey> {
+  require second_zoom != zoom
+
   counts = List.filled_by(
     max_length - min_length + 1,
     index => Families(Shape { length: min_length + index, zoom, second_zoom }).count(),

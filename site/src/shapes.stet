@@ -10,7 +10,8 @@ pub type Length = Int where min_length <= it <= max_length
 // A zoom of 3 takes every third note.
 pub type Zoom = Int where min_zoom <= it <= max_zoom
 
-pub data Shape { length: Length, zoom: Zoom, second_zoom: Zoom? = none }
+// A code with two equal zooms is refused, so a piece that had them would be lost at a reload.
+pub data Shape { length: Length, zoom: Zoom, second_zoom: Zoom? = none } where second_zoom != zoom
 
 pub fn Shape.zooms(self) -> List<Zoom> {
   if @second_zoom is some(second) { [@zoom, second] } else { [@zoom] }

@@ -67,11 +67,14 @@ pub fn open(take opened: Piece) {
 pub fn set_length(length: Length) { reshape(Shape { ..@shape, length }, slider: :length) }
 
 pub fn set_zoom(zoom: Zoom) {
+  if zoom == @shape.second_zoom { return }
   wanted = Shape { ..@shape, zoom }
   if wanted.second_zoom is none { reshape(wanted) } else { propose_merge(wanted) }
 }
 
-pub fn set_second_zoom(second_zoom: Zoom?) { propose_merge(Shape { ..@shape, second_zoom }) }
+pub fn set_second_zoom(second_zoom: Zoom?) {
+  if second_zoom != @shape.zoom { propose_merge(Shape { ..@shape, second_zoom }) }
+}
 
 fn propose_merge(wanted: Shape) {
   if wanted == @shape { return }
