@@ -5,18 +5,47 @@ import ./shapes { Length, Shape, Zoom }
 import ./tunes { Tune }
 
 pub fn encode(tune: Tune) -> Text {
-  zooms = tune.shape().zooms().map(zoom => "{zoom}").join("x")
-  steps = tune.notes.map(note => "{note.number()}").join("")
-  "{zooms}-{steps}"
+  // A piece's code has full stops between its parts.
+  claim not result.bytes.has('.')
+
+  "{encode_shape(tune.shape())}-{encode_melody(tune.notes)}"
+}
+
+fn encode_shape(shape: Shape) -> Text {
+  claim not result.bytes.has('-') and not result.bytes.has('.')
+  claim decode_shape(result, shape.length) == shape
+
+  if shape.second_zoom is some(second) { "{shape.zoom}x{second}" } else { "{shape.zoom}" }
+}
+
+fn encode_melody(melody: [Note]) -> Text {
+  claim spells(result, melody)
+
+  var steps = ""
+  for note in melody { steps.push('0' + u8(note.number())) }
+  steps
+}
+
+spec fn spells(steps: [u8], melody: [Note]) -> Bool {
+  steps.size == melody.size
+    and every step in 0..melody.size { decode_note(steps[step]) == melody[step] }
 }
 
 // Gives none unless the text is a melody that contains itself.
 pub fn decode(code: Str) -> Tune? {
   (zooms, some(steps)) = code.cut('-') else return none
   shape = try decode_shape(zooms, try Length.of(steps.size))
+  Tune.checked(shape, try decode_melody(steps))
+}
+
+fn decode_melody(steps: [u8]) -> List<Note>? {
+  claim every written: List<Note> {
+    if spells(steps, written) { result == written }
+  }
+
   var melody = List<Note>()
-  for symbol in steps.bytes { melody.push(try decode_note(symbol)) }
-  Tune.checked(shape, melody)
+  for symbol in steps { melody.push(try decode_note(symbol)) }
+  melody
 }
 
 fn decode_note(symbol: u8) -> Note? {
@@ -30,4 +59,11 @@ fn decode_shape(zooms: Str, length: Length) -> Shape? {
   second = rest else return Shape { length, zoom }
   second_zoom = try Zoom.of(try second.to_int())
   if second_zoom == zoom { none } else { Shape { length, zoom, second_zoom } }
+}
+
+// No tune is lost or changed by being written down.
+pub proof fn reads_back(tune: Tune) {
+  claim decode(encode(tune)) is some(back)
+    and back.notes == tune.notes
+    and back.shape() == tune.shape()
 }

@@ -22,3 +22,14 @@ pub fn decode(code: Str) -> Piece? {
     tempo: try Tempo.of(try tempo.to_int()),
   }
 }
+
+// Whatever piece is saved or sent, the same one is read back.
+pub proof fn reads_back(piece: Piece) {
+  claim decode(piece.encode()) is some(back)
+    and back.tune.notes == piece.tune.notes
+    and back.tune.shape() == piece.tune.shape()
+    and back.scale == piece.scale
+    and back.tempo == piece.tempo
+
+  codes.reads_back(piece.tune)
+}

@@ -48,3 +48,33 @@ test "a damaged link is explained, and isn't opened" {
   expect tab.is_visible("That link doesn't hold a tune that contains itself.")
   expect melody(tab) == first_melody
 }
+
+test "two zooms survive a reload, and a merge that's still under review isn't saved" {
+  tab = open_tab("/")
+  tab.click("Also every 9th note")
+  tab.click("Also every 5th note")
+  expect tab.is_visible("2 conflicts to settle")
+  tab.reload()
+  expect melody(tab) == first_melody
+  expect tab.attribute("Also every 9th note", "aria-pressed") == "true"
+}
+
+test "of two tabs, the one that was changed last is kept" {
+  first = open_tab("/")
+  second = open_tab("/")
+  first.type("Length", "4")
+  second.click("Clear")
+  expect melody(first) == "C E G E"
+  click_cell(first, 0, 2)
+  second.reload()
+  expect melody(second) == "D E G E"
+}
+
+test "a Redo is saved too" {
+  tab = open_tab("/")
+  tab.type("Length", "4")
+  tab.click("Undo")
+  tab.click("Redo")
+  tab.reload()
+  expect melody(tab) == "C E G E"
+}
