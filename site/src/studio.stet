@@ -4,7 +4,7 @@ import storage
 import extra/undo { History }
 import widgets/toasts
 import ./album { Sample }
-import ./merges { Merge }
+import ./drafts { Draft }
 import ./muse
 import ./notes { Note }
 import ./pieces { Piece, Tempo }
@@ -17,17 +17,12 @@ type Slider = length | tempo
 
 live saved = storage.slot("piece", Text())
 
-pub var piece = pieces.decode(@saved.value) else Sample.harbor.piece()
+var draft = Draft(pieces.decode(@saved.value) else Sample.harbor.piece())
 var history = History<Piece>.new()
 var last_slider: Slider? = none
 
-// The tune as it was when its notes were last chosen. Each new shape is worked out from this one,
-// so passing through a length with few families doesn't flatten the melody for good.
-var original = @piece.tune
-
-// A second zoom whose conflicts are being shown. The piece doesn't change until it's accepted.
-pub var pending_merge: Merge? = none
-
+pub live piece = @draft.piece
+pub live pending_merge = @draft.pending_merge
 pub live tune = @piece.tune
 pub live shape = @tune.shape()
 pub live scale = @piece.scale
@@ -43,8 +38,7 @@ task open_link {
   }
 
   @history.record(@piece)
-  @piece = linked
-  start_from_here()
+  start_from(linked)
 }
 
 pub fn set_note(step: Size, note: Note) {
@@ -59,69 +53,50 @@ pub fn invent() {
   compose(muse.invent(@tune.families, u32(Random.below(1 << 32))))
 }
 
-pub fn open(take opened: Piece) {
-  commit(opened)
-  start_from_here()
-}
+pub fn open(take opened: Piece) { commit(Draft(opened)) }
 
-pub fn set_length(length: Length) { reshape(Shape { ..@shape, length }, slider: :length) }
+pub fn set_length(length: Length) { commit(@draft.with_length(length), slider: :length) }
 
-pub fn set_zoom(zoom: Zoom) {
-  if zoom == @shape.second_zoom { return }
-  wanted = Shape { ..@shape, zoom }
-  if wanted.second_zoom is none { reshape(wanted) } else { propose_merge(wanted) }
-}
+pub fn set_zoom(zoom: Zoom) { commit(@draft.with_zooms(zoom, @shape.second_zoom)) }
 
-pub fn set_second_zoom(second_zoom: Zoom?) {
-  if second_zoom != @shape.zoom { propose_merge(Shape { ..@shape, second_zoom }) }
-}
+pub fn set_second_zoom(second_zoom: Zoom?) { commit(@draft.with_zooms(@shape.zoom, second_zoom)) }
 
-fn propose_merge(wanted: Shape) {
-  if wanted == @shape { return }
-  merge = Merge(@tune, wanted)
-  if merge.conflicts().is_empty() { compose(merge.after) } else { @pending_merge = merge }
-}
+pub fn keep_note_of(step: Size) { commit(@draft.keeping(step)) }
 
-pub fn keep_note_of(step: Size) { @pending_merge = @pending_merge?.keeping(step) }
+pub fn accept_merge() { commit(@draft.merged()) }
 
-pub fn accept_merge() {
-  if @pending_merge.take() is some(merge) { compose(merge.after) }
-}
+pub fn cancel_merge() { commit(@draft.without_merge()) }
 
-pub fn cancel_merge() { @pending_merge = none }
+pub fn set_scale(chosen: Scale) { commit(@draft.with_scale(chosen)) }
 
-pub fn set_scale(chosen: Scale) { commit(Piece { ..@piece, scale: chosen }) }
-
-pub fn set_tempo(tempo: Tempo) { commit(Piece { ..@piece, tempo }, slider: :tempo) }
+pub fn set_tempo(tempo: Tempo) { commit(@draft.with_tempo(tempo), slider: :tempo) }
 
 pub fn go_back() {
-  if not @history.undo(edit @piece) { return }
-  start_from_here()
+  var restored = @piece
+  if not @history.undo(edit restored) { return }
+  start_from(restored)
   save()
 }
 
 pub fn go_forward() {
-  if not @history.redo(edit @piece) { return }
-  start_from_here()
+  var restored = @piece
+  if not @history.redo(edit restored) { return }
+  start_from(restored)
   save()
 }
 
-fn start_from_here() {
-  @original = @tune
+fn start_from(take shown: Piece) {
+  @draft = Draft(shown)
   @last_slider = none
 }
 
-fn compose(take composed: Tune) { open(Piece { ..@piece, tune: composed }) }
+fn compose(take composed: Tune) { commit(@draft.with_tune(composed)) }
 
-fn reshape(wanted: Shape, slider: Slider? = none) {
-  commit(Piece { ..@piece, tune: @original.reshaped(wanted) }, slider: slider)
-}
-
-fn commit(take changed: Piece, slider: Slider? = none) {
-  if changed == @piece { return }
-  if slider is none or slider != @last_slider { @history.record(@piece) }
+fn commit(take changed: Draft, slider: Slider? = none) {
+  previous = replace(edit @draft, changed)
+  if previous.piece == @piece { return }
+  if slider is none or slider != @last_slider { @history.record(previous.piece) }
   @last_slider = slider
-  @piece = changed
   save()
 }
 

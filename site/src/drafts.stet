@@ -1,0 +1,117 @@
+// A piece while it's being composed, and what a new length or zoom does to it.
+import ./merges { Merge }
+import ./pieces { Piece, Tempo }
+import ./scales { Scale }
+import ./shapes { Length, Shape, Zoom, fits }
+import ./tunes { Tune }
+
+pub type Draft {
+  pub readonly piece: Piece,
+  // The tune as it was when its notes were last chosen. Each new shape is worked out from this one,
+  // so passing through a length with few families doesn't flatten the melody for good.
+  pub readonly original: Tune,
+  // A second zoom whose conflicts are being shown. The piece doesn't change until it's accepted.
+  pub readonly pending_merge: Merge? = none,
+}
+  claim @piece.tune.notes == @original.reshaped(@piece.tune.shape()).notes
+  // A merge is always of the tune as it is now, so accepting it can't overwrite a later change.
+  claim if @pending_merge is some(merge) { merge.before == @piece.tune }
+
+pub fn Draft.new(take piece: Piece) -> Draft {
+  claim result.piece == piece and result.original == piece.tune and result.pending_merge is none
+
+  Draft { original: piece.tune, piece }
+}
+
+pub fn Draft.shape(self) -> Shape { @piece.tune.shape() }
+
+pub fn Draft.with_tune(self, take tune: Tune) -> Draft { Draft(Piece { ..@piece, tune }) }
+
+pub fn Draft.with_scale(self, scale: Scale) -> Draft {
+  Draft { ..self, piece: Piece { ..@piece, scale } }
+}
+
+pub fn Draft.with_tempo(self, tempo: Tempo) -> Draft {
+  Draft { ..self, piece: Piece { ..@piece, tempo } }
+}
+
+pub fn Draft.with_length(self, length: Length) -> Draft {
+  claim @is_refitted_in(result, Shape { ..@shape(), length })
+
+  @refitted(Shape { ..@shape(), length })
+}
+
+pub fn Draft.with_zooms(self, zoom: Zoom, second_zoom: Zoom?) -> Draft {
+  claim if second_zoom == zoom {
+    result == self
+  } else if second_zoom is none and @shape().second_zoom is none {
+    @is_refitted_in(result, Shape { ..@shape(), zoom, second_zoom })
+  } else {
+    @is_proposed_in(result, Shape { ..@shape(), zoom, second_zoom })
+  }
+
+  // Adding, changing or dropping one of two zooms never costs a note by itself.
+  claim if second_zoom is not none or @shape().second_zoom is not none {
+    result.piece.tune.notes == @piece.tune.notes
+  }
+
+  if second_zoom == zoom { return self }
+  wanted = Shape { ..@shape(), zoom, second_zoom }
+  if second_zoom is none and @shape().second_zoom is none { return @refitted(wanted) }
+  if wanted == @shape() { return @without_merge() }
+  merge = Merge(@piece.tune, wanted)
+  if merge.conflicts().is_empty() { return @with_tune(merge.after) }
+  Draft { ..self, pending_merge: merge }
+}
+
+fn Draft.refitted(self, shape: Shape) -> Draft {
+  Draft { piece: Piece { ..@piece, tune: @original.reshaped(shape) }, original: @original }
+}
+
+// Whether `next` has the original in another shape, and still remembers it.
+pub spec fn Draft.is_refitted_in(self, next: Draft, shape: Shape) -> Bool {
+  next.shape() == shape and next.original == @original
+}
+
+// Whether `next` has the shape already if the melody fits it, and otherwise has it under review.
+pub spec fn Draft.is_proposed_in(self, next: Draft, shape: Shape) -> Bool {
+  if fits(@piece.tune.notes, shape) {
+    next.shape() == shape and next.pending_merge is none
+  } else {
+    next.piece == @piece and next.pending_merge is some(merge) and merge.after.shape() == shape
+  }
+}
+
+pub fn Draft.keeping(self, step: Size) -> Draft {
+  require step < @piece.tune.notes.size
+  claim result.piece == @piece and result.original == @original
+
+  Draft { ..self, pending_merge: @pending_merge?.keeping(step) }
+}
+
+pub fn Draft.without_merge(self) -> Draft {
+  claim result.piece == @piece and result.original == @original and result.pending_merge is none
+
+  Draft { ..self, pending_merge: none }
+}
+
+pub fn Draft.merged(self) -> Draft {
+  claim result.piece == Piece { ..@piece, tune: @pending_merge?.after else @piece.tune }
+  claim result.pending_merge is none
+
+  // The composer loses no note of their piece, unless it was listed in a conflict.
+  claim every step in 0..@piece.tune.notes.size {
+    result.piece.tune.notes[step] == @piece.tune.notes[step]
+      or @pending_merge is some(merge) and merge.conflicts().has(merge.after.families.heads[step])
+  }
+
+  if @pending_merge is some(merge) { @with_tune(merge.after) } else { self }
+}
+
+// A length that's only passed through leaves no mark, and sliding back brings back the melody.
+pub proof fn sliding_loses_nothing(draft: Draft, passed: Length, chosen: Length) {
+  claim draft.with_length(passed).with_length(chosen).piece.tune.notes
+    == draft.with_length(chosen).piece.tune.notes
+  claim draft.with_length(passed).with_length(draft.shape().length).piece.tune.notes
+    == draft.piece.tune.notes
+}
