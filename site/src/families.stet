@@ -96,9 +96,18 @@ pub fn Families.relatives(self, step: Size) -> List<Size> {
 }
 
 // The head of each family, in order.
-pub fn Families.all(self) -> List<Size> { @steps().filter(step => @heads[step] == step) }
+pub fn Families.all(self) -> List<Size> {
+  claim every step: Size { result.has(step) == @is_first(step) }
+  claim every index in 1..result.size { result[index - 1] < result[index] }
+
+  @steps().filter(step => @heads[step] == step)
+}
 
 // How many notes the composer is free to choose.
-pub fn Families.count(self) -> Size { @all().size }
+pub fn Families.count(self) -> Size {
+  claim result == range_list(0, @shape.length).count(step => @is_first(step))
+
+  @all().size
+}
 
 pub fn Families.steps(self) -> List<Size> { List.filled_by(@heads.size, step => step) }

@@ -7,6 +7,23 @@ pub data Survey { key length: Length, families: Size, is_roomy: Bool }
 // Every length, from the shortest to the longest.
 pub fn survey(zoom: Zoom, second_zoom: Zoom?) -> List<Survey> {
   require second_zoom != zoom
+  claim result.size == max_length - min_length + 1
+  claim every index, bar in result { bar.length == min_length + index }
+  claim every bar in result {
+    bar.families == Families(Shape { length: bar.length, zoom, second_zoom }).count()
+  }
+
+  // The stars are just where the chart's legend says they are.
+  claim every bar in result {
+    bar.is_roomy == (is_freest(bar, result) or beats_all_shorter(bar, result))
+  }
+
+  // A star never sends the composer to a longer loop for less freedom.
+  claim every bar in result {
+    every other in result {
+      if bar.is_roomy and other.families > bar.families { other.length > bar.length }
+    }
+  }
 
   counts = List.filled_by(
     max_length - min_length + 1,
@@ -20,6 +37,16 @@ pub fn survey(zoom: Zoom, second_zoom: Zoom?) -> List<Survey> {
   })
 }
 
+pub spec fn is_freest(bar: Survey, chart: [Survey]) -> Bool {
+  not any other in chart { other.families > bar.families }
+}
+
+pub spec fn beats_all_shorter(bar: Survey, chart: [Survey]) -> Bool {
+  bar.length > min_length and every other in chart {
+    if other.length < bar.length { other.families < bar.families }
+  }
+}
+
 // A length stands out if it beats every shorter one, or if no length at all beats it. The shortest
 // has none to beat, and would otherwise be recommended even with a single family.
 fn stands_out(counts: [Size], index: Size) -> Bool {
@@ -29,6 +56,13 @@ fn stands_out(counts: [Size], index: Size) -> Bool {
 
 // The lengths that have the most families of all.
 pub fn freest(surveys: [Survey]) -> List<Survey> {
+  claim every bar: Survey {
+    result.has(bar) == (surveys.has(bar) and is_freest(bar, surveys))
+  }
+
+  claim result.is_empty() == surveys.is_empty()
+
+  prove if surveys.max_by(bar => bar.families) is some(tallest) { is_freest(tallest, surveys) }
   surveys.filter(one => surveys.all(other => other.families <= one.families))
 }
 

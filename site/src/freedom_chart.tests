@@ -15,6 +15,15 @@ test "the chart counts the families at every length, and stars the roomiest" {
   expect tab.bounding_box(css("#length-52 .bar")).height == 120.0
 }
 
+test "the chart follows the zoom" {
+  tab = open_tab("/")
+  tab.click("Every 2nd note")
+  expect tab.texts(css(".roomy .length")) == ["5", "7", "15", "21", "31", "45", "63"]
+  expect tab.texts(css(".roomy .count")) == ["2", "3", "5", "6", "7", "8", "13"]
+  expect tab.texts(css("#freest strong")) == ["63 steps"]
+  expect tab.count(css(".roomy .star")) == 7 and tab.count(css(".chart .star")) == 7
+}
+
 test "the chart allows for a second zoom, and names every length in a tie" {
   tab = open_tab("/")
   tab.click("Also every 5th note")
