@@ -82,7 +82,7 @@ pub fn Families.are_linked(self, a: Size, b: Size) -> Bool { @heads[a] == @heads
 
 // Whether no earlier step is in this one's family.
 pub spec fn Families.is_first(self, step: Int) -> Bool {
-  0 <= step < @heads.size and every earlier in 0..step { not @are_linked(earlier, step) }
+  0 <= step < @heads.size and every earlier in 0..step { @heads[earlier] != @heads[step] }
 }
 
 // The steps in the same family as `step`, in order, including itself.

@@ -49,13 +49,36 @@ fn Dive.speed(self, tick: F64) -> F64 {
 }
 
 pub fn Playhead.cues(self, tune: Tune) -> List<Cue> {
+  // Nothing in the score is left out.
+  claim every entry in score.entries(tune, @tick) {
+    any cue in result {
+      cue.instrument == entry.voice.instrument and cue.note == entry.note
+    }
+  }
+
+  // The copies stay in unison while diving through one of the tune's own holes.
+  claim if @dive is none or @dive is some(dive) and tune.shape().zooms().has(dive.zoom) {
+    every cue in result { cue.note == tune.notes[@tick % tune.notes.size] }
+  }
+
   progress = @progress(0.0)
   front = @cues_behind(tune, 1, 1.0 - progress)
-  if @dive is some(dive) { front + @cues_behind(tune, dive.zoom, progress) } else { front }
+  dive = @dive else return front
+  prove if tune.shape().zooms().has(dive.zoom) and @tick % dive.zoom == 0 {
+    tune.notes[@tick / dive.zoom % tune.notes.size] == tune.notes[@tick % tune.notes.size]
+  } by {
+    score.survives_on_any_lap(tune.notes, dive.zoom, @tick / dive.zoom)
+  }
+
+  front + @cues_behind(tune, dive.zoom, progress)
 }
 
 // What the voices would play if the card at this pace were the front one.
 fn Playhead.cues_behind(self, tune: Tune, pace: Size, volume: F64) -> List<Cue> {
+  claim every cue in result {
+    @tick % pace == 0 and cue.note == tune.notes[@tick / pace % tune.notes.size]
+  }
+
   if @tick % pace != 0 { return [] }
   score.entries(tune, @tick / pace).map(entry => Cue {
     instrument: entry.voice.instrument,

@@ -30,3 +30,22 @@ test "in a dive the voices stay in unison, and each fades in as much as it fades
     playhead.advance()
   }
 }
+
+test "in a dive every voice hands over to its twin on the next card" {
+  tune = tune_of("3x5-12324232")
+  zoom: Zoom = each(3, 5)
+  var playhead = Playhead {}
+  playhead.begin_dive(zoom)
+  cues = playhead.cues(tune)
+  expect cues.map(cue => cue.instrument) == Instrument.all[..] + Instrument.all
+  expect cues.map(cue => cue.volume) == [1.0, 1.0, 1.0, 1.0, 0.0, 0.0, 0.0, 0.0]
+
+  // A note lasts until its copy's next one, however much the ticks speed up meanwhile.
+  var beats = 0.0
+  for _ in 0..3 * zoom {
+    beats += playhead.beats(1)
+    playhead.advance()
+  }
+
+  expect cues[5].instrument == :harp and cues[5].beats.is_near(beats, 0.000001)
+}

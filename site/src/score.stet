@@ -15,6 +15,23 @@ pub data Entry { voice: Voice, note: Note }
 // The copies that are heard, from the fastest to the slowest: the tune, what's seen through each
 // hole, and what's seen through two holes.
 pub fn voices(shape: Shape) -> List<Voice> {
+  claim any voice in result { voice.pace == 1 }
+  claim every zoom in shape.zooms() {
+    any voice in result { voice.pace == zoom }
+  }
+
+  claim any voice in result {
+    voice.pace == shape.zoom * (shape.second_zoom else shape.zoom)
+  }
+
+  // Each has its own speed and its own instrument, so muting one never silences another.
+  claim every later in 0..result.size {
+    every earlier in 0..later {
+      result[earlier].pace < result[later].pace
+        and result[earlier].instrument != result[later].instrument
+    }
+  }
+
   other = shape.second_zoom else shape.zoom
   var band: List<Voice> = [
     Voice { instrument: :chimes, pace: 1 },
@@ -32,6 +49,10 @@ pub fn voices(shape: Shape) -> List<Voice> {
 pub fn step_at(tune: Tune, pace: Pace, tick: Size) -> Size { tick / pace % tune.notes.size }
 
 pub fn entries(tune: Tune, tick: Size) -> List<Entry> {
+  // Every copy that's due begins one note, and no other does.
+  claim result.map(entry => entry.voice)
+    == voices(tune.shape()).filter(voice => tick % voice.pace == 0)
+
   // Whenever a slow copy begins a note or a rest, the fast one is beginning the same.
   claim every entry in result { entry.note == tune.notes[tick % tune.notes.size] }
 
@@ -43,6 +64,14 @@ pub fn entries(tune: Tune, tick: Size) -> List<Entry> {
   }
 
   begun
+}
+
+// Every copy plays the whole tune, lap after lap, at its own pace.
+pub proof fn plays_every_note(tune: Tune, voice: Voice, count: Size, tick: Size) {
+  require voices(tune.shape()).has(voice) and tick == count * voice.pace
+  claim entries(tune, tick).has(Entry { voice, note: tune.notes[count % tune.notes.size] })
+
+  voice_agrees(tune, voice, tick)
 }
 
 // A voice's pace is 1, a zoom or a product of two, and the tune survives each zoom in turn.
@@ -61,7 +90,7 @@ proof fn voice_agrees(tune: Tune, voice: Voice, tick: Size) {
   }
 }
 
-proof fn survives_on_any_lap(melody: [Note], zoom: Zoom, count: Int) {
+pub proof fn survives_on_any_lap(melody: [Note], zoom: Zoom, count: Int) {
   require melody.size > 0 and count >= 0 and survives(melody, zoom)
   claim melody[count * zoom % melody.size] == melody[count % melody.size]
 
