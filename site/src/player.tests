@@ -39,6 +39,54 @@ test "three copies play the same tune in time with each other, and keep its rest
   }
 }
 
+// An instrument's tones in its first `ticks`, each as its pitch, its first tick and its length. At
+// a tempo of 600, a tick is a tenth of a second.
+fn played(instrument: Instrument, ticks: Int) -> List<(Int, Int, Int)> {
+  beginning = tones(:chimes)[0].start
+  tones(instrument)
+    .filter(tone => tone.volume == 1.0)
+    .map(tone => (tone.semitones, in_ticks(tone.start - beginning), in_ticks(tone.seconds)))
+    .filter(((_, start, _)) => start < ticks)
+}
+
+fn in_ticks(seconds: F64) -> Int {
+  ticks = (seconds * 10.0).round()
+  expect ticks.is_near(seconds * 10.0, 0.001)
+  ticks.to_int_clamped()
+}
+
+test "with two zooms, all four copies are heard, however the second zoom came" {
+  openings: List<(Text, List<Text>)> = [
+    ("3x5-13035303", ["Play"]),
+    ("5-13035303", ["Also every 3rd note", "Play"]),
+    ("3-13035808", ["Also every 5th note", "Merge, changing 2 notes", "Play"]),
+  ]
+  (code, clicks) = openings[each(0..openings.size)]
+  tab = open_tab("/?tune={code}.major.600")
+  for button in clicks { tab.click(button) }
+  wait(12s)
+  notes = [(0, 0), (4, 1), (4, 3), (7, 4), (4, 5), (4, 7)]
+  for (instrument, pace) in [
+    (Instrument.chimes, 1),
+    (Instrument.harp, 3),
+    (Instrument.reed, 5),
+    (Instrument.bass, 15),
+  ] {
+    expect played(instrument, 8 * pace) == notes.map(((pitch, step)) => (pitch, step * pace, pace))
+  }
+}
+
+test "the second zoom's copy can be heard alone, and stops when that zoom is turned off" {
+  tab = open_tab("/?tune=3x5-1353.major.600")
+  for voice in ["Chimes full speed", "Harp 1/3 speed", "Bass 1/15 speed"] { tab.click(voice) }
+  expect tab.is_checked("Reed 1/5 speed") and not tab.is_checked("Harp 1/3 speed")
+  tab.click("Play")
+  wait(1800ms)
+  tab.click("Off")
+  wait(2s)
+  expect pitches(:reed) == [0, 4, 7, 4] and Speaker.play.calls.size == 4
+}
+
 test "Stop silences everything, and Play starts again from the top" {
   tab = open_tab("/")
   tab.click("Play")
@@ -98,6 +146,17 @@ test "a merge can be heard before it's accepted" {
   tab.click("Hear the result")
   wait(1200ms)
   expect pitches(:chimes) == [0, 9, 7, 9, 12, 9] and pitches(:reed) == [0, 9]
+}
+
+test "once a merge is canceled, it's the old tune that plays on" {
+  tab = open_tab("/")
+  tab.click("Also every 5th note")
+  tab.click("A from steps 5, 7, 13 and 15")
+  tab.click("Hear the result")
+  wait(500ms)
+  tab.click("Cancel")
+  wait(700ms)
+  expect pitches(:chimes) == [0, 9, 7, 4, 12, 9] and pitches(:reed) == [0]
 }
 
 fn front_sky(tab: BrowserTab) -> Int? {
