@@ -1,5 +1,5 @@
 import test_tabs { BrowserTab, css, open_tab, wait }
-import ./page_helpers { click_cell }
+import ./page_helpers { click_cell, melody }
 
 data FakeSpeaker {}
 
@@ -107,6 +107,29 @@ test "a slow copy can be heard alone, in the chosen scale" {
   tab.click("Play")
   wait(1500ms)
   expect pitches(:harp) == [0, 3, 5] and Speaker.play.calls.size == 3
+}
+
+// The scales as a musician knows them: by their notes, and by the semitones from each to the next.
+const known_scales: List<(Text, Text, List<Int>)> = [
+  ("Pentatonic", "C D E G A C′ D′ E′", [2, 2, 3, 2, 3, 2, 2]),
+  ("Major", "C D E F G A B C′", [2, 2, 1, 2, 2, 2, 1]),
+  ("Minor", "C D E♭ F G A♭ B♭ C′", [2, 1, 2, 2, 1, 2, 2]),
+  ("Dorian", "C D E♭ F G A B♭ C′", [2, 1, 2, 2, 2, 1, 2]),
+  ("Hirajōshi", "C D E♭ G A♭ C′ D′ E♭′", [2, 1, 4, 1, 4, 2, 1]),
+  ("Hijaz", "C D♭ E F G A♭ B♭ C′", [1, 3, 1, 2, 1, 2, 2]),
+]
+
+test "every scale on offer has the right names, and sounds the right intervals" {
+  (title, names, intervals) = known_scales[each(0..known_scales.size)]
+  tab = open_tab("/?tune=9-12345678.major.600")
+  expect tab.count(css("option")) == known_scales.size
+  tab.type("Scale", title)
+  expect melody(tab) == names
+  tab.click("Play")
+  wait(1s)
+  sounded = pitches(:chimes)
+  expect sounded[0] == 0
+  expect List.filled_by(7, step => sounded[step + 1] - sounded[step]) == intervals
 }
 
 test "muting a copy cuts off the long note that it's holding, and it can join in again" {
