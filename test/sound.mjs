@@ -1,0 +1,129 @@
+#!/usr/bin/env node
+// Listens to the built page. The tests in player.tests stop at the Speaker port, and these go on to
+// the samples that Web Audio renders.
+import assert from "node:assert/strict"
+import { readFile } from "node:fs/promises"
+import { after, test } from "node:test"
+import { openSite } from "./support/chromium.mjs"
+
+const recorder = await readFile(new URL("support/recorder.js", import.meta.url), "utf8")
+const site = await openSite(process.env.SITE, recorder)
+after(() => site.close())
+
+const piece = "3x5-13035303.major.200"
+const melody = ["C", "E", "rest", "E", "G", "E", "rest", "E"]
+const tickSeconds = 0.3
+const copies = [
+  { name: "Chimes", pace: 1, lowestHertz: 523.25 },
+  { name: "Harp", pace: 3, lowestHertz: 261.63 },
+  { name: "Reed", pace: 5, lowestHertz: 261.63 },
+  { name: "Bass", pace: 15, lowestHertz: 130.81 },
+]
+const [chimes, harp, reed, bass] = copies
+const letters = ["C", "D♭", "D", "E♭", "E", "F", "G♭", "G", "A♭", "A", "B♭", "B"]
+
+// A note peaks above this, and the echo that's left in a rest stays below it.
+const audible = 0.03
+
+class Sound {
+  constructor(samples, rate) { Object.assign(this, { samples, rate }) }
+
+  part(from, seconds = Infinity) {
+    const samples = this.samples.subarray(from * this.rate, (from + seconds) * this.rate)
+    assert(samples.length > 0, `the recording ends before ${from} s`)
+    return new Sound(samples, this.rate)
+  }
+
+  peak() { return this.samples.reduce((most, sample) => Math.max(most, Math.abs(sample)), 0) }
+
+  // When the first note begins, in seconds.
+  onset() {
+    const index = this.samples.findIndex(sample => Math.abs(sample) > audible)
+    assert(index >= 0, "there's nothing to hear")
+    return index / this.rate
+  }
+
+  strength(hertz) {
+    let sine = 0, cosine = 0
+    this.samples.forEach((sample, index) => {
+      const angle = 2 * Math.PI * hertz * index / this.rate
+      sine += sample * Math.sin(angle)
+      cosine += sample * Math.cos(angle)
+    })
+
+    return 2 * Math.hypot(sine, cosine) / this.samples.length
+  }
+
+  // The strongest pitch in the copy's own octave, a little after `start`.
+  noteAt(start, copy) {
+    const held = this.part(start + 0.1, 0.15)
+    const strengths = letters.map((_, index) => held.strength(copy.lowestHertz * 2 ** (index / 12)))
+    const strongest = Math.max(...strengths)
+    return strongest > audible ? letters[strengths.indexOf(strongest)] : "rest"
+  }
+}
+
+// Opens a piece, takes the steps, and returns what each ear heard.
+async function record(code, steps) {
+  await site.visit(`/?tune=${code}`)
+  const { rate, ears } = await site.evaluate(`record(${JSON.stringify(steps)})`)
+  const bytes = ears.map(base64 => new Uint8Array(Buffer.from(base64, "base64")))
+  return bytes.map(({ buffer }) => new Sound(new Float32Array(buffer), rate))
+}
+
+function playOnly(...wanted) {
+  const muted = copies.filter(copy => !wanted.includes(copy))
+  return [...muted.map(copy => ({ click: copy.name })), { click: "Play" }]
+}
+
+for (const copy of copies) {
+  test(`${copy.name}: both ears hear the whole tune at 1/${copy.pace} speed`, async () => {
+    const seconds = copy.pace * tickSeconds
+    const ears = await record(piece, [...playOnly(copy), { wait: melody.length * seconds + 0.2 }])
+    for (const ear of ears) {
+      const heard = melody.map((_, step) => ear.noteAt(ear.onset() + step * seconds, copy))
+      assert.deepEqual(heard, melody)
+    }
+  })
+}
+
+test("the rhythm is even, though the audio clock moves in jumps", async () => {
+  const [sound] = await record("3x5-1010.major.200", [...playOnly(chimes), { wait: 5 }])
+  for (let tick = 2; tick < 16; tick += 2) {
+    const lateness = sound.part(tick * tickSeconds).onset() - sound.onset()
+    assert(Math.abs(lateness) < 0.002, `tick ${tick} is ${lateness} s late`)
+  }
+})
+
+test("muting a copy cuts off its note, and leaves the others playing", async () => {
+  const steps = [...playOnly(reed, bass), { wait: 0.6 }, { click: "Bass" }, { wait: 1 }]
+  const [sound] = await record(piece, steps)
+  assert.deepEqual([sound.noteAt(0.2, bass), sound.noteAt(1, bass)], ["C", "rest"])
+  assert.equal(sound.noteAt(1, reed), "C")
+})
+
+test("Stop leaves silence, and Play is heard again after it", async () => {
+  const play = [{ click: "Play" }, { wait: 0.5 }]
+  const [sound] = await record(piece, [...play, { click: "Stop" }, { wait: 2 }, ...play])
+  assert(sound.part(2, 0.5).peak() < 0.0001)
+  for (const copy of copies) assert.equal(sound.noteAt(2.65, copy), "C")
+})
+
+test("a note that's written is heard, even before Play has been pressed", async () => {
+  const [sound] = await record(piece, [{ css: "#step-0 .note-6" }, { wait: 0.5 }])
+  assert.equal(sound.noteAt(0, harp), "A")
+})
+
+test("the sound comes back after the device has suspended it", async () => {
+  const steps = [...playOnly(chimes), { wait: 1 }, { suspend: true }, { wait: 3 }]
+  const [sound] = await record(piece, steps)
+  assert(sound.part(3).peak() > audible)
+})
+
+for (const button of ["Play", "Keep falling"]) {
+  test(`${button}: four copies of one repeated note don't clip`, async () => {
+    for (const ear of await record("2x3-3333.major.600", [{ click: button }, { wait: 5 }])) {
+      assert(0.3 < ear.peak() && ear.peak() < 1, `the peak is ${ear.peak()}`)
+    }
+  })
+}
