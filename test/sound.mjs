@@ -95,6 +95,14 @@ test("the rhythm is even, though the audio clock moves in jumps", async () => {
   }
 })
 
+test("after a stall the tune goes on from where it was, and doesn't rush", async () => {
+  const steps = [...playOnly(chimes), { wait: 0.8 }, { wait: 1.5, isStalled: true }, { wait: 2 }]
+  const [sound] = await record(piece, steps)
+  const later = sound.part(2)
+  const heard = [0, 1, 2, 3].map(tick => later.noteAt(later.onset() + tick * tickSeconds, chimes))
+  assert.deepEqual(heard, melody.slice(3, 7))
+})
+
 test("muting a copy cuts off its note, and leaves the others playing", async () => {
   const steps = [...playOnly(reed, bass), { wait: 0.6 }, { click: "Bass" }, { wait: 1 }]
   const [sound] = await record(piece, steps)

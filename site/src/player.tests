@@ -201,6 +201,30 @@ test "stepping through brings the next card to the front, and the same tune at t
   expect landed.all(tone => tone.seconds == 0.2)
 }
 
+test "in a dive the front card's copy fades out as the next card's fades in" {
+  tab = open_tab("/?tune=3-1232.major.600")
+  tab.set_frame_rate(4)
+  tab.click("Step through")
+  wait(3s)
+
+  // The dive takes 36 ticks, and has doubled the speed by tick 18, when both cards begin a note.
+  (front, behind) = (tones(:chimes)[24], tones(:chimes)[25])
+  expect front.start == behind.start
+  expect front.volume.is_near(0.37, 0.01) and behind.volume.is_near(0.63, 0.01)
+}
+
+test "in a dive the camera moves between notes too" {
+  tab = open_tab("/?tune=3-1232.major.100")
+  tab.click("Step through")
+  var views = Set<Text?>()
+  for _ in 0..3 {
+    wait(200ms)  // The first note lasts 600 ms.
+    views.add(tab.attribute(css(".camera"), "transform"))
+  }
+
+  expect views.size == 3
+}
+
 test "a dive that's interrupted by Stop or a new zoom leaves the front card in place" {
   tab = open_tab("/")
   tab.click("Step through")

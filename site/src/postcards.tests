@@ -38,3 +38,12 @@ test "balloons and the grid show where each copy has got to, until it's muted or
   wait(1s)
   expect tab.count(css(".balloon, .heard")) == 0
 }
+
+test "the second zoom's card shows the melody too, and has its own balloon" {
+  tab = open_tab("/?tune=3x5-13035303.major.280")
+  for pace in [1, 3, 5] { expect heights(tab, pace) == [36, 64, 0, 64, 92, 64, 0, 64] }
+  tab.click("Play")
+  wait(3s)  // This is during tick 13.
+  expect tab.attribute(css("[data-pace='3'] > .balloon"), "data-step") == "4"
+  expect tab.attribute(css("[data-pace='5'] > .balloon"), "data-step") == "2"
+}

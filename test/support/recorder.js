@@ -46,6 +46,9 @@
     pageMs += 1
     if (state === "running") played += rate / 1000
     if (played >= rendered + blockSize) await renderBlock()
+  }
+
+  async function runTimers() {
     for (const [id, timer] of [...timers]) {
       if (timer.due > pageMs || !timers.delete(id)) continue
       timer.run()
@@ -55,7 +58,10 @@
 
   async function take(step) {
     if (step.wait) {
-      for (let ms = 0; ms < step.wait * 1000; ms++) await passMillisecond()
+      for (let ms = 0; ms < step.wait * 1000; ms++) {
+        await passMillisecond()
+        if (!step.isStalled) await runTimers()
+      }
     } else if (step.suspend) {
       state = "suspended"
     } else {
