@@ -29,6 +29,15 @@ test "a shortcut can't change the tune behind a merge that's under review" {
   expect melody(tab) == first_melody
 }
 
+test "the key for Undo does nothing while a merge is under review" {
+  tab = open_tab("/")
+  tab.type("Length", "8")
+  tab.click("Also every 5th note")
+  tab.press("ctrl+z")
+  tab.click("Merge, changing 2 notes")
+  expect melody(tab) == "C E G E C′ E G E"
+}
+
 test "the longest loop fits a phone" {
   tab = open_tab("/")
   tab.resize(360, 740)

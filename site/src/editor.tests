@@ -26,6 +26,13 @@ test "pointing at a step shows its family and the links in it" {
   expect tab.count(css(".links .featured")) == 0
 }
 
+test "a second zoom draws its own links, and a large family is counted" {
+  tab = open_tab("/?tune=3x2-12222222222.major.280")
+  expect tab.texts(css("#family strong")) == ["Step 1 and 9 others"]
+  expect tab.count(css(".links path")) == 20 and tab.count(css(".links .second")) == 10
+  expect tab.count(css(".links .second[d^='M5.5 '][d$=' 10.5 1']")) == 1
+}
+
 test "the keyboard moves between steps and writes notes" {
   tab = open_tab("/")
   tab.press_in("Step 0", "down")
@@ -34,6 +41,13 @@ test "the keyboard moves between steps and writes notes" {
   expect tab.is_focused("Step 15")
   for key in ["8", "up", "9", "left", "up"] { tab.press(key) }
   expect melody(tab) == "– E G E C′ E′ G E′ E′ E C E C′ E′ C E′"
+}
+
+test "Delete writes a rest, and the browser's own shortcuts write nothing" {
+  tab = open_tab("/?tune=3-1232.major.280")
+  tab.press_in("Step 1", each("delete", "backspace"))
+  for key in ["ctrl+5", "alt+5", "meta+5"] { tab.press(key) }
+  expect melody(tab) == "C – E –"
 }
 
 test "an edit can be undone and redone, and a repeated click isn't a second edit" {

@@ -22,6 +22,7 @@ test "merging keeps the chosen notes, opens a second hole, and can be undone" {
   tab = open_tab("/")
   tab.click("Also every 5th note")
   tab.click("rest from steps 10 and 14")
+  expect tab.is_checked("rest from steps 10 and 14") and not tab.is_checked("G from steps 2 and 6")
   expect tab.texts(css("#after .marked")).join(" ") == "2 5 6 7 13 15"
   expect tab.texts(css("#before .note-0")) == ["10", "14"]
   expect tab.texts(css("#after .note-0")) == ["2", "6", "10", "14"]

@@ -33,6 +33,16 @@ test "a slide through several lengths is undone at once, and keeps the edit befo
   expect melody(tab) == edited
 }
 
+test "each slider's changes are undone apart, and so is a slide that follows an Undo" {
+  tab = open_tab("/")
+  tab.type("Length", "8")
+  for tempos in [["300", "400"], ["200", "100"]] {
+    for tempo in tempos { tab.type("Tempo", tempo) }
+    tab.click("Undo")
+    expect tab.value("Tempo") == "280" and tab.value("Length") == "8"
+  }
+}
+
 test "an edit that was undone doesn't come back with a new length" {
   tab = open_tab("/")
   click_cell(tab, 0, 8)

@@ -22,8 +22,11 @@ test "a copied link opens the same piece in another browser" {
   tab.type("Scale", "Dorian")
   tab.click("Copy a link")
   link = tab.copied() else panic("nothing was copied")
-  friend = open_tab("/?{link.cut('?').1 else ""}", browser: "friend")
-  expect melody(friend) == melody(tab)
+  (_, some(address)) = link.cut_text("://") else panic("the link doesn't name a site")
+  (_, some(path)) = address.cut('/') else panic("the link has no path")
+  expect path.starts_with("?tune=")
+  friend = open_tab("/{path}", browser: "friend")
+  expect melody(friend) == melody(tab) and friend.value("Scale") == tab.value("Scale")
 }
 
 test "looking at a link doesn't replace one's own piece" {
