@@ -7,10 +7,11 @@ of its sound.
 
 It's written in Stet. Stet's pages are experimental, and this one has only been tried in Chromium.
 
-    stet run --watch    # serves the page, and prints its address
-    stet test           # runs the tests, some of them in Chromium
-    stet prove          # proves the claims
-    stet release        # writes the site to site/dist
+    stet run --watch       # serves the page, and prints its address
+    stet test              # runs the tests, some of them in Chromium
+    stet test --scripts    # also listens to the built page
+    stet prove             # proves the claims
+    stet release           # writes the site to site/dist
 
 ## Using it
 
@@ -34,34 +35,52 @@ These are **proved**, for every length, zoom and melody that the page allows:
 | Rule | Where, in site/src |
 |-|-|
 | Taking every chosen step, wrapping around the loop, reproduces the melody exactly, rests included. With two zooms, both do. | tunes.stet |
-| Only steps that are forced to match are linked: any melody that gave two linked steps different notes would be changed by a zoom. | families.stet, tunes.stet |
+| Only steps that are forced to match are linked: any melody that gave two linked steps different notes would be changed by a zoom. Steps that aren't linked can differ. | families.stet, tunes.stet |
 | Editing a step changes its whole family, and no other step. | tunes.stet |
-| Notes from outside are accepted exactly when they contain themselves. | tunes.stet |
+| With a new length or a new lone zoom, each family takes the note that its first step had. Sliding through other lengths and back loses nothing. | tunes.stet, drafts.stet |
+| Adding, changing or dropping one of two zooms changes no note. If the melody doesn't fit, the piece stays as it is and a merge is put up for review. | drafts.stet |
 | A merge's conflicts are exactly the joined families whose notes differ. It changes no note outside them, and each keeps a note that it already had. | merges.stet |
-| Whenever the score has a slow copy begin a note or a rest, it's the one that the fast copy is on. | score.stet |
+| A conflict offers each of its notes once, with exactly the steps that have it. | merges.stet |
+| A merge under review is always of the tune as it is now, so it can't overwrite a later change. | drafts.stet |
+| The chart has every length, with its number of families. It stars exactly the freest lengths, and those above 4 that beat all shorter ones, and names all of the freest. | families.stet, freedom.stet |
+| The score has a copy at full speed, one for each zoom and one for two holes deep, each on its own instrument. Each plays every note of the tune, in order and at its own pace. | score.stet |
+| Whenever the score has a slow copy begin a note or a rest, it's the one that the fast copy is on. That also holds while stepping through one of the tune's holes. | score.stet, playheads.stet |
+| Notes from outside are accepted exactly when they contain themselves. | tunes.stet |
+| The code that's saved or shared reads back with the same notes, zooms, scale and tempo. | codes.stet, pieces.stet |
+| Every scale has eight pitches that rise from C, and no two scales are the same. | scales.stet |
 
-These are **only tested**:
+The proofs are about values, and stop where those are handed to the screen, the clock, the storage or
+the loudspeaker. They don't rule out a panic. So these are **only tested**:
 
-- That the controls call those rules with the right values, and that a second zoom changes nothing
-  until you merge.
-- What the postcards, the grid and the list of conflicts show, and the chart's counts and stars.
-- That each copy plays the whole tune on time, and all that happens while stepping through.
-- The instruments' tuning and loudness. The tests stop short of Web Audio's output.
-- Undo, saving, and reading and writing links.
+- That the controls call those rules with the right values.
+- What the postcards, the grid, the chart and the list of conflicts show, and that the note you pick
+  in a conflict is the one that's kept.
+- That the player sounds every copy in the score on time, and mutes just the ones that you untick.
+- The speed, the fades and the camera while stepping through.
+- That each scale has the intervals that go with its name, and the instruments' tuning and loudness.
+- That sound comes out. test/sound.mjs has Chromium render the built page's Web Audio, and checks
+  each copy's pitches and rests, the rhythm, muting, Stop and clipping. It renders offline on a clock
+  of its own, so it doesn't try a sound card or a browser's own rules on autoplay.
+- Undo, and getting a code into and out of the browser's storage and a link.
+
+One rule is **checked at run time:** the two zooms are never equal. The studio ignores such a choice,
+and any other code that made such a `Shape` would panic before it could be saved.
 
 ## Choices that the brief left open
 
 - With a new length, or a new lone zoom, each family takes the note that its first step had, without
   asking. That's worked out from the tune as you last edited it, so you can slide through a length
-  with one family and back, and lose nothing. An Undo or a reload starts afresh from what's showing.
+  with one family and back, and lose nothing. An Undo, a reload, or adding, changing or dropping one
+  of two zooms starts afresh from what's showing.
 - Changing either of two zooms shows its conflicts, just as adding the second does.
+- The review's dialog blocks other changes. If one did reach the tune, it would withdraw the merge.
 - The browser keeps one piece, the last that was changed in any tab. A link's piece replaces it only
   once you change that piece, and Undo leads back to yours until you reload.
 
 ## The code
 
-The rules are in files with no vars or views: those in the table, and shapes, freedom, playheads and
-instruments. studio.stet holds the piece, player.stet plays it, and speaker.stet talks to Web Audio.
+The rules are in files with no vars or views: those in the table, and shapes and instruments.
+studio.stet holds the piece and its history, player.stet plays it, and speaker.stet talks to Web Audio.
 Each part of the page has its own file, which app.stet puts together.
 
 It uses Stet's look, icons, dialog, menus, toasts, shortcuts, list keys and undo. It leaves out
