@@ -23,6 +23,14 @@ test "passing through a length with one family doesn't lose the melody" {
   expect melody(tab) == first_melody
 }
 
+test "an Undo or a look at a second zoom, partway through a slide, doesn't lose the melody" {
+  tab = open_tab("/")
+  tab.type("Length", "9")
+  for button in each(["Undo", "Redo"], ["Also every 5th note", "Off"]) { tab.click(button) }
+  tab.type("Length", "16")
+  expect melody(tab) == first_melody
+}
+
 test "a slide through several lengths is undone at once, and keeps the edit before it" {
   tab = open_tab("/")
   click_cell(tab, 15, 1)
