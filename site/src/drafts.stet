@@ -55,6 +55,11 @@ pub fn Draft.with_zooms(self, zoom: Zoom, second_zoom: Zoom?) -> Draft {
     result.piece.tune.notes == @piece.tune.notes
   }
 
+  // The original is remembered for as long as it leads to the notes that are showing.
+  claim if @original.reshaped(result.shape()).notes == result.piece.tune.notes {
+    result.original == @original
+  }
+
   if second_zoom == zoom { return self }
   wanted = Shape { ..@shape(), zoom, second_zoom }
   if second_zoom is none and @shape().second_zoom is none { return @refitted(wanted) }
