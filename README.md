@@ -70,8 +70,8 @@ and any other code that made such a `Shape` would panic before it could be saved
 
 - With a new length, or a new lone zoom, each family takes the note that its first step had, without
   asking. That's worked out from the tune as you last edited it, so you can slide through a length
-  with one family and back, and lose nothing. An Undo, a reload, or adding, changing or dropping one
-  of two zooms starts afresh from what's showing.
+  with one family and back, and lose nothing. A reload starts afresh from what's showing. So does
+  changing or dropping one of two zooms, if it would otherwise change a note.
 - Changing either of two zooms shows its conflicts, just as adding the second does.
 - The review's dialog blocks other changes. If one did reach the tune, it would withdraw the merge.
 - The browser keeps one piece, the last that was changed in any tab. A link's piece replaces it only

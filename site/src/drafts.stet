@@ -62,8 +62,9 @@ pub fn Draft.with_zooms(self, zoom: Zoom, second_zoom: Zoom?) -> Draft {
 
   if second_zoom == zoom { return self }
   wanted = Shape { ..@shape(), zoom, second_zoom }
-  if second_zoom is none and @shape().second_zoom is none { return @refitted(wanted) }
-  if wanted == @shape() { return @without_merge() }
+  refit = @refitted(wanted)
+  is_lone_zoom = second_zoom is none and @shape().second_zoom is none
+  if is_lone_zoom or refit.piece.tune.notes == @piece.tune.notes { return refit }
   merge = Merge(@piece.tune, wanted)
   if merge.conflicts().is_empty() { return @with_tune(merge.after) }
   Draft { ..self, pending_merge: merge }

@@ -18,8 +18,11 @@ type Slider = length | tempo
 live saved = storage.slot("piece", Text())
 
 var draft = Draft(pieces.decode(@saved.value) else Sample.harbor.piece())
-var history = History<Piece>.new()
+var history = History<Draft>.new()
 var last_slider: Slider? = none
+
+// Undo never leads back into a review.
+live settled = @draft.without_merge()
 
 pub live piece = @draft.piece
 pub live pending_merge = @draft.pending_merge
@@ -37,8 +40,8 @@ task open_link {
     return
   }
 
-  @history.record(@piece)
-  start_from(linked)
+  @history.record(@settled)
+  start_from(Draft(linked))
 }
 
 pub fn set_note(step: Size, note: Note) {
@@ -72,30 +75,30 @@ pub fn set_scale(chosen: Scale) { commit(@draft.with_scale(chosen)) }
 pub fn set_tempo(tempo: Tempo) { commit(@draft.with_tempo(tempo), slider: :tempo) }
 
 pub fn go_back() {
-  var restored = @piece
+  var restored = @settled
   if not @history.undo(edit restored) { return }
   start_from(restored)
   save()
 }
 
 pub fn go_forward() {
-  var restored = @piece
+  var restored = @settled
   if not @history.redo(edit restored) { return }
   start_from(restored)
   save()
 }
 
-fn start_from(take shown: Piece) {
-  @draft = Draft(shown)
+fn start_from(take shown: Draft) {
+  @draft = shown
   @last_slider = none
 }
 
 fn compose(take composed: Tune) { commit(@draft.with_tune(composed)) }
 
 fn commit(take changed: Draft, slider: Slider? = none) {
-  previous = replace(edit @draft, changed)
-  if previous.piece == @piece { return }
-  if slider is none or slider != @last_slider { @history.record(previous.piece) }
+  previous = replace(edit @draft, changed).without_merge()
+  if previous == @settled { return }
+  if slider is none or slider != @last_slider { @history.record(previous) }
   @last_slider = slider
   save()
 }

@@ -28,11 +28,16 @@ fn click_if_enabled(tab: BrowserTab, button: Str) {
 }
 
 test "after any detours, the first settings bring back the melody" (detours: Detours) {
-  set_time_limit(120s)
   tab = open_tab("/")
   for detour in detours { take_detour(tab, detour) }
   tab.type("Length", "16")
   tab.click("Every 3rd note")
   tab.type("Scale", "Pentatonic")
+  expect melody(tab) == first_melody
+}
+
+test "undoing a new tempo doesn't lose the melody behind a zoom with one family" {
+  tab = open_tab("/")
+  for detour in [Detour.zoom(2), :tempo, :undo, :zoom(3)] { take_detour(tab, detour) }
   expect melody(tab) == first_melody
 }
