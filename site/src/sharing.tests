@@ -81,3 +81,34 @@ test "a Redo is saved too" {
   tab.reload()
   expect melody(tab) == "C E G E"
 }
+
+test "a reload partway through a slide doesn't lose the melody" {
+  tab = open_tab("/")
+  tab.type("Length", "9")
+  tab.reload()
+  tab.type("Length", "16")
+  expect melody(tab) == first_melody
+}
+
+test "a tab that was left open doesn't wipe out what has been composed in another" {
+  forgotten = open_tab("/")
+  other = open_tab("/")
+  other.click("Surprise me")
+  composed = melody(other)
+  other.close()
+  forgotten.type("Tempo", "300")
+  forgotten.reload()
+  forgotten.press("ctrl+z")
+  expect melody(forgotten) == composed
+}
+
+test "slowing down a friend's piece doesn't wipe out one's own" {
+  tab = open_tab("/")
+  tab.click("Surprise me")
+  composed = melody(tab)
+  tab.visit(alberti_link)
+  tab.type("Tempo", "300")
+  tab.reload()
+  tab.press("ctrl+z")
+  expect melody(tab) == composed and tab.value("Tempo") == "280"
+}
