@@ -1,4 +1,4 @@
-import test_tabs { BrowserTab, open_tab }
+import test_tabs { BrowserTab, css, open_tab }
 import ./page_helpers { first_melody, melody }
 import ./wording { ordinal }
 
@@ -40,4 +40,49 @@ test "undoing a new tempo doesn't lose the melody behind a zoom with one family"
   tab = open_tab("/")
   for detour in [Detour.zoom(2), :tempo, :undo, :zoom(3)] { take_detour(tab, detour) }
   expect melody(tab) == first_melody
+}
+
+type Act = compose | clear | open_sample | follow_link | reload | detour(Detour)
+type Acts = List<(Bool, Act)> where it.size <= 6
+
+// Each step's row of the grid, or none for a rest. Unlike its name, that's the same in any scale.
+fn rows(tab: BrowserTab) -> List<Size?> {
+  names = tab.texts(css(".margin span"))
+  tab.texts(css(".cell.written")).map(name => names.find(name))
+}
+
+// The melody that's showing, and each one that Undo leads back to.
+fn melodies_behind(tab: BrowserTab) -> List<List<Size?>> {
+  var found: List<List<Size?>> = [rows(tab)]
+  while tab.is_enabled("Undo") {
+    tab.click("Undo")
+    found.push(rows(tab))
+  }
+
+  found
+}
+
+test "whatever two tabs do, the next visit can get back all that was composed" (acts: Acts) {
+  (left, right) = (open_tab("/"), open_tab("/"))
+  var composed = List<List<Size?>>()
+  for (is_left, act) in acts {
+    tab = if is_left { left } else { right }
+    match act {
+      :compose => {
+        tab.click("Surprise me")
+        composed.push(rows(tab))
+      }
+      :clear => tab.click("Clear")
+      :open_sample => {
+        tab.click("Album")
+        tab.click("Moss garden 15 steps, every 2nd note")
+      }
+      :follow_link => tab.visit("/?tune=3-1232.major.280")
+      :reload => tab.reload()
+      :detour(detour) => take_detour(tab, detour)
+    }
+  }
+
+  found = melodies_behind(open_tab("/"))
+  for wanted in composed { expect found.has(wanted) }
 }
