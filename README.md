@@ -47,6 +47,7 @@ These are **proved**, for every length, zoom and melody that the page allows:
 | Whenever the score has a slow copy begin a note or a rest, it's the one that the fast copy is on. That also holds while stepping through one of the tune's holes. | score.stet, playheads.stet |
 | Notes from outside are accepted exactly when they contain themselves. | tunes.stet |
 | The code that's saved or shared reads back with the same notes, zooms, scale and tempo. | codes.stet, pieces.stet |
+| A save keeps every other melody that's been saved, except for the oldest of 1,000. What it saves reads back with the notes that a slide has hidden, too. | notebooks.stet |
 | Every scale has eight pitches that rise from C, and no two scales are the same. | scales.stet |
 
 The proofs are about values, and stop where those are handed to the screen, the clock, the storage or
@@ -70,12 +71,13 @@ and any other code that made such a `Shape` would panic before it could be saved
 
 - With a new length, or a new lone zoom, each family takes the note that its first step had, without
   asking. That's worked out from the tune as you last edited it, so you can slide through a length
-  with one family and back, and lose nothing. A reload starts afresh from what's showing. So does
-  changing or dropping one of two zooms, if it would otherwise change a note.
+  with one family and back, and lose nothing. Changing or dropping one of two zooms starts afresh
+  from what's showing, if it would otherwise change a note.
 - Changing either of two zooms shows its conflicts, just as adding the second does.
 - The review's dialog blocks other changes. If one did reach the tune, it would withdraw the merge.
-- The browser keeps one piece, the last that was changed in any tab. A link's piece replaces it only
-  once you change that piece, and Undo leads back to yours until you reload.
+- The browser keeps the last 1,000 melodies from all tabs, each with its latest length, zooms, scale
+  and tempo. Every edit of a note makes another. A visit opens the one that was changed last, and Undo
+  leads back through the rest. A link's piece joins them only once you change it.
 
 ## The code
 

@@ -23,6 +23,12 @@ pub fn Draft.new(take piece: Piece) -> Draft {
   Draft { original: piece.tune, piece }
 }
 
+// Accepts a draft from outside, but only if its notes follow from its original.
+pub fn Draft.checked(take piece: Piece, take original: Tune) -> Draft? {
+  if original.reshaped(piece.tune.shape()).notes != piece.tune.notes { return none }
+  Draft { piece, original }
+}
+
 pub fn Draft.shape(self) -> Shape { @piece.tune.shape() }
 
 pub fn Draft.with_tune(self, take tune: Tune) -> Draft { Draft(Piece { ..@piece, tune }) }

@@ -1,4 +1,4 @@
-import test_tabs { open_tab }
+import test_tabs { open_blank_tab, open_tab }
 import ./page_helpers { click_cell, first_melody, melody }
 
 with test_tabs
@@ -111,4 +111,30 @@ test "slowing down a friend's piece doesn't wipe out one's own" {
   tab.reload()
   tab.press("ctrl+z")
   expect melody(tab) == composed and tab.value("Tempo") == "280"
+}
+
+test "a piece that an earlier version saved is opened, and outlasts a change" {
+  tab = open_blank_tab()
+  tab.store(:local, "piece", `"3-1232.minor.120"`)
+  tab.visit("/")
+  expect melody(tab) == "C D E♭ D" and tab.is_disabled("Undo")
+  tab.click("Clear")
+  tab.reload()
+  tab.click("Undo")
+  expect melody(tab) == "C D E♭ D" and tab.value("Tempo") == "120" and tab.is_disabled("Undo")
+}
+
+test "saved text that can't be read isn't written over" {
+  (key, text) = each(
+    ("piece", `"3-1232.lydian.120"`),
+    ("notebook", `{"entries":[{"piece":"3-1232.lydian.120","original":"3-1232"}]}`),
+    ("notebook", `{"entries":[{"piece":"3-1232.lydian.120",`),
+  )
+  tab = open_blank_tab()
+  tab.store(:local, key, text)
+  tab.visit("/")
+  expect melody(tab) == first_melody
+  tab.click("Clear")
+  kept = tab.stored_keys(:local).filter_map(name => tab.stored(:local, name))
+  expect kept.any(saved => saved.contains("3-1232.lydian.120"))
 }

@@ -6,6 +6,7 @@ import widgets/toasts
 import ./album { Sample }
 import ./drafts { Draft }
 import ./muse
+import ./notebooks { Notebook, Entry, max_entries }
 import ./notes { Note }
 import ./pieces { Piece, Tempo }
 import ./scales { Scale }
@@ -15,10 +16,13 @@ import ./tunes { Tune }
 // A run of changes from one slider is undone as one.
 type Slider = length | tempo
 
-live saved = storage.slot("piece", Text())
+// Earlier versions of the page saved a single piece, with which a notebook begins.
+live lone_piece = storage.slot("piece", Text())
+live first_draft = Draft(pieces.decode(@lone_piece.value) else Sample.harbor.piece())
+live notebook = storage.slot("notebook", Notebook(Entry(@first_draft)))
 
-var draft = Draft(pieces.decode(@saved.value) else Sample.harbor.piece())
-var history = History<Draft>.new()
+var draft = @notebook.value.latest() else @first_draft
+var history = history_of(@notebook.value)
 var last_slider: Slider? = none
 
 // Undo never leads back into a review.
@@ -88,6 +92,14 @@ pub fn go_forward() {
   save()
 }
 
+fn history_of(saved: Notebook) -> History<Draft> {
+  var earlier = saved.drafts()
+  _ = earlier.pop()  // The last is the one that's showing.
+  var steps = History<Draft>.new(max_steps: 2 * max_entries)
+  for step in take earlier { steps.record(step) }
+  steps
+}
+
 fn start_from(take shown: Draft) {
   @draft = shown
   @last_slider = none
@@ -104,7 +116,8 @@ fn commit(take changed: Draft, slider: Slider? = none) {
 }
 
 fn save() {
-  @saved.set(@piece.encode())
+  entry = Entry(@draft)
+  @notebook.change(it => it.write(entry))
 
   // A reload would otherwise open the link's piece over the changed one.
   if router.query("tune") is not none { router.replace("./") }

@@ -1,0 +1,75 @@
+// What the browser keeps from one visit to the next. Every tab writes in the same notebook, which
+// has an entry for each melody, so saving one never costs another.
+import json { Json }
+import ./codes
+import ./drafts { Draft }
+import ./pieces
+
+// A browser has only a few megabytes for a site, and all of the notebook is written at each change.
+pub const max_entries = 1000
+
+// A draft, as the codes of its piece and of its original.
+pub data Entry { piece: Text, original: Text }
+pub Entry is Json
+
+pub fn Entry.new(draft: Draft) -> Entry {
+  Entry { piece: draft.piece.encode(), original: codes.encode(draft.original) }
+}
+
+pub fn Entry.draft(self) -> Draft? {
+  Draft.checked(try pieces.decode(@piece), try codes.decode(@original))
+}
+
+// The entries are in the order in which they were last written.
+pub type Notebook { pub readonly entries: List<Entry> }
+pub Notebook is Json
+
+pub fn Notebook.new(take first: Entry) -> Notebook { Notebook { entries: [first] } }
+
+pub fn Notebook.write(edit self, entry: Entry) {
+  claim @entries.last() == entry
+  claim @entries.size <= max(old @entries.size, max_entries)
+
+  // No other melody is lost, except for the oldest one in a full notebook.
+  claim every index, earlier in old @entries {
+    @entries.has(earlier)
+      or earlier.original == entry.original
+      or index == 0 and old @entries.size >= max_entries
+  }
+
+  if @entries.find_where(earlier => earlier.original == entry.original) is some(index) {
+    _ = @entries.remove(index)
+  } else if @entries.size >= max_entries {
+    _ = @entries.remove(0)
+  }
+
+  @entries.push(entry)
+}
+
+pub fn Notebook.latest(self) -> Draft? {
+  @entries.last_where(entry => entry.draft() is not none)?.draft()
+}
+
+// The steps for Undo to go back through, oldest first. A melody that was left at another length or
+// zoom has two, and the first shows it as it was composed. An entry that can't be read has none.
+pub fn Notebook.drafts(self) -> List<Draft> {
+  var found = List<Draft>()
+  for entry in @entries {
+    draft = entry.draft() else continue
+    if draft.piece.tune != draft.original { found.push(draft.with_tune(draft.original)) }
+    found.push(draft)
+  }
+
+  found
+}
+
+// An entry gives back the notes that were showing, and those that a slide had hidden.
+pub proof fn reads_back(draft: Draft) {
+  claim Entry(draft).draft() is some(back)
+    and back.piece.tune.notes == draft.piece.tune.notes
+    and back.shape() == draft.shape()
+    and back.original.notes == draft.original.notes
+
+  pieces.reads_back(draft.piece)
+  codes.reads_back(draft.original)
+}
