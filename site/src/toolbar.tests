@@ -21,6 +21,15 @@ test "each surprise is a new melody that contains itself" {
   expect melody(tab) != surprise
 }
 
+test "a surprise is a new melody even where there are few to choose from" {
+  tab = open_tab("/?tune={each("3-111111111", "3-1232")}.major.280")
+  for _ in 0..10 {
+    before = melody(tab)
+    tab.click("Surprise me")
+    expect melody(tab) != before
+  }
+}
+
 test "Clear leaves only rests, and one Undo takes back two presses of it" {
   tab = open_tab("/")
   tab.double_click("Clear")
