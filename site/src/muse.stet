@@ -1,6 +1,5 @@
 // Makes up tunes. It can only edit a Tune, so whatever it comes up with contains itself.
 import random
-import ./families { Families }
 import ./notes { Note, all_notes }
 import ./tunes { Tune }
 
@@ -8,7 +7,10 @@ import ./tunes { Tune }
 const tries_per_family = 12
 
 // Starts from random notes, and keeps each random edit that makes them easier to sing.
-pub fn invent(families: Families, seed: u32) -> Tune {
+pub fn invent(current: Tune, seed: u32) -> Tune {
+  claim result.shape() == current.shape() and result.notes != current.notes
+
+  families = current.families
   var dice = random.new(seed)
   sketch = families.heads.map(_ => all_notes[dice.below(all_notes.size)])
   heads = families.all()

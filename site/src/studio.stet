@@ -6,7 +6,7 @@ import widgets/toasts
 import ./album { Sample }
 import ./drafts { Draft }
 import ./muse
-import ./notebooks { Notebook, Entry, max_entries }
+import ./notebooks { Entry, Notebook, max_entries }
 import ./notes { Note }
 import ./pieces { Piece, Tempo }
 import ./scales { Scale }
@@ -56,9 +56,7 @@ pub fn clear() {
   compose(Tune(@tune.families, List.filled(@shape.length, Note.rest)))
 }
 
-pub fn invent() {
-  compose(muse.invent(@tune.families, u32(Random.below(1 << 32))))
-}
+pub fn invent() { compose(muse.invent(@tune, u32(Random.below(1 << 32)))) }
 
 pub fn open(take opened: Piece) { commit(Draft(opened)) }
 
