@@ -12,11 +12,18 @@ pub fn invent(current: Tune, seed: u32) -> Tune {
 
   families = current.families
   var dice = random.new(seed)
-  sketch = families.heads.map(_ => all_notes[dice.below(all_notes.size)])
+  var sketch = families.heads.map(_ => all_notes[dice.below(all_notes.size)])
+
+  // The search starts away from the current tune, and never steps onto it.
+  if sketch[0] == current.notes[0] {
+    sketch[0] = if sketch[0] == :pitch(0) { :pitch(1) } else { :pitch(0) }
+  }
+
   heads = families.all()
   var tune = Tune(families, sketch)
   for _ in 0..heads.size * tries_per_family {
     edited = tune.with_note(heads[dice.below(heads.size)], all_notes[dice.below(all_notes.size)])
+    if edited.notes == current.notes { continue }
     if appeal(edited.notes) >= appeal(tune.notes) { tune = edited }
   }
 
