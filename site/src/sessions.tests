@@ -1,5 +1,8 @@
+// Whole sessions on the page, which are slow to draw and so are kept apart from any one module.
 import test_tabs { BrowserTab, css, open_tab }
 import ./page_helpers { first_melody, melody }
+import ./scales { Scale }
+import ./shapes { Length, Zoom }
 import ./wording { ordinal }
 
 with test_tabs
@@ -29,7 +32,11 @@ fn click_if_enabled(tab: BrowserTab, button: Str) {
 
 test "after any detours, the first settings bring back the melody" (detours: Detours) {
   tab = open_tab("/")
-  for detour in detours { take_detour(tab, detour) }
+  for detour in detours {
+    take_detour(tab, detour)
+    tab.click("Off")  // An Undo or a Redo may have put a second zoom back.
+  }
+
   tab.type("Length", "16")
   tab.click("Every 3rd note")
   tab.type("Scale", "Pentatonic")
@@ -39,6 +46,15 @@ test "after any detours, the first settings bring back the melody" (detours: Det
 test "undoing a new tempo doesn't lose the melody behind a zoom with one family" {
   tab = open_tab("/")
   for detour in [Detour.zoom(2), :tempo, :undo, :zoom(3)] { take_detour(tab, detour) }
+  expect melody(tab) == first_melody
+}
+
+test "dropping a second zoom that hides notes leaves them hidden, and Undo brings them back" {
+  tab = open_tab("/")
+  for detour in [Detour.length(5), :second_zoom(2), :undo, :length(16)] { take_detour(tab, detour) }
+  tab.click("Off")
+  expect melody(tab) == "C ".repeat(16).trim()
+  for _ in 0..4 { tab.click("Undo") }
   expect melody(tab) == first_melody
 }
 
