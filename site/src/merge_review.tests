@@ -76,3 +76,13 @@ test "a conflict among eight notes offers them all, and the last can be kept" {
   tab.click("Merge, changing 7 notes")
   expect melody(tab) == "C′ C′ C′ C′ C′ C′ C′ C′"
 }
+
+test "a click that misses the review doesn't throw away the choices" {
+  tab = open_tab("/")
+  tab.click("Also every 5th note")
+  tab.click("rest from steps 10 and 14")
+  tab.point_at(css("dialog"), -20.0, 20.0)
+  tab.pointer_down()
+  tab.pointer_up()
+  expect tab.is_visible(role(:dialog)) and tab.is_checked("rest from steps 10 and 14")
+}
