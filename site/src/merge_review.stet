@@ -1,5 +1,5 @@
 // Shows the notes that two zooms disagree about, before any of them is changed.
-import widgets/dialog { Dialog }
+import widgets/dialog { AlertDialog }
 import ./merges { Merge }
 import ./notes { Note }
 import ./player
@@ -10,7 +10,7 @@ pub view MergeReview(merge: Merge) {
   conflicts = merge.conflicts()
   heads = merge.after.families.heads
 
-  <Dialog class="review" aria-labelledby="review-title" on.close={studio.cancel_merge()}>
+  <AlertDialog class="review" aria-labelledby="review-title" on.close={studio.cancel_merge()}>
     <h2 id="review-title">"{conflicts.size.with_noun("conflict", "conflicts")} to settle"</h2>
     <p>
       "For {wording.zooms(merge.after.shape())} to both give the tune, some steps that differ now have to match. "
@@ -42,7 +42,7 @@ pub view MergeReview(merge: Merge) {
         "Merge, changing {merge.change_count().with_noun("note", "notes")}"
       </button>
     </footer>
-  </Dialog>
+  </AlertDialog>
 }
 
 view Skyline(title: Str, melody: List<Note>, marked: List<Bool>, ...figure) {
