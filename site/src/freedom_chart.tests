@@ -42,3 +42,9 @@ test "a bar picks its length, and the arrow keys go on from there" {
   tab.press("right")
   expect tab.is_focused("27 steps, 1 family") and tab.value("Length") == "27"
 }
+
+test "the browser's key for Back doesn't shorten the loop" {
+  tab = open_tab("/")
+  tab.press_in("16 steps, 7 families, starred", "alt+left")
+  expect tab.value("Length") == "16"
+}
