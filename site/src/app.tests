@@ -22,6 +22,18 @@ test "holding the key for Play doesn't stop it again" {
   expect tab.is_visible("Stop")
 }
 
+test "no part of the page acts on the browser's own shortcuts" {
+  control = each("Step 1", "16 steps, 7 families, starred", "Surprise me")
+  tab = open_tab("/")
+  before = tab.screen()
+  for modifier in ["alt", "ctrl", "meta"] {
+    for key in "left right up down home end pageup pagedown backspace 0 5 p s".words() {
+      tab.press_in(control, "{modifier}+{key}")
+      expect tab.is_focused(control) and tab.screen() == before
+    }
+  }
+}
+
 test "a shortcut can't change the tune behind a merge that's under review" {
   tab = open_tab("/")
   tab.click("Also every 5th note")
