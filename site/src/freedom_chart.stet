@@ -55,6 +55,7 @@ view Bar(survey: Survey, most: Size) {
 }
 
 fn press_key(event: KeyEvent) {
+  if event.ctrl or event.alt or event.meta { return }
   move = list_keys.move_for(event.key, :row) else return
   current = @surveys.find_where(survey => survey.length == studio.shape.length)
   next = list_keys.item_after(move, current, @surveys.size, :stop, _ => true) else return
