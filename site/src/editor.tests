@@ -59,3 +59,12 @@ test "an edit can be undone and redone, and a repeated click isn't a second edit
   tab.click("Redo")
   expect melody(tab).starts_with("D E G") and tab.is_disabled("Redo")
 }
+
+test "going left along a long loop doesn't hide the step behind the note names" {
+  tab = open_tab("/")
+  tab.resize(700, 800)
+  tab.type("Length", "64")
+  tab.press_in("Step 1", "end")
+  for _ in 0..37 { tab.press("left") }
+  expect not tab.bounding_box("Step 26").overlaps(tab.bounding_box(css("div.margin")))
+}

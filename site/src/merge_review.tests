@@ -1,5 +1,5 @@
 import test_tabs { css, open_tab, role }
-import ./page_helpers { click_cell, first_melody, melody }
+import ./page_helpers { click_cell, first_melody, many_conflicts_link, melody }
 
 with test_tabs
 
@@ -85,4 +85,12 @@ test "a click that misses the review doesn't throw away the choices" {
   tab.pointer_down()
   tab.pointer_up()
   expect tab.is_visible(role(:dialog)) and tab.is_checked("rest from steps 10 and 14")
+}
+
+test "going down a long review doesn't hide the conflict behind the buttons" {
+  tab = open_tab(many_conflicts_link)
+  tab.resize(1280, 600)
+  tab.click("Also every 3rd note")
+  for _ in 0..4 { tab.press("tab") }
+  expect not tab.bounding_box(css("input:focus")).overlaps(tab.bounding_box(css("dialog footer")))
 }

@@ -9,3 +9,6 @@ pub fn melody(tab: BrowserTab) -> Text { tab.texts(css(".cell.written")).join(" 
 pub fn click_cell(tab: BrowserTab, step: Int, row: Int) {
   tab.click(css("#step-{step} .note-{row}"))
 }
+
+// A zoom of 3 brings this piece more conflicts than a small window can show at once.
+pub const many_conflicts_link = "/?tune=9-1234567812234576783312387454426718585537.major.280"
