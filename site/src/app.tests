@@ -1,5 +1,5 @@
 import test_tabs { css, open_tab }
-import ./page_helpers { first_melody, melody }
+import ./page_helpers { first_melody, many_conflicts_link, melody }
 
 with test_tabs
 
@@ -57,6 +57,43 @@ test "the longest loop fits a phone" {
   expect not tab.overflows_horizontally(css("html"))
   tab.click("Also every 7th note")
   expect not tab.overflows_horizontally(css("dialog"))
+}
+
+const small_windows: List<(Int, Int)> = [(320, 560), (390, 700), (700, 500), (1024, 640)]
+
+test "every step is in sight when the keyboard reaches it" {
+  set_time_limit(120s)
+  (width, height) = small_windows[each(0..small_windows.size)]
+  tab = open_tab("/")
+  tab.resize(width, height)
+  tab.type("Length", "64")
+  tab.focus("Step 0")
+  for key in ["right", "left"] {
+    for _ in 0..64 {
+      tab.press(key)
+      step = tab.bounding_box(css(".step:focus"))
+      names = tab.bounding_box(css("div.margin"))
+      grid = tab.bounding_box(css(".scroller"))
+      expect names.x + names.width < step.x + step.width / 2.0 < grid.x + grid.width
+    }
+  }
+}
+
+test "every note in a conflict is in sight when the keyboard reaches it" {
+  (width, height) = small_windows[each(0..small_windows.size)]
+  tab = open_tab(many_conflicts_link)
+  tab.resize(width, height)
+  tab.press_in("Also every 3rd note", "enter")
+  for _ in 0..8 {
+    for key in ["down", "tab"] {
+      choice = tab.bounding_box(css("input:focus"))
+      expect choice.y >= tab.bounding_box(css("dialog")).y
+      expect choice.y + choice.height <= tab.bounding_box(css("dialog footer")).y
+      tab.press(key)
+    }
+  }
+
+  expect tab.is_focused("Hear the result")
 }
 
 test "random use doesn't break the page" {
