@@ -68,12 +68,12 @@ test "every step is in sight when the keyboard reaches it" {
   tab.resize(width, height)
   tab.type("Length", "64")
   tab.focus("Step 0")
+  names = tab.bounding_box(css("div.margin"))
+  grid = tab.bounding_box(css(".scroller"))
   for key in ["right", "left"] {
     for _ in 0..64 {
       tab.press(key)
       step = tab.bounding_box(css(".step:focus"))
-      names = tab.bounding_box(css("div.margin"))
-      grid = tab.bounding_box(css(".scroller"))
       expect names.x + names.width < step.x + step.width / 2.0 < grid.x + grid.width
     }
   }
@@ -84,7 +84,7 @@ test "every note in a conflict is in sight when the keyboard reaches it" {
   tab = open_tab(many_conflicts_link)
   tab.resize(width, height)
   tab.press_in("Also every 3rd note", "enter")
-  for _ in 0..8 {
+  for _ in 0..tab.count(css("fieldset")) {
     for key in ["down", "tab"] {
       choice = tab.bounding_box(css("input:focus"))
       expect choice.y >= tab.bounding_box(css("dialog")).y

@@ -1,4 +1,5 @@
-.scroller { overflow-x: auto }
+/* A browser scrolls to the focus only once it's wholly out of this area, so there's a step to spare. */
+.scroller { overflow-x: auto; scroll-padding-inline: calc(64px + 16px) 16px }
 
 .roll {
   --row: 1.15rem;

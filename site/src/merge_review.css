@@ -23,7 +23,8 @@ label b {
   text-align: center;
 }
 
-/* The buttons stay in sight however many conflicts there are. */
+/* The buttons stay in sight however many conflicts there are, and the focus stays above them. */
+.review { scroll-padding-bottom: 8rem }
 footer {
   position: sticky;
   bottom: 0;
