@@ -135,3 +135,10 @@ for (const button of ["Play", "Keep falling"]) {
     }
   })
 }
+
+test("a note that's written over and over, as a held key does, doesn't clip", async () => {
+  const steps = Array(30).fill([{ css: "#step-0 .note-4" }, { wait: 0.04 }]).flat()
+  for (const ear of await record("3-1232.major.280", steps)) {
+    assert(audible < ear.peak() && ear.peak() < 1, `the peak is ${ear.peak()}`)
+  }
+})
