@@ -142,3 +142,17 @@ test("a note that's written over and over, as a held key does, doesn't clip", as
     assert(audible < ear.peak() && ear.peak() < 1, `the peak is ${ear.peak()}`)
   }
 })
+
+test("at any rate that a key repeats, every note stays below full scale", async () => {
+  const gaps = Array.from({ length: 30 }, (_, index) => (20 + index) / 1000)
+  for (const [degree, semitones] of [0, 2, 4, 5, 7, 9, 11, 12].entries()) {
+    // The worst gap is a whole number of the note's cycles, since each repeat then adds to the last.
+    const hertz = harp.lowestHertz * 2 ** (semitones / 12)
+    const agreement = gap => Math.cos(2 * Math.PI * hertz * gap)
+    const wait = gaps.reduce((worst, gap) => agreement(gap) > agreement(worst) ? gap : worst)
+    const steps = Array(40).fill([{ css: `#step-0 .note-${degree + 1}` }, { wait }]).flat()
+    for (const ear of await record("3-1232.major.100", steps)) {
+      assert(audible < ear.peak() && ear.peak() < 0.9, `the peak is ${ear.peak()} at ${hertz} Hz`)
+    }
+  }
+})
