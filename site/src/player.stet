@@ -76,6 +76,7 @@ pub fn step_heard(pace: Int) -> Size? {
 // Sounds a note that has just been written, unless the loop is going to play it anyway.
 pub fn audition(note: Note) {
   if @is_playing { return }
+  Speaker.hush(:harp)  // A held key would otherwise pile up its notes until they clipped.
   sound(Cue { instrument: :harp, note, beats: 2.0, volume: 1.0 }, page_seconds())
 }
 
