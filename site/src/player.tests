@@ -171,6 +171,16 @@ test "a merge can be heard before it's accepted" {
   expect pitches(:chimes) == [0, 9, 7, 9, 12, 9] and pitches(:reed) == [0, 9]
 }
 
+test "while a merge is heard, no balloon names the note that it has replaced" {
+  tab = open_tab("/")
+  for button in ["Also every 5th note", "A from steps 5, 7, 13 and 15", "Hear the result"] {
+    tab.click(button)
+  }
+
+  wait(400ms)  // This is during tick 1, whose E has become an A.
+  expect pitches(:chimes) == [0, 9] and not tab.texts(css(".balloon")).has("E")
+}
+
 test "once a merge is canceled, it's the old tune that plays on" {
   tab = open_tab("/")
   tab.click("Also every 5th note")
