@@ -68,6 +68,7 @@ pub fn toggle_voice(instrument: Instrument) {
 
 // The step that the copy at this pace is playing, or none if that copy isn't being heard.
 pub fn step_heard(pace: Int) -> Size? {
+  if studio.pending_merge is not none { return none }  // What's heard then isn't what's showing.
   voice = try @voices.first_where(other => other.pace == pace)
   if @heard_since is none or @muted.has(voice.instrument) { return none }
   score.step_at(studio.tune, voice.pace, @heard.tick)
