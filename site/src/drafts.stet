@@ -31,23 +31,44 @@ pub fn Draft.checked(take piece: Piece, take original: Tune) -> Draft? {
 
 pub fn Draft.shape(self) -> Shape { @piece.tune.shape() }
 
-pub fn Draft.with_tune(self, take tune: Tune) -> Draft { Draft(Piece { ..@piece, tune }) }
+pub fn Draft.with_tune(self, take tune: Tune) -> Draft {
+  claim result.piece.tune == tune and result.original == tune and @is_played_like(result)
+
+  Draft(Piece { ..@piece, tune })
+}
 
 pub fn Draft.with_scale(self, scale: Scale) -> Draft {
+  claim result.piece.scale == scale and result.piece.tempo == @piece.tempo and @has_notes_of(result)
+
   Draft { ..self, piece: Piece { ..@piece, scale } }
 }
 
 pub fn Draft.with_tempo(self, tempo: Tempo) -> Draft {
+  claim result.piece.tempo == tempo and result.piece.scale == @piece.scale and @has_notes_of(result)
+
   Draft { ..self, piece: Piece { ..@piece, tempo } }
 }
 
+pub spec fn Draft.is_played_like(self, other: Draft) -> Bool {
+  other.piece.scale == @piece.scale and other.piece.tempo == @piece.tempo
+}
+
+// Whether they have the same notes showing, hidden by a slide, and under review.
+pub spec fn Draft.has_notes_of(self, other: Draft) -> Bool {
+  other.piece.tune == @piece.tune
+    and other.original == @original
+    and other.pending_merge == @pending_merge
+}
+
 pub fn Draft.with_length(self, length: Length) -> Draft {
+  claim @is_played_like(result)
   claim @is_refitted_in(result, Shape { ..@shape(), length })
 
   @refitted(Shape { ..@shape(), length })
 }
 
 pub fn Draft.with_zooms(self, zoom: Zoom, second_zoom: Zoom?) -> Draft {
+  claim @is_played_like(result)
   claim if second_zoom == zoom {
     result == self
   } else if second_zoom is none and @shape().second_zoom is none {
@@ -97,6 +118,11 @@ pub spec fn Draft.is_proposed_in(self, next: Draft, shape: Shape) -> Bool {
 pub fn Draft.keeping(self, step: Size) -> Draft {
   require step < @piece.tune.notes.size
   claim result.piece == @piece and result.original == @original
+
+  // The note that's picked is the one that's merged, and the other conflicts stay as they were set.
+  claim if @pending_merge is some(merge) {
+    result.merged().piece.tune == merge.after.with_note(step, @piece.tune.notes[step])
+  }
 
   Draft { ..self, pending_merge: @pending_merge?.keeping(step) }
 }

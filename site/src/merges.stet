@@ -113,4 +113,9 @@ pub fn Merge.keeping(self, step: Size) -> Merge {
 
 pub fn Merge.changes(self, step: Size) -> Bool { @before.notes[step] != @after.notes[step] }
 
-pub fn Merge.change_count(self) -> Size { @after.families.steps().count(step => @changes(step)) }
+pub fn Merge.change_count(self) -> Size {
+  claim result
+    == range_list(0, @before.notes.size).count(step => @after.notes[step] != @before.notes[step])
+
+  @after.families.steps().count(step => @changes(step))
+}

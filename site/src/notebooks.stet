@@ -53,6 +53,10 @@ pub fn Notebook.latest(self) -> Draft? {
 // The steps for Undo to go back through, oldest first. A melody that was left at another length or
 // zoom has two, and the first shows it as it was composed. An entry that can't be read has none.
 pub fn Notebook.drafts(self) -> List<Draft> {
+  claim every entry in @entries {
+    if entry.draft() is some(saved) { result.has(saved) }
+  }
+
   var found = List<Draft>()
   for entry in @entries {
     draft = entry.draft() else continue
@@ -68,7 +72,9 @@ pub proof fn reads_back(draft: Draft) {
   claim Entry(draft).draft() is some(back)
     and back.piece.tune.notes == draft.piece.tune.notes
     and back.shape() == draft.shape()
+    and draft.is_played_like(back)
     and back.original.notes == draft.original.notes
+    and back.original.shape() == draft.original.shape()
 
   pieces.reads_back(draft.piece)
   codes.reads_back(draft.original)

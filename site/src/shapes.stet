@@ -14,6 +14,10 @@ pub type Zoom = Int where min_zoom <= it <= max_zoom
 pub data Shape { length: Length, zoom: Zoom, second_zoom: Zoom? = none } where second_zoom != zoom
 
 pub fn Shape.zooms(self) -> List<Zoom> {
+  claim every other: Zoom {
+    result.has(other) == (other == @zoom or other == @second_zoom)
+  }
+
   if @second_zoom is some(second) { [@zoom, second] } else { [@zoom] }
 }
 
