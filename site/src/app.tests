@@ -22,6 +22,14 @@ test "holding the key for Play doesn't stop it again" {
   expect tab.is_visible("Stop")
 }
 
+test "holding the key for a surprise makes just one" {
+  tab = open_tab("/")
+  tab.key_down("s")
+  surprise = melody(tab)
+  tab.key_repeat("s")
+  expect melody(tab) == surprise and surprise != first_melody
+}
+
 test "no part of the page acts on the browser's own shortcuts" {
   control = each("Step 1", "16 steps, 7 families, starred", "Surprise me")
   tab = open_tab("/")
