@@ -30,6 +30,19 @@ test "holding the key for a surprise makes just one" {
   expect melody(tab) == surprise and surprise != first_melody
 }
 
+test "one Undo takes back a held letter or digit" {
+  set_time_limit(120s)
+  tab = open_tab("/")
+  tab.focus(each("Step 1", "Play"))
+  for key in "abcdefghijklmnopqrstuvwxyz0123456789".chars {
+    tab.key_down("{key}")
+    for _ in 0..2 { tab.key_repeat("{key}") }
+    tab.key_up("{key}")
+    if melody(tab) != first_melody { tab.press("ctrl+z") }
+    expect melody(tab) == first_melody
+  }
+}
+
 test "no part of the page acts on the browser's own shortcuts" {
   control = each("Step 1", "16 steps, 7 families, starred", "Surprise me")
   tab = open_tab("/")
