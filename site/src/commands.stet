@@ -20,7 +20,7 @@ pub fn press_key(event: KeyEvent) {
   match chosen {
     :play => if not event.repeat { player.toggle() }
     :dive => player.dive()
-    :surprise => studio.invent()
+    :surprise => if not event.repeat { studio.invent() }
     :undo => studio.go_back()
     :redo => studio.go_forward()
   }
