@@ -13,6 +13,19 @@ It's written in Stet. Stet's pages are experimental, and this one has only been 
     stet prove             # proves the claims
     stet release           # writes the site to site/dist
 
+## Questions for the owner
+
+- **Should a new length or a lone zoom show its conflicts first?** The brief asks that only of a second
+  zoom, so these regroup the notes at once, and can turn the tune into one repeated note. Sliding back
+  or Undo restores it. It also means that a second zoom that's added at a length with no conflicts gets
+  no review at the next length. The alternative is a review at the end of most slides.
+- **Should dropping a second zoom bring back the notes that it hid during a slide?** Now it changes no
+  note, so Undo is the only way to them. The alternative is that Off can change the tune.
+- **Should there be named pieces?** Undo is the only way to an older melody, and it's gone after 1,000
+  newer ones, each edit of a note counting as one. Only a link keeps a piece for good.
+- **Should unticking follow the speed or the instrument?** Now it's the instrument, so a smaller second
+  zoom can bring back a speed that was unticked. **Hear the result** leaves out unticked ones too.
+
 ## Using it
 
 - **Play** sounds the fast and slow copies together. Untick one to hear the others alone.
@@ -37,10 +50,10 @@ These are **proved**, for every length, zoom and melody that the page allows:
 | Taking every chosen step, wrapping around the loop, reproduces the melody exactly, rests included. With two zooms, both do. | tunes.stet |
 | Only steps that are forced to match are linked: any melody that gave two linked steps different notes would be changed by a zoom. Steps that aren't linked can differ. | families.stet, tunes.stet |
 | Editing a step changes its whole family, and no other step. | tunes.stet |
-| With a new length or a new lone zoom, each family takes the note that its first step had. Sliding through other lengths and back loses nothing. | tunes.stet, drafts.stet |
+| With a new length or a new lone zoom, each family takes the note that its first step had when you last chose notes, and the scale and tempo stay. Sliding through other lengths and straight back loses nothing. | tunes.stet, drafts.stet |
 | Adding, changing or dropping one of two zooms changes no note. If the melody doesn't fit, the piece stays as it is and a merge is put up for review. | drafts.stet |
 | A merge's conflicts are exactly the joined families whose notes differ. It changes no note outside them, and each keeps a note that it already had. | merges.stet |
-| A conflict offers each of its notes once, with exactly the steps that have it. | merges.stet |
+| A conflict offers each of its notes once, with exactly the steps that have it. The one that's picked is the one that's merged, and the count of changed notes is right. | merges.stet, drafts.stet |
 | A merge under review is always of the tune as it is now, so it can't overwrite a later change. | drafts.stet |
 | The chart has every length, with its number of families. It stars exactly the freest lengths, and those above 4 that beat all shorter ones, and names all of the freest. | families.stet, freedom.stet |
 | The score has a copy at full speed, one for each zoom and one for two holes deep, each on its own instrument. Each plays every note of the tune, in order and at its own pace. | score.stet |
@@ -48,21 +61,23 @@ These are **proved**, for every length, zoom and melody that the page allows:
 | Notes from outside are accepted exactly when they contain themselves. | tunes.stet |
 | The code that's saved or shared reads back with the same notes, zooms, scale and tempo. | codes.stet, pieces.stet |
 | A save keeps every other melody that's been saved, except for the oldest of 1,000. What it saves reads back with the notes that a slide has hidden, too. | notebooks.stet |
+| A surprise has the same length and zooms as the tune before it, and a different melody. | muse.stet |
 | Every scale has eight pitches that rise from C, and no two scales are the same. | scales.stet |
 
 The proofs are about values, and stop where those are handed to the screen, the clock, the storage or
 the loudspeaker. They don't rule out a panic. So these are **only tested**:
 
 - That the controls call those rules with the right values.
-- What the postcards, the grid, the chart and the list of conflicts show, and that the note you pick
-  in a conflict is the one that's kept.
+- What the postcards, the grid, the chart and the list of conflicts show, and that the step or the
+  conflict that has the keyboard's focus is in sight.
 - That the player sounds every copy in the score on time, and mutes just the ones that you untick.
 - The speed, the fades and the camera while stepping through.
 - That each scale has the intervals that go with its name, and the instruments' tuning and loudness.
 - That sound comes out. test/sound.mjs has Chromium render the built page's Web Audio, and checks
   each copy's pitches and rests, the rhythm, muting, Stop and clipping. It renders offline on a clock
   of its own, so it doesn't try a sound card or a browser's own rules on autoplay.
-- Undo, and getting a code into and out of the browser's storage and a link.
+- Undo, and getting a code into and out of the browser's storage and a link. sessions.tests draws whole
+  sessions in two tabs, and checks that the next visit can get back every melody.
 
 One rule is **checked at run time:** the two zooms are never equal. The studio ignores such a choice,
 and any other code that made such a `Shape` would panic before it could be saved.
@@ -76,8 +91,10 @@ and any other code that made such a `Shape` would panic before it could be saved
 - Changing either of two zooms shows its conflicts, just as adding the second does.
 - The review's dialog blocks other changes. If one did reach the tune, it would withdraw the merge.
 - The browser keeps the last 1,000 melodies from all tabs, each with its latest length, zooms, scale
-  and tempo. Every edit of a note makes another. A visit opens the one that was changed last, and Undo
-  leads back through the rest. A link's piece joins them only once you change it.
+  and tempo. A visit opens the one that was changed last, and Undo leads back through the rest. A link's
+  piece joins them only once you change it. A review's choices aren't saved until you merge, and a
+  browser that's killed may lose its last minute of saves.
+- A note that has begun is held for its full time, even if you change the tune or the tempo meanwhile.
 
 ## The code
 
