@@ -93,6 +93,7 @@ pub fn Draft.with_zooms(self, zoom: Zoom, second_zoom: Zoom?) -> Draft {
   is_lone_zoom = second_zoom is none and @shape().second_zoom is none
   if is_lone_zoom or refit.piece.tune.notes == @piece.tune.notes { return refit }
   merge = Merge(@piece.tune, wanted)
+  proof merges.fitting_has_no_conflicts(merge)
   if merge.conflicts().is_empty() { return @with_tune(merge.after) }
   Draft { ..self, pending_merge: merge }
 }

@@ -1,4 +1,4 @@
-/* A browser scrolls to the focus only once it's wholly out of this area, so there's a step to spare. */
+/* The focus stays a step clear of the note names, which cover the grid's left edge. */
 .scroller { overflow-x: auto; scroll-padding-inline: calc(64px + 16px) 16px }
 
 .roll {

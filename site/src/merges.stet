@@ -1,7 +1,7 @@
 // A second zoom joins families that may hold different notes. A Merge is the proposed outcome,
 // which the composer can inspect and adjust while their own tune stays as it was.
 import ./notes { Note }
-import ./shapes { Shape }
+import ./shapes { Shape, fits }
 import ./tunes { Tune }
 
 pub type Merge { pub readonly before: Tune, pub readonly after: Tune }
@@ -118,4 +118,9 @@ pub fn Merge.change_count(self) -> Size {
     == range_list(0, @before.notes.size).count(step => @after.notes[step] != @before.notes[step])
 
   @after.families.steps().count(step => @changes(step))
+}
+
+// A melody that already survives the new zooms needs no review.
+pub proof fn fitting_has_no_conflicts(merge: Merge) {
+  claim if fits(merge.before.notes, merge.after.shape()) { merge.conflicts().is_empty() }
 }
