@@ -13,19 +13,6 @@ It's written in Stet. Stet's pages are experimental, and this one has only been 
     stet prove             # proves the claims
     stet release           # writes the site to site/dist
 
-## Questions for the owner
-
-- **Should a new length or a lone zoom show its conflicts first?** The brief asks that only of a second
-  zoom, so these regroup the notes at once, and can turn the tune into one repeated note. Sliding back
-  or Undo restores it. It also means that a second zoom that's added at a length with no conflicts gets
-  no review at the next length. The alternative is a review at the end of most slides.
-- **Should dropping a second zoom bring back the notes that it hid during a slide?** Now it changes no
-  note, so Undo is the only way to them. The alternative is that Off can change the tune.
-- **Should there be named pieces?** Undo is the only way to an older melody, and it's gone after 1,000
-  newer ones, each edit of a note counting as one. Only a link keeps a piece for good.
-- **Should unticking follow the speed or the instrument?** Now it's the instrument, so a smaller second
-  zoom can bring back a speed that was unticked. **Hear the result** leaves out unticked ones too.
-
 ## Using it
 
 - **Play** sounds the fast and slow copies together. Untick one to hear the others alone.
@@ -37,6 +24,22 @@ It's written in Stet. Stet's pages are experimental, and this one has only been 
 - A **second zoom** cuts a second hole. If it joins steps that differ, you see them first, choose
   which note to keep, and can hear the result before you merge.
 - **Album** and **Surprise me** give you somewhere to start, and **Copy a link** shares a piece.
+
+## Your tune
+
+Your tune is the melody that you last chose, with the length and zooms that it had then. You choose one
+by changing a note, or by Merge, Clear, Surprise me, the album or a link. Undo, Redo and a reload bring
+it back along with what was showing, and nothing else replaces it.
+
+- What's showing is always your tune, regrouped for the length and zooms that are set now: it's cut
+  short or repeated, and each family takes the note of its first step. So dropping or changing one of two
+  zooms can bring hidden notes back. Adding a second zoom changes no note by itself.
+- While the length or any note differs from your tune's, a line above the grid says so. Its room is
+  always kept, so its coming and going moves nothing.
+- At your tune's own length, the line counts the steps that differ, rests included. The grid outlines
+  your note at each of them, and a screen reader is told of it with the step's value.
+- **Back to my tune**, on that line, restores its notes, length and zooms, and keeps the scale and
+  tempo. It opens no review, and is one step for Undo.
 
 ## The rules that it keeps
 
@@ -84,11 +87,13 @@ and any other code that made such a `Shape` would panic before it could be saved
 
 ## Choices that the brief left open
 
-- With a new length, or a new lone zoom, each family takes the note that its first step had, without
-  asking. That's worked out from the tune as you last edited it, so you can slide through a length
-  with one family and back, and lose nothing. Changing or dropping one of two zooms starts afresh
-  from what's showing, if it would otherwise change a note.
-- Changing either of two zooms shows its conflicts, just as adding the second does.
+- A new length or a lone zoom opens no review. The line and the outlines show what it hid.
+- Changing either of two zooms shows its conflicts, just as adding the second does. That goes by the
+  notes that are showing, and not by hidden ones.
+- Off opens no review, and brings back the notes that the second zoom hid.
+- There are no named pieces. A melody is gone after 1,000 newer ones, each edit of a note counting as
+  one, and only a link keeps a piece for good.
+- Unticking follows the instrument and not the speed, also for **Hear the result**.
 - The review's dialog blocks other changes. If one did reach the tune, it would withdraw the merge.
 - The browser keeps the last 1,000 melodies from all tabs, each with its latest length, zooms, scale
   and tempo. A visit opens the one that was changed last, and Undo leads back through the rest. A link's
