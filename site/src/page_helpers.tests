@@ -1,6 +1,7 @@
 import test_tabs { BrowserTab, css }
 
 pub const first_melody = "C E G E C′ A G A E′ E – E C′ A – A"
+pub const alberti_link = "/?tune=3x5-15351535.major.360"
 
 // The notes that the grid shows, from left to right.
 pub fn melody(tab: BrowserTab) -> Text { tab.texts(css(".cell.written")).join(" ") }

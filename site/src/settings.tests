@@ -1,5 +1,5 @@
-import test_tabs { css, open_tab }
-import ./page_helpers { click_cell, first_melody, melody }
+import test_tabs { css, open_tab, role }
+import ./page_helpers { alberti_link, click_cell, first_melody, melody }
 
 with test_tabs
 
@@ -29,6 +29,27 @@ test "an Undo or a look at a second zoom, partway through a slide, doesn't lose 
   for button in each(["Undo", "Redo"], ["Also every 5th note", "Off"]) { tab.click(button) }
   tab.type("Length", "16")
   expect melody(tab) == first_melody
+}
+
+test "Off brings back the notes that a second zoom hid during a slide" {
+  tab = open_tab("/")
+  tab.type("Length", "9")
+  tab.click("Also every 5th note")
+  tab.type("Length", "16")
+  expect melody(tab) == "C E G E C′ E G E E′ E G E C′ E G E" and not tab.is_visible(role(:dialog))
+  tab.click("Off")
+  expect melody(tab) == first_melody
+}
+
+test "dropping or changing a second zoom at another length doesn't lose the melody" {
+  tab = open_tab(alberti_link)
+  tab.type("Length", "10")
+  expect melody(tab) == "C G C G C G C G C G"
+  tab.click(each("Off", "Also every 7th note"))
+  expect not tab.is_visible(role(:dialog))
+  at_ten = melody(tab)
+  tab.type("Length", "8")
+  expect melody(tab) == "C G E G C G E G" and at_ten == "C G E G E G E G E G"
 }
 
 test "a slide through several lengths is undone at once, and keeps the edit before it" {

@@ -1,9 +1,7 @@
 import test_tabs { open_blank_tab, open_tab }
-import ./page_helpers { click_cell, first_melody, melody }
+import ./page_helpers { alberti_link, click_cell, first_melody, melody }
 
 with test_tabs
-
-const alberti_link = "/?tune=3x5-15351535.major.360"
 
 test "the piece is still there after a reload, and so is an Undo" {
   tab = open_tab("/")
