@@ -68,23 +68,20 @@ pub fn Draft.with_length(self, length: Length) -> Draft {
 }
 
 pub fn Draft.with_zooms(self, zoom: Zoom, second_zoom: Zoom?) -> Draft {
-  claim @is_played_like(result)
+  // No choice of zooms costs the composer a note of their tune.
+  claim result.original == @original and @is_played_like(result)
+
   claim if second_zoom == zoom {
     result == self
-  } else if second_zoom is none and @shape().second_zoom is none {
+  } else if second_zoom is none {
     @is_refitted_in(result, Shape { ..@shape(), zoom, second_zoom })
   } else {
     @is_proposed_in(result, Shape { ..@shape(), zoom, second_zoom })
   }
 
-  // Adding, changing or dropping one of two zooms never costs a note by itself.
-  claim if second_zoom is not none or @shape().second_zoom is not none {
+  // Adding a second zoom changes no note by itself.
+  claim if zoom == @shape().zoom and @shape().second_zoom is none {
     result.piece.tune.notes == @piece.tune.notes
-  }
-
-  // The original is remembered for as long as it leads to the notes that are showing.
-  claim if @original.reshaped(result.shape()).notes == result.piece.tune.notes {
-    result.original == @original
   }
 
   if second_zoom == zoom { return self }
@@ -102,9 +99,9 @@ fn Draft.refitted(self, shape: Shape) -> Draft {
   Draft { piece: Piece { ..@piece, tune: @original.reshaped(shape) }, original: @original }
 }
 
-// Whether `next` has the original in another shape, and still remembers it.
+// Whether `next` has the original in another shape, with no review, and still remembers it.
 pub spec fn Draft.is_refitted_in(self, next: Draft, shape: Shape) -> Bool {
-  next.shape() == shape and next.original == @original
+  next.shape() == shape and next.original == @original and next.pending_merge is none
 }
 
 // Whether `next` has the shape already if the melody fits it, and otherwise has it under review.
@@ -153,4 +150,14 @@ pub proof fn sliding_loses_nothing(draft: Draft, passed: Length, chosen: Length)
     == draft.with_length(chosen).piece.tune.notes
   claim draft.with_length(passed).with_length(draft.shape().length).piece.tune.notes
     == draft.piece.tune.notes
+}
+
+// Whichever way they were reached, the same length and zooms show the same notes of a tune, and the
+// tune's own show all of it.
+pub proof fn settings_decide_the_notes(one: Draft, other: Draft) {
+  claim if one.original == other.original and one.shape() == other.shape() {
+    one.piece.tune.notes == other.piece.tune.notes
+  }
+
+  claim if one.shape() == one.original.shape() { one.piece.tune.notes == one.original.notes }
 }

@@ -1,4 +1,6 @@
+import ./album { Sample }
 import ./helpers { tune_of }
+import ./notes { Note }
 
 fn under_review() -> Draft {
   Draft(Piece { tune: tune_of("3-12324535"), scale: :major, tempo: 280 }).with_zooms(3, 5)
@@ -27,4 +29,47 @@ test "a slide loses nothing, even with a new scale, tempo or lone zoom on the wa
   expect flat.piece.encode() == "3-111111111.minor.100"
   back = flat.with_zooms(2, none).with_length(8).with_zooms(3, none)
   expect back.piece.encode() == "3-12324535.minor.100"
+}
+
+// Each step takes the note of the earliest step that the zooms tie it to, found the slow way.
+fn regrouped_by_hand(melody: [Note], shape: Shape) -> List<Note> {
+  var first = List.filled_by(shape.length, step => Int(step))
+  for _ in 0..shape.length {
+    for step in 0..shape.length {
+      for zoom in [shape.zoom, shape.second_zoom else shape.zoom] {
+        other = Int(step) * zoom % shape.length
+        first[step] = min(first[step], first[other])
+        first[other] = first[step]
+      }
+    }
+  }
+
+  first.map(step => melody[step % melody.size])
+}
+
+type Move = length(Length) | zoom(Zoom) | second_zoom(Zoom?)
+
+test "every move shows the tune regrouped, or else opens a review" (sample: Sample, moves: [Move]) {
+  mine = sample.piece().tune
+  var draft = Draft(sample.piece())
+  for move in moves {
+    (before, showing) = (draft.shape(), draft.piece.tune.notes)
+    var length = before.length, zoom = before.zoom, second_zoom = before.second_zoom
+    match move {
+      :length(chosen) => length = chosen
+      :zoom(chosen) => zoom = chosen
+      :second_zoom(chosen) => second_zoom = chosen
+    }
+
+    if second_zoom == zoom { continue }
+    wanted = Shape { length, zoom, second_zoom }
+    is_slide = move is :length(_)
+    draft = if is_slide { draft.with_length(length) } else { draft.with_zooms(zoom, second_zoom) }
+    needs_review =
+      not is_slide and second_zoom is not none and regrouped_by_hand(showing, wanted) != showing
+    expect (draft.pending_merge is not none) == needs_review
+    expect draft.shape() == if needs_review { before } else { wanted }
+    expect draft.piece.tune.notes == regrouped_by_hand(mine.notes, draft.shape())
+    draft = draft.without_merge()
+  }
 }

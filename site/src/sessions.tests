@@ -8,22 +8,25 @@ import ./wording { ordinal }
 with test_tabs
 
 // What a composer can do without choosing a note.
-type Detour = length(Length) | zoom(Zoom) | second_zoom(Zoom) | scale(Scale) | tempo | undo | redo
+type Detour = length(Length) | zoom(Zoom) | second_zoom(Zoom?) | scale(Scale) | tempo | undo | redo
 type Detours = List<Detour> where it.size <= 8
 
 fn take_detour(tab: BrowserTab, detour: Detour) {
   match detour {
     :length(length) => tab.type("Length", "{length}")
-    :zoom(zoom) => tab.click("Every {ordinal(zoom)} note")
-    :second_zoom(zoom) => {
-      click_if_enabled(tab, "Also every {ordinal(zoom)} note")
-      tab.click(if tab.is_visible("Hear the result") { "Cancel" } else { "Off" })
-    }
+    :zoom(zoom) => try_zoom(tab, "Every {ordinal(zoom)} note")
+    :second_zoom(some(zoom)) => try_zoom(tab, "Also every {ordinal(zoom)} note")
+    :second_zoom(none) => tab.click("Off")
     :scale(chosen) => tab.type("Scale", chosen.title)
     :tempo => tab.type("Tempo", "400")
     :undo => click_if_enabled(tab, "Undo")
     :redo => click_if_enabled(tab, "Redo")
   }
+}
+
+fn try_zoom(tab: BrowserTab, button: Str) {
+  click_if_enabled(tab, button)
+  if tab.count(css("dialog.review")) > 0 { tab.click("Cancel") }
 }
 
 fn click_if_enabled(tab: BrowserTab, button: Str) {
@@ -32,12 +35,9 @@ fn click_if_enabled(tab: BrowserTab, button: Str) {
 
 test "after any detours, the first settings bring back the melody" (detours: Detours) {
   tab = open_tab("/")
-  for detour in detours {
-    take_detour(tab, detour)
-    tab.click("Off")  // An Undo or a Redo may have put a second zoom back.
-  }
-
+  for detour in detours { take_detour(tab, detour) }
   tab.type("Length", "16")
+  tab.click("Off")
   tab.click("Every 3rd note")
   tab.type("Scale", "Pentatonic")
   expect melody(tab) == first_melody
@@ -49,12 +49,14 @@ test "undoing a new tempo doesn't lose the melody behind a zoom with one family"
   expect melody(tab) == first_melody
 }
 
-test "dropping a second zoom that hides notes leaves them hidden, and Undo brings them back" {
+test "a second zoom that Undo put back hides notes only until it's dropped again" {
   tab = open_tab("/")
-  for detour in [Detour.length(5), :second_zoom(2), :undo, :length(16)] { take_detour(tab, detour) }
-  tab.click("Off")
+  for detour in [Detour.length(5), :second_zoom(2), :second_zoom(none), :undo, :length(16)] {
+    take_detour(tab, detour)
+  }
+
   expect melody(tab) == "C ".repeat(16).trim()
-  for _ in 0..4 { tab.click("Undo") }
+  tab.click("Off")
   expect melody(tab) == first_melody
 }
 
