@@ -7,8 +7,8 @@ import ./tunes { Tune }
 
 pub type Draft {
   pub readonly piece: Piece,
-  // The tune as it was when its notes were last chosen. Each new shape is worked out from this one,
-  // so passing through a length with few families doesn't flatten the melody for good.
+  // The tune as it was when its notes were last chosen, which the page calls "your tune". Each new
+  // shape is worked out from it, so one with few families doesn't flatten the melody for good.
   pub readonly original: Tune,
   // A second zoom whose conflicts are being shown. The piece doesn't change until it's accepted.
   pub readonly pending_merge: Merge? = none,
@@ -86,12 +86,11 @@ pub fn Draft.with_zooms(self, zoom: Zoom, second_zoom: Zoom?) -> Draft {
 
   if second_zoom == zoom { return self }
   wanted = Shape { ..@shape(), zoom, second_zoom }
-  refit = @refitted(wanted)
-  is_lone_zoom = second_zoom is none and @shape().second_zoom is none
-  if is_lone_zoom or refit.piece.tune.notes == @piece.tune.notes { return refit }
+  if second_zoom is none { return @refitted(wanted) }
   merge = Merge(@piece.tune, wanted)
   proof merges.fitting_has_no_conflicts(merge)
-  if merge.conflicts().is_empty() { return @with_tune(merge.after) }
+  proof tunes.reshapes_alike(@original, @shape(), wanted)
+  if merge.conflicts().is_empty() { return @refitted(wanted) }
   Draft { ..self, pending_merge: merge }
 }
 

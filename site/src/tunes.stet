@@ -83,3 +83,28 @@ pub proof fn others_are_free(tune: Tune, a: Size, b: Size, note: Note) {
   spec edited = tune.with_note(a, note)
   claim edited.notes[a] == note and edited.notes[b] == tune.notes[b]
 }
+
+// If a melody is carried over to two shapes, and each outcome fits the other's, they're the same.
+pub proof fn reshapes_alike(tune: Tune, one: Shape, other: Shape) {
+  spec left = tune.reshaped(one)
+  spec right = tune.reshaped(other)
+  spec both_fit = fits(left.notes, other) and fits(right.notes, one)
+  claim if both_fit { left.notes == right.notes }
+
+  if both_fit { agree_before(left, right, one.length) }
+}
+
+// A step either heads its family in both tunes, or has the same earlier step's note in both.
+proof fn agree_before(one: Tune, other: Tune, end: Size) {
+  require follows(one.notes, other.families.heads) and follows(other.notes, one.families.heads)
+  require end <= one.notes.size
+  require every step in 0..one.notes.size {
+    if one.families.is_first(step) and other.families.is_first(step) {
+      one.notes[step] == other.notes[step]
+    }
+  }
+
+  claim every step in 0..end { one.notes[step] == other.notes[step] }
+
+  if end > 0 { agree_before(one, other, end - 1) }
+}
