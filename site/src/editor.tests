@@ -1,5 +1,5 @@
 import test_tabs { css, open_tab }
-import ./page_helpers { click_cell, first_melody, melody }
+import ./page_helpers { click_cell, first_melody, hide_six_notes, melody, outlines }
 
 with test_tabs
 
@@ -67,4 +67,16 @@ test "going left along a long loop doesn't hide the step behind the note names" 
   tab.press_in("Step 1", "end")
   for _ in 0..37 { tab.press("left") }
   expect not tab.bounding_box("Step 26").overlaps(tab.bounding_box(css("div.margin")))
+}
+
+test "the notes that a second zoom hid during a slide are outlined, and read out" {
+  tab = open_tab("/")
+  hide_six_notes(tab)
+  expect outlines(tab) == "5A 7A 10– 13A 14– 15A"
+  expect tab.count(css("#step-5 .note-5.outlined, #step-10 .note-0.outlined")) == 2
+  expect tab.attribute("Step 5", "aria-valuetext") == "E, with your A hidden"
+  expect tab.attribute("Step 10", "aria-valuetext") == "G, with your rest hidden"
+  expect tab.attribute("Step 4", "aria-valuetext") == "C′"
+  tab.click("Off")
+  expect outlines(tab) == "" and tab.attribute("Step 5", "aria-valuetext") == "A"
 }

@@ -6,6 +6,20 @@ pub const alberti_link = "/?tune=3x5-15351535.major.360"
 // The notes that the grid shows, from left to right.
 pub fn melody(tab: BrowserTab) -> Text { tab.texts(css(".cell.written")).join(" ") }
 
+// Each outline in the grid, as its step and its note.
+pub fn outlines(tab: BrowserTab) -> Text {
+  steps = tab.texts(css(".step:has(.outlined) .step-number"))
+  names = tab.texts(css(".cell.outlined"))
+  List.filled_by(names.size, index => steps[index] + names[index]).join(" ")
+}
+
+// Takes the first melody past a length at which the 5th has no conflicts.
+pub fn hide_six_notes(tab: BrowserTab) {
+  tab.type("Length", "9")
+  tab.click("Also every 5th note")
+  tab.type("Length", "16")
+}
+
 // Clicks a cell of the grid. Rows are counted up from 0, which is the rest.
 pub fn click_cell(tab: BrowserTab, step: Int, row: Int) {
   tab.click(css("#step-{step} .note-{row}"))

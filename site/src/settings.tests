@@ -1,5 +1,5 @@
 import test_tabs { css, open_tab, role }
-import ./page_helpers { alberti_link, click_cell, first_melody, melody }
+import ./page_helpers { alberti_link, click_cell, first_melody, hide_six_notes, melody }
 
 with test_tabs
 
@@ -33,9 +33,7 @@ test "an Undo or a look at a second zoom, partway through a slide, doesn't lose 
 
 test "Off brings back the notes that a second zoom hid during a slide" {
   tab = open_tab("/")
-  tab.type("Length", "9")
-  tab.click("Also every 5th note")
-  tab.type("Length", "16")
+  hide_six_notes(tab)
   expect melody(tab) == "C E G E C′ E G E E′ E G E C′ E G E" and not tab.is_visible(role(:dialog))
   tab.click("Off")
   expect melody(tab) == first_melody
