@@ -33,10 +33,23 @@ fn click_if_enabled(tab: BrowserTab, button: Str) {
   if tab.is_enabled(button) { tab.click(button) }
 }
 
-test "after any detours, the first settings bring back the melody" (detours: Detours) {
+const first_rows = [1, 3, 4, 3, 6, 5, 4, 5, 8, 3, 0, 3, 6, 5, 0, 5]
+
+// How many of the first melody's own cells match the selector.
+fn count_own_cells(tab: BrowserTab, selector: Str) -> Int {
+  cells = List.filled_by(16, step => "#step-{step} .note-{first_rows[step]}{selector}")
+  tab.count(css(cells.join(", ")))
+}
+
+test "detours hide no note unseen, and the first settings bring them all back" (detours: Detours) {
   tab = open_tab("/")
-  for detour in detours { take_detour(tab, detour) }
-  tab.type("Length", "16")
+  for detour in detours + [Detour.length(16)] {
+    take_detour(tab, detour)
+    hidden = if tab.value("Length") == "16" { 16 - count_own_cells(tab, ".written") } else { 0 }
+    expect count_own_cells(tab, ".outlined:not(.written)") == hidden
+    expect tab.count(css(".outlined")) == hidden
+  }
+
   tab.click("Off")
   tab.click("Every 3rd note")
   tab.type("Scale", "Pentatonic")
