@@ -1,5 +1,6 @@
 // A piece while it's being composed, and what a new length or zoom does to it.
 import ./merges { Merge }
+import ./notes { Note }
 import ./pieces { Piece, Tempo }
 import ./scales { Scale }
 import ./shapes { Length, Shape, Zoom, fits }
@@ -30,6 +31,30 @@ pub fn Draft.checked(take piece: Piece, take original: Tune) -> Draft? {
 }
 
 pub fn Draft.shape(self) -> Shape { @piece.tune.shape() }
+
+// For each step that's showing, the original's note if the shape has put another in its place.
+pub fn Draft.hidden_notes(self) -> List<Note?> {
+  spec showing = @piece.tune.notes
+  spec own = @original.notes
+  claim result.size == showing.size
+
+  // At the original's length, each of its notes is either showing or listed.
+  claim if showing.size == own.size {
+    every step, note in own { showing[step] == note or result[step] == note }
+  }
+
+  // Nothing else is listed, so at other lengths nothing is.
+  claim every step, hidden in result {
+    if hidden is some(note) { showing.size == own.size and note == own[step] and note != showing[step] }
+  }
+
+  List.filled_by(@piece.tune.notes.size, step => @hidden_note(step))
+}
+
+fn Draft.hidden_note(self, step: Size) -> Note? {
+  if @piece.tune.notes.size != @original.notes.size { return none }
+  if @piece.tune.notes[step] == @original.notes[step] { none } else { @original.notes[step] }
+}
 
 pub fn Draft.with_tune(self, take tune: Tune) -> Draft {
   claim result.piece.tune == tune and result.original == tune and @is_played_like(result)

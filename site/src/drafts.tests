@@ -1,6 +1,5 @@
 import ./album { Sample }
 import ./helpers { tune_of }
-import ./notes { Note }
 
 fn under_review() -> Draft {
   Draft(Piece { tune: tune_of("3-12324535"), scale: :major, tempo: 280 }).with_zooms(3, 5)

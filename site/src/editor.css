@@ -49,6 +49,14 @@
 .cell { min-width: 0; box-shadow: inset -1px -1px 0 #8a744326; font-weight: 600; cursor: pointer }
 .cell:hover { border-radius: 5px; background: color-mix(in srgb, var(--note) 45%, transparent) }
 .cell.written { border-radius: 5px; background: var(--note) }
+.cell.outlined {
+  border-radius: 5px;
+  outline: 1px dashed var(--ink);
+  outline-offset: -2px;
+  color: var(--faint-ink);
+  font-style: italic;
+  font-weight: normal;
+}
 
 .zoom-title { align-content: end; font-weight: 600 }
 .zoomed { margin: 0.3rem 0 0; padding: 0; list-style: none }

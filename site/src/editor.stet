@@ -66,7 +66,9 @@ pub view Editor() {
           }
         </div>
         <div class="steps" on.pointerleave={@hovered_step = none}>
-          for step, note in studio.tune.notes key step { <Column step={step} note={note}/> }
+          for step, note in studio.tune.notes key step {
+            <Column step={step} note={note} hidden_note={studio.hidden_notes[step]}/>
+          }
         </div>
         for zoom in studio.shape.zooms() { <ZoomedRow zoom={zoom}/> }
       </div>
@@ -118,7 +120,7 @@ fn arc(from: Int, to: Int, steps: Int) -> Text {
 }
 
 // To the keyboard and to a screen reader, a column is a slider that runs from a rest upward.
-view Column(step: Size, note: Note) {
+view Column(step: Size, note: Note, hidden_note: Note?) {
   <div
     id="step-{step}"
     class="step"
@@ -132,7 +134,7 @@ view Column(step: Size, note: Note) {
     aria-valuemin="0"
     aria-valuemax={all_notes.size - 1}
     aria-valuenow={note.number()}
-    aria-valuetext={studio.scale.name_of(note)}
+    aria-valuetext={spoken(note, hidden_note)}
     on.focus={@chosen_step = step}
     on.pointerenter={@hovered_step = step}
     on.keydown={press_key(step, event)}
@@ -143,12 +145,19 @@ view Column(step: Size, note: Note) {
         class="cell note-{row.number()}"
         role="presentation"
         class.written={row == note}
+        class.outlined={row == hidden_note}
         on.click={write(step, row)}
       >
-        if row == note { <NoteName note={note}/> }
+        if row == note or row == hidden_note { <NoteName note={row}/> }
       </span>
     }
   </div>
+}
+
+fn spoken(note: Note, hidden_note: Note?) -> Text {
+  name = studio.scale.name_of(note)
+  hidden = hidden_note else return name
+  "{name}, with your {studio.scale.name_of(hidden)} hidden"
 }
 
 // Spells out the zoomed melody under the original, so that anyone can check that they agree.

@@ -33,6 +33,7 @@ pub live pending_merge = @draft.pending_merge
 pub live tune = @piece.tune
 pub live shape = @tune.shape()
 pub live scale = @piece.scale
+pub live hidden_notes = @draft.hidden_notes()
 pub live can_undo = @history.can_undo()
 pub live can_redo = @history.can_redo()
 
