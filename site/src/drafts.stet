@@ -32,6 +32,23 @@ pub fn Draft.checked(take piece: Piece, take original: Tune) -> Draft? {
 
 pub fn Draft.shape(self) -> Shape { @piece.tune.shape() }
 
+// Whether the length or any note differs from the original's. Other zooms alone don't count.
+pub fn Draft.is_regrouped(self) -> Bool {
+  claim result == (@shape().length != @original.shape().length or @hidden_count() > 0)
+
+  @piece.tune.notes != @original.notes
+}
+
+pub fn Draft.hidden_count(self) -> Size {
+  claim result == if @shape().length == @original.shape().length {
+    range_list(0, @shape().length).count(step => @piece.tune.notes[step] != @original.notes[step])
+  } else {
+    0
+  }
+
+  @hidden_notes().count(hidden => hidden is not none)
+}
+
 // For each step that's showing, the original's note if the shape has put another in its place.
 pub fn Draft.hidden_notes(self) -> List<Note?> {
   spec showing = @piece.tune.notes

@@ -2,6 +2,7 @@
 import widgets/list_keys
 import ./notes { Note, all_notes }
 import ./player
+import ./regrouped_line { RegroupedLine }
 import ./shapes { Zoom, zoomed_step }
 import ./studio
 import ./toolbar { Toolbar }
@@ -55,6 +56,7 @@ pub view Editor() {
       <FamilyCaption/>
       <Toolbar/>
     </header>
+    <RegroupedLine/>
     <div class="scroller">
       <div class="roll" class.crowded={@length > 36} style.min-width="{@length * 16 + 64}px">
         <span class="margin"></span>

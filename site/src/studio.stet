@@ -33,7 +33,10 @@ pub live pending_merge = @draft.pending_merge
 pub live tune = @piece.tune
 pub live shape = @tune.shape()
 pub live scale = @piece.scale
+pub live original_length = @draft.original.shape().length
+pub live is_regrouped = @draft.is_regrouped()
 pub live hidden_notes = @draft.hidden_notes()
+pub live hidden_count = @draft.hidden_count()
 pub live can_undo = @history.can_undo()
 pub live can_redo = @history.can_redo()
 

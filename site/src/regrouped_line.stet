@@ -1,0 +1,19 @@
+// The line above the grid, which says when what's showing isn't the composer's own tune.
+import ./shapes { max_length }
+import ./studio
+
+pub view RegroupedLine() {
+  <div id="regrouped" class.shown={studio.is_regrouped}>
+    <p role="status" data-longest={message(max_length, max_length)}>
+      if studio.is_regrouped {
+        <span>{message(studio.original_length, studio.hidden_count)}</span>
+      }
+    </p>
+  </div>
+}
+
+fn message(length: Int, hidden_count: Int) -> Text {
+  words = "Regrouped from your tune of {length} steps. Changing a note keeps this version."
+  if hidden_count == 0 { return words }
+  "{words} {hidden_count.with_noun("note", "notes")} hidden."
+}

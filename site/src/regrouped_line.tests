@@ -1,0 +1,109 @@
+import test_tabs { BoundingBox, BrowserTab, css, open_tab }
+import ./page_helpers { alberti_link, click_cell, first_melody, hide_six_notes, melody, outlines }
+
+with test_tabs
+
+const from_16 = "Regrouped from your tune of 16 steps. Changing a note keeps this version."
+const from_8 = "Regrouped from your tune of 8 steps. Changing a note keeps this version."
+
+fn line(tab: BrowserTab) -> Text { tab.texts(css("#regrouped [role=status]")).join("") }
+
+test "the line counts the hidden notes, and goes when Off brings them back" {
+  tab = open_tab("/")
+  expect line(tab) == ""
+  hide_six_notes(tab)
+  expect line(tab) == "{from_16} 6 notes hidden."
+  tab.click("Off")
+  expect melody(tab) == first_melody and line(tab) == ""
+}
+
+test "at another length there's no count or outline, and a reload keeps the line" {
+  tab = open_tab(alberti_link)
+  tab.type("Length", "10")
+  expect line(tab) == from_8 and outlines(tab) == ""
+  tab.click("Off")
+  tab.reload()
+  expect melody(tab) == "C G E G E G E G E G" and line(tab) == from_8
+  tab.type("Length", "8")
+  expect melody(tab) == "C G E G C G E G" and line(tab) == ""
+}
+
+test "a tune that's only repeated has the line too" {
+  tab = open_tab(alberti_link)
+  tab.type("Length", "16")
+  expect melody(tab) == "C G E G ".repeat(4).trim() and line(tab) == from_8
+}
+
+test "a lone zoom can hide all but the first note" {
+  tab = open_tab("/")
+  tab.click("Every 2nd note")
+  expect melody(tab) == "C ".repeat(16).trim() and line(tab) == "{from_16} 15 notes hidden."
+  expect outlines(tab) == "1E 2G 3E 4C′ 5A 6G 7A 8E′ 9E 10– 11E 12C′ 13A 14– 15A"
+}
+
+test "a single hidden rest is one note" {
+  tab = open_tab("/?tune=9-12325230.major.280")
+  tab.click("Every 7th note")
+  expect line(tab) == "{from_8} 1 note hidden." and outlines(tab) == "7–"
+}
+
+test "changing a note keeps the version that's showing, and Undo brings back the hidden notes" {
+  tab = open_tab("/")
+  hide_six_notes(tab)
+  click_cell(tab, 0, 1)  // It's a C already, so this changes nothing.
+  expect line(tab) == "{from_16} 6 notes hidden."
+  click_cell(tab, 0, 4)
+  kept = "G E G E C′ E G E E′ E G E C′ E G E"
+  expect melody(tab) == kept and line(tab) == "" and outlines(tab) == ""
+  tab.click("Off")
+  expect melody(tab) == kept and line(tab) == ""
+  for _ in 0..2 { tab.click("Undo") }
+  expect line(tab) == "{from_16} 6 notes hidden." and outlines(tab) == "5A 7A 10– 13A 14– 15A"
+  tab.click("Redo")
+  expect melody(tab) == kept and line(tab) == ""
+}
+
+test "a merge is a new tune, so Off then changes no note" {
+  tab = open_tab("/")
+  tab.click("Also every 5th note")
+  for button in ["Merge, changing 6 notes", "Off"] {
+    tab.click(button)
+    expect melody(tab) == "C E G E C′ E G E E′ E G E C′ E G E"
+    expect line(tab) == "" and outlines(tab) == ""
+  }
+}
+
+test "Clear, Surprise me, the album and a link each choose a new tune" {
+  tab = open_tab("/")
+  hide_six_notes(tab)
+  way = each("Clear", "Surprise me", "Album", alberti_link)
+  if way == alberti_link { tab.visit(way) } else { tab.click(way) }
+  if way == "Album" { tab.click("Moss garden 15 steps, every 2nd note") }
+  expect line(tab) == "" and outlines(tab) == ""
+  tab.click("Undo")
+  expect line(tab) == "{from_16} 6 notes hidden."
+}
+
+// They're measured from the top of the page, since a step may scroll it.
+fn places(tab: BrowserTab) -> List<BoundingBox> {
+  top = tab.bounding_box(css("main")).y
+  boxes = ["Length", css(".roll"), css(".chart")].map(part => tab.bounding_box(part))
+  boxes.map(box => BoundingBox { ..box, y: box.y - top })
+}
+
+test "the line's coming and going moves neither the slider, the grid nor the chart" {
+  set_time_limit(120s)
+  tab = open_tab("/?tune=3-12324535.major.280")
+  for width in [320, 360, 390, 500, 700, 1024, 1280] {
+    tab.resize(width, 800)
+    before = places(tab)
+    tab.type("Length", "10")
+    expect line(tab) == from_8 and places(tab) == before
+    tab.type("Length", "8")
+    tab.click("Every 5th note")
+    expect line(tab) == "{from_8} 2 notes hidden."
+    expect places(tab).map(box => box.y) == before.map(box => box.y)  // The chart has other bars.
+    tab.click("Every 3rd note")
+    expect line(tab) == "" and places(tab) == before
+  }
+}
