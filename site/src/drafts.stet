@@ -79,6 +79,14 @@ pub fn Draft.with_tune(self, take tune: Tune) -> Draft {
   Draft(Piece { ..@piece, tune })
 }
 
+// Goes back to the original's notes, length and zooms.
+pub fn Draft.restored(self) -> Draft {
+  claim result.piece.tune == @original and result.original == @original
+  claim @is_played_like(result) and result.pending_merge is none
+
+  @with_tune(@original)
+}
+
 pub fn Draft.with_scale(self, scale: Scale) -> Draft {
   claim result.piece.scale == scale and result.piece.tempo == @piece.tempo and @has_notes_of(result)
 

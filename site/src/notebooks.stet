@@ -60,7 +60,7 @@ pub fn Notebook.drafts(self) -> List<Draft> {
   var found = List<Draft>()
   for entry in @entries {
     draft = entry.draft() else continue
-    if draft.piece.tune != draft.original { found.push(draft.with_tune(draft.original)) }
+    if draft.piece.tune != draft.original { found.push(draft.restored()) }
     found.push(draft)
   }
 

@@ -1,7 +1,25 @@
-#regrouped { margin-top: 0.2rem; padding: 0.15rem 0.5rem; border-radius: 6px; line-height: 1.25 }
+/* The line's room is always kept, so that nothing moves as it comes and goes. The button has a fixed
+   place, and an unseen copy of the longest message holds the rest open. */
+#regrouped {
+  display: grid;
+  grid-template: minmax(2rem, auto) / minmax(0, 1fr) var(--button-width, 8rem);
+  align-items: center;
+  column-gap: 0.5rem;
+  margin-top: 0.2rem;
+  padding: 0.15rem 0.25rem 0.15rem 0.5rem;
+  border-radius: 6px;
+  font-size: 0.875rem;
+  line-height: 1.25;
+}
 #regrouped.shown { background: #dfe9ec }
 
-/* An unseen copy of the longest message keeps the line's room, so nothing moves as it comes and goes. */
 p { display: grid; align-items: center; margin: 0; font-variant-numeric: tabular-nums }
 p::before { content: attr(data-longest); visibility: hidden }
 p::before, p span { grid-area: 1 / 1 }
+
+button { padding-inline: 0.3rem; background: var(--airmail-blue); color: #fff }
+
+@media (width < 30rem) {
+  #regrouped { --button-width: 4.5rem; grid-template-rows: minmax(2.75rem, auto) }
+  button { height: 2.75rem; line-height: 1.2; white-space: normal }
+}

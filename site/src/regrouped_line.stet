@@ -3,12 +3,16 @@ import ./shapes { max_length }
 import ./studio
 
 pub view RegroupedLine() {
-  <div id="regrouped" class.shown={studio.is_regrouped}>
+  // With a tabindex, this takes the focus when its button goes, so the keyboard keeps its place.
+  <div id="regrouped" class.shown={studio.is_regrouped} tabindex="-1">
     <p role="status" data-longest={message(max_length, max_length)}>
       if studio.is_regrouped {
         <span>{message(studio.original_length, studio.hidden_count)}</span>
       }
     </p>
+    if studio.is_regrouped {
+      <button class="small" on.click={studio.restore_original()}>"Back to my tune"</button>
+    }
   </div>
 }
 

@@ -1,4 +1,4 @@
-import test_tabs { BoundingBox, BrowserTab, css, open_tab }
+import test_tabs { BoundingBox, BrowserTab, css, open_tab, role }
 import ./page_helpers { alberti_link, click_cell, first_melody, hide_six_notes, melody, outlines }
 
 with test_tabs
@@ -7,6 +7,8 @@ const from_16 = "Regrouped from your tune of 16 steps. Changing a note keeps thi
 const from_8 = "Regrouped from your tune of 8 steps. Changing a note keeps this version."
 
 fn line(tab: BrowserTab) -> Text { tab.texts(css("#regrouped [role=status]")).join("") }
+
+fn zooms(tab: BrowserTab) -> List<Text> { tab.texts(css(".choices [aria-pressed=true]")) }
 
 test "the line counts the hidden notes, and goes when Off brings them back" {
   tab = open_tab("/")
@@ -82,6 +84,44 @@ test "Clear, Surprise me, the album and a link each choose a new tune" {
   expect line(tab) == "" and outlines(tab) == ""
   tab.click("Undo")
   expect line(tab) == "{from_16} 6 notes hidden."
+}
+
+test "Back to my tune keeps the scale and tempo, and is one step for Undo" {
+  tab = open_tab("/")
+  tab.type("Length", "9")
+  tab.click("Also every 5th note")
+  tab.type("Scale", "Minor")
+  tab.type("Tempo", "400")
+  tab.click("Back to my tune")
+  expect melody(tab) == "C E♭ F E♭ A♭ G F G C′ E♭ – E♭ A♭ G – G" and tab.value("Tempo") == "400"
+  expect tab.value("Length") == "16" and zooms(tab) == ["3rd", "Off"]
+  expect line(tab) == "" and not tab.is_visible("Back to my tune")
+  tab.click("Undo")
+  expect melody(tab) == "C C C C C C C C C" and zooms(tab) == ["3rd", "5th"]
+  expect line(tab) == from_16
+}
+
+test "Back to my tune puts back a second zoom with no review, and is saved" {
+  tab = open_tab(alberti_link)
+  tab.click("Off")
+  expect line(tab) == "" and not tab.is_visible("Back to my tune")  // Only the zooms differ.
+  tab.type("Length", "10")
+  tab.click("Also every 5th note")
+  expect tab.is_visible(role(:dialog))
+  tab.click("Cancel")
+  tab.click("Back to my tune")
+  expect not tab.is_visible(role(:dialog))
+  tab.reload()
+  expect melody(tab) == "C G E G C G E G" and zooms(tab) == ["3rd", "5th"]
+}
+
+test "the keyboard goes on to the grid after Back to my tune" {
+  tab = open_tab("/")
+  tab.type("Length", "9")
+  tab.press_in("Back to my tune", "enter")
+  expect tab.is_focused(css("#regrouped"))
+  tab.press("tab")
+  expect tab.is_focused("Step 1")
 }
 
 // They're measured from the top of the page, since a step may scroll it.

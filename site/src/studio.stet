@@ -70,6 +70,8 @@ pub fn set_zoom(zoom: Zoom) { commit(@draft.with_zooms(zoom, @shape.second_zoom)
 
 pub fn set_second_zoom(second_zoom: Zoom?) { commit(@draft.with_zooms(@shape.zoom, second_zoom)) }
 
+pub fn restore_original() { commit(@draft.restored()) }
+
 pub fn keep_note_of(step: Size) { commit(@draft.keeping(step)) }
 
 pub fn accept_merge() { commit(@draft.merged()) }
