@@ -1,8 +1,10 @@
 /* The line's room is always kept, so that nothing moves as it comes and goes. The button has a fixed
-   place, and an unseen copy of the longest message holds the rest open. */
+   size, and an unseen copy of the longest message holds the rest open. */
 #regrouped {
+  --button-width: 8rem;
+  --button-height: 2.25rem;
   display: grid;
-  grid-template: minmax(2rem, auto) / minmax(0, 1fr) var(--button-width, 8rem);
+  grid-template: minmax(var(--button-height), auto) / minmax(0, 1fr) var(--button-width);
   align-items: center;
   column-gap: 0.5rem;
   margin-top: 0.2rem;
@@ -17,9 +19,16 @@ p { display: grid; align-items: center; margin: 0; font-variant-numeric: tabular
 p::before { content: attr(data-longest); visibility: hidden }
 p::before, p span { grid-area: 1 / 1 }
 
-button { padding-inline: 0.3rem; background: var(--airmail-blue); color: #fff }
+button {
+  height: var(--button-height);
+  min-height: 0;
+  padding: 0 0.3rem;
+  background: var(--airmail-blue);
+  color: #fff;
+  line-height: 1.2;
+  white-space: normal;
+}
 
 @media (width < 30rem) {
-  #regrouped { --button-width: 4.5rem; grid-template-rows: minmax(2.75rem, auto) }
-  button { height: 2.75rem; line-height: 1.2; white-space: normal }
+  #regrouped { --button-width: 4.5rem; --button-height: 2.75rem }
 }

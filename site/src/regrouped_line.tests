@@ -1,4 +1,4 @@
-import test_tabs { BoundingBox, BrowserTab, css, open_tab, role }
+import test_tabs { BoundingBox, BrowserTab, css, open_blank_tab, open_tab, role }
 import ./page_helpers { alberti_link, click_cell, first_melody, hide_six_notes, melody, outlines }
 
 with test_tabs
@@ -133,12 +133,15 @@ fn places(tab: BrowserTab) -> List<BoundingBox> {
 
 test "the line's coming and going moves neither the slider, the grid nor the chart" {
   set_time_limit(120s)
-  tab = open_tab("/?tune=3-12324535.major.280")
+  tab = open_blank_tab()
+  if each(false, true) { tab.add_touch_screen() }
+  tab.visit("/?tune=3-12324535.major.280")
   for width in [320, 360, 390, 500, 700, 1024, 1280] {
     tab.resize(width, 800)
     before = places(tab)
     tab.type("Length", "10")
     expect line(tab) == from_8 and places(tab) == before
+    expect not tab.overflows_horizontally("Back to my tune")
     tab.type("Length", "8")
     tab.click("Every 5th note")
     expect line(tab) == "{from_8} 2 notes hidden."
