@@ -182,7 +182,7 @@ pub fn Draft.without_merge(self) -> Draft {
 
 pub fn Draft.merged(self) -> Draft {
   claim result.piece == Piece { ..@piece, tune: @pending_merge?.after else @piece.tune }
-  claim result.pending_merge is none
+  claim result.original == (@pending_merge?.after else @original) and result.pending_merge is none
 
   // The composer loses no note of their piece, unless it was listed in a conflict.
   claim every step in 0..@piece.tune.notes.size {

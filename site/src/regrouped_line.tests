@@ -43,6 +43,15 @@ test "a lone zoom can hide all but the first note" {
   expect outlines(tab) == "1E 2G 3E 4C′ 5A 6G 7A 8E′ 9E 10– 11E 12C′ 13A 14– 15A"
 }
 
+test "the longest tune can have 63 notes hidden, and get them back" {
+  tab = open_tab("/?tune=3-1{"8".repeat(63)}.major.280")
+  tab.click("Every 2nd note")
+  expect line(tab).ends_with(" 63 notes hidden.") and tab.count(css(".note-8.outlined")) == 63
+  tab.type("Length", "4")
+  tab.click("Back to my tune")
+  expect melody(tab) == "C" + " C′".repeat(63)
+}
+
 test "a single hidden rest is one note" {
   tab = open_tab("/?tune=9-12325230.major.280")
   tab.click("Every 7th note")

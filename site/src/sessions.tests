@@ -8,7 +8,7 @@ import ./wording { ordinal }
 with test_tabs
 
 // What a composer can do without choosing a note.
-type Detour = length(Length) | zoom(Zoom) | second_zoom(Zoom?) | scale(Scale) | tempo | undo | redo
+type Detour = length(Length) | zoom(Zoom) | second_zoom(Zoom?) | scale(Scale) | tempo | back | undo | redo
 type Detours = List<Detour> where it.size <= 8
 
 fn take_detour(tab: BrowserTab, detour: Detour) {
@@ -19,6 +19,7 @@ fn take_detour(tab: BrowserTab, detour: Detour) {
     :second_zoom(none) => tab.click("Off")
     :scale(chosen) => tab.type("Scale", chosen.title)
     :tempo => tab.type("Tempo", "400")
+    :back => if tab.count(css("#regrouped button")) > 0 { tab.click("Back to my tune") }
     :undo => click_if_enabled(tab, "Undo")
     :redo => click_if_enabled(tab, "Redo")
   }
