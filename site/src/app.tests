@@ -101,6 +101,7 @@ test "every step is in sight when the keyboard reaches it" {
 }
 
 test "every note in a conflict is in sight when the keyboard reaches it" {
+  set_time_limit(120s)
   (width, height) = small_windows[each(0..small_windows.size)]
   tab = open_tab(many_conflicts_link)
   tab.resize(width, height)

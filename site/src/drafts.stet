@@ -40,11 +40,12 @@ pub fn Draft.is_regrouped(self) -> Bool {
 }
 
 pub fn Draft.hidden_count(self) -> Size {
-  claim result == if @shape().length == @original.shape().length {
-    range_list(0, @shape().length).count(step => @piece.tune.notes[step] != @original.notes[step])
-  } else {
-    0
-  }
+  claim result
+    == if @shape().length == @original.shape().length {
+      range_list(0, @shape().length).count(step => @piece.tune.notes[step] != @original.notes[step])
+    } else {
+      0
+    }
 
   @hidden_notes().count(hidden => hidden is not none)
 }
@@ -62,7 +63,9 @@ pub fn Draft.hidden_notes(self) -> List<Note?> {
 
   // Nothing else is listed, so at other lengths nothing is.
   claim every step, hidden in result {
-    if hidden is some(note) { showing.size == own.size and note == own[step] and note != showing[step] }
+    if hidden is some(note) {
+      showing.size == own.size and note == own[step] and note != showing[step]
+    }
   }
 
   List.filled_by(@piece.tune.notes.size, step => @hidden_note(step))

@@ -8,7 +8,16 @@ import ./wording { ordinal }
 with test_tabs
 
 // What a composer can do without choosing a note.
-type Detour = length(Length) | zoom(Zoom) | second_zoom(Zoom?) | scale(Scale) | tempo | back | undo | redo
+type Detour =
+  | length(Length)
+  | zoom(Zoom)
+  | second_zoom(Zoom?)
+  | scale(Scale)
+  | tempo
+  | back
+  | undo
+  | redo
+
 type Detours = List<Detour> where it.size <= 8
 
 fn take_detour(tab: BrowserTab, detour: Detour) {
