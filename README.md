@@ -35,7 +35,8 @@ it back along with what was showing, and nothing else replaces it.
   short or repeated, and each family takes the note of its first step. So dropping or changing one of two
   zooms can bring hidden notes back. Adding a second zoom changes no note by itself.
 - While the length or any note differs from your tune's, a line above the grid says so. Its room is
-  always kept, so its coming and going moves nothing.
+  always kept, so its coming and going moves nothing. A second zoom does take room, for its own row
+  under the grid and its instrument's box.
 - At your tune's own length, the line counts the steps that differ, rests included. The grid outlines
   your note at each of them, and a screen reader is told of it with the step's value.
 - **Back to my tune**, on that line, restores its notes, length and zooms, and keeps the scale and
@@ -53,8 +54,11 @@ These are **proved**, for every length, zoom and melody that the page allows:
 | Taking every chosen step, wrapping around the loop, reproduces the melody exactly, rests included. With two zooms, both do. | tunes.stet |
 | Only steps that are forced to match are linked: any melody that gave two linked steps different notes would be changed by a zoom. Steps that aren't linked can differ. | families.stet, tunes.stet |
 | Editing a step changes its whole family, and no other step. | tunes.stet |
-| With a new length or a new lone zoom, each family takes the note that its first step had when you last chose notes, and the scale and tempo stay. Sliding through other lengths and straight back loses nothing. | tunes.stet, drafts.stet |
-| Adding, changing or dropping one of two zooms changes no note. If the melody doesn't fit, the piece stays as it is and a merge is put up for review. | drafts.stet |
+| What's showing is your tune regrouped: each family takes the note that its first step has in your tune. So the same length and zooms show the same notes, and your tune's own show your tune. | tunes.stet, drafts.stet |
+| No length, zoom, scale or tempo replaces your tune, and nor does a review until you merge. A new length or zoom keeps the scale and tempo. | drafts.stet |
+| Adding a second zoom changes no note. Adding one, or changing one of two, puts a merge up for review exactly when the notes that are showing don't fit, and the piece then stays as it is. A new length, a lone zoom and Off never do. | drafts.stet |
+| A piece counts as regrouped exactly when its length or a note differs from your tune's. At your tune's length, each of your notes is either showing or listed as hidden, and their count is right. Nothing else is listed. | drafts.stet |
+| Going back to your tune restores its notes, length and zooms, keeps the scale and tempo, and leaves no review. | drafts.stet |
 | A merge's conflicts are exactly the joined families whose notes differ. It changes no note outside them, and each keeps a note that it already had. | merges.stet |
 | A conflict offers each of its notes once, with exactly the steps that have it. The one that's picked is the one that's merged, and the count of changed notes is right. | merges.stet, drafts.stet |
 | A merge under review is always of the tune as it is now, so it can't overwrite a later change. | drafts.stet |
@@ -63,7 +67,7 @@ These are **proved**, for every length, zoom and melody that the page allows:
 | Whenever the score has a slow copy begin a note or a rest, it's the one that the fast copy is on. That also holds while stepping through one of the tune's holes. | score.stet, playheads.stet |
 | Notes from outside are accepted exactly when they contain themselves. | tunes.stet |
 | The code that's saved or shared reads back with the same notes, zooms, scale and tempo. | codes.stet, pieces.stet |
-| A save keeps every other melody that's been saved, except for the oldest of 1,000. What it saves reads back with the notes that a slide has hidden, too. | notebooks.stet |
+| A save keeps every other melody that's been saved, except for the oldest of 1,000. What it saves reads back with your tune as well as what was showing. | notebooks.stet |
 | A surprise has the same length and zooms as the tune before it, and a different melody. | muse.stet |
 | Every scale has eight pitches that rise from C, and no two scales are the same. | scales.stet |
 
@@ -73,6 +77,8 @@ the loudspeaker. They don't rule out a panic. So these are **only tested**:
 - That the controls call those rules with the right values.
 - What the postcards, the grid, the chart and the list of conflicts show, and that the step or the
   conflict that has the keyboard's focus is in sight.
+- That the line and the outlines show those hidden notes, what a screen reader is given for them, and
+  that the line moves nothing, in windows from 320 to 1,280 pixels wide, with a mouse or by touch.
 - That the player sounds every copy in the score on time, and mutes just the ones that you untick.
 - The speed, the fades and the camera while stepping through.
 - That each scale has the intervals that go with its name, and the instruments' tuning and loudness.
@@ -91,6 +97,8 @@ and any other code that made such a `Shape` would panic before it could be saved
 - Changing either of two zooms shows its conflicts, just as adding the second does. That goes by the
   notes that are showing, and not by hidden ones.
 - Off opens no review, and brings back the notes that the second zoom hid.
+- Giving a step the note that it already shows changes nothing, and so doesn't choose a new tune.
+- A copied link holds what's showing, without any hidden notes.
 - There are no named pieces. A melody is gone after 1,000 newer ones, each edit of a note counting as
   one, and only a link keeps a piece for good.
 - Unticking follows the instrument and not the speed, also for **Hear the result**.
@@ -104,6 +112,7 @@ and any other code that made such a `Shape` would panic before it could be saved
 ## The code
 
 The rules are in files with no vars or views: those in the table, and shapes and instruments.
+Your tune is a `Draft`'s `original`.
 studio.stet holds the piece and its history, player.stet plays it, and speaker.stet talks to Web Audio.
 Each part of the page has its own file, which app.stet puts together.
 
