@@ -23,24 +23,46 @@ It's written in Stet. Stet's pages are experimental, and this one has only been 
   length, and stars the roomiest.
 - A **second zoom** cuts a second hole. If it joins steps that differ, you see them first, choose
   which note to keep, and can hear the result before you merge.
+- **Start from a phrase** finds the loops that have room for a few notes of your own, and pins them.
 - **Album** and **Surprise me** give you somewhere to start, and **Copy a link** shares a piece.
 
 ## Your tune
 
 Your tune is the melody that you last chose, with the length and zooms that it had then. You choose one
-by changing a note, or by Merge, Clear, Surprise me, the album or a link. Undo, Redo and a reload bring
-it back along with what was showing, and nothing else replaces it.
+by changing a note, or by Merge, Clear, Surprise me, a phrase, the album or a link. Undo, Redo and a
+reload bring it back along with what was showing, and nothing else replaces it.
 
 - What's showing is always your tune, regrouped for the length and zooms that are set now: it's cut
   short or repeated, and each family takes the note of its first step. So dropping or changing one of two
   zooms can bring hidden notes back. Adding a second zoom changes no note by itself.
 - While the length or any note differs from your tune's, a line above the grid says so. Its room is
-  always kept, so its coming and going moves nothing. A second zoom does take room, for its own row
-  under the grid and its instrument's box.
+  always kept, so its coming and going moves nothing. A second zoom moves none of the controls, but
+  does take room for its own row under the grid.
 - At your tune's own length, the line counts the steps that differ, rests included. The grid outlines
   your note at each of them, and a screen reader is told of it with the step's value.
 - **Back to my tune**, on that line, restores its notes, length and zooms, and keeps the scale and
   tempo. It opens no review, and is one step for Undo.
+
+## Your phrase
+
+A phrase is 2 to 16 words with spaces between them. Each is a note of the current scale, a dash for a
+rest, or `?` for any note, and they can't all be `?`. Capitals don't matter, `b` does for ♭, and an
+apostrophe for ′.
+
+- A loop holds the phrase from a step if the phrase, wrapping around the end, is no longer than the loop
+  and gives no family two different notes. Rests count as notes.
+- The finder counts the lengths that hold it for each lone zoom, and for your pair if two are on. The one
+  that's picked offers those lengths, each from its earliest step, or else says how much would fit.
+- Only **Use it** changes or saves anything. It chooses a new tune, with rests in the families that the
+  phrase gives no note, and pins the phrase's steps, except for any `?`.
+- The grid marks the pinned steps. An edit, Surprise me and Clear leave their families alone, and say why
+  if that leaves them nothing to change. **Unpin** removes the pins, and changes nothing else.
+- The pins belong to your tune, so Undo, Redo, a reload and Back to my tune bring them back. The album, a
+  link or another phrase drops them, and a copied link has none.
+- While a length or a zoom leaves any pinned step missing or showing another note, the phrase is broken.
+  The line above the grid says so, no step is marked or protected, and choosing a new tune drops the pins.
+- A review marks the pinned notes, and each conflict starts with that of its lowest pinned step. If the
+  picks would change a pinned step, the review warns you, and Merge drops the pins.
 
 ## The rules that it keeps
 
