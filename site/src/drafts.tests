@@ -1,5 +1,5 @@
 import ./album { Sample }
-import ./helpers { tune_of }
+import ./helpers { heads_by_hand, tune_of }
 
 fn under_review() -> Draft {
   Draft(Piece { tune: tune_of("3-12324535"), scale: :major, tempo: 280 }).with_zooms(3, 5)
@@ -32,18 +32,7 @@ test "a slide loses nothing, even with a new scale, tempo or lone zoom on the wa
 
 // Each step takes the note of the earliest step that the zooms tie it to, found the slow way.
 fn regrouped_by_hand(melody: [Note], shape: Shape) -> List<Note> {
-  var first = List.filled_by(shape.length, step => Int(step))
-  for _ in 0..shape.length {
-    for step in 0..shape.length {
-      for zoom in [shape.zoom, shape.second_zoom else shape.zoom] {
-        other = Int(step) * zoom % shape.length
-        first[step] = min(first[step], first[other])
-        first[other] = first[step]
-      }
-    }
-  }
-
-  first.map(step => melody[step % melody.size])
+  heads_by_hand(shape).map(step => melody[step % melody.size])
 }
 
 type Move = length(Length) | zoom(Zoom) | second_zoom(Zoom?)

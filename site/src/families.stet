@@ -103,6 +103,29 @@ pub fn Families.all(self) -> List<Size> {
   @steps().filter(step => @heads[step] == step)
 }
 
+// The head of each family that has none of the `pins`, in order.
+pub fn Families.free_of(self, pins: [Size]) -> List<Size> {
+  claim every step: Size { result.has(step) == (@is_first(step) and not @is_pinned(step, pins)) }
+  claim every index in 1..result.size { result[index - 1] < result[index] }
+
+  @all().filter(head => @pinning(head, pins).is_empty())
+}
+
+// Those of the `pins` that are in the same family as `step`, in order.
+pub fn Families.pinning(self, step: Size, pins: [Size]) -> List<Size> {
+  require step < @heads.size
+  claim every other: Size {
+    result.has(other) == (pins.has(other) and other < @heads.size and @are_linked(step, other))
+  }
+
+  @relatives(step).filter(other => pins.has(other))
+}
+
+// Whether one of the `pins` is in this step's family.
+pub spec fn Families.is_pinned(self, step: Int, pins: [Size]) -> Bool {
+  0 <= step < @heads.size and any pin in pins { pin < @heads.size and @heads[pin] == @heads[step] }
+}
+
 // How many notes the composer is free to choose.
 pub fn Families.count(self) -> Size {
   claim result == range_list(0, @shape.length).count(step => @is_first(step))
