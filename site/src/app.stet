@@ -1,6 +1,7 @@
 import widgets/toasts { ToastList }
 import ./commands
 import ./editor { Editor }
+import ./finder { Finder }
 import ./freedom_chart { FreedomChart }
 import ./guide { Guide }
 import ./merge_review { MergeReview }
@@ -34,6 +35,7 @@ view Page() {
     <FreedomChart/>
     <Guide/>
     if studio.pending_merge is some(merge) { <MergeReview merge={merge}/> }
+    if finder.is_open { <Finder/> }
     <ToastList/>
   </main>
 }

@@ -27,3 +27,13 @@ pub fn click_cell(tab: BrowserTab, step: Int, row: Int) {
 
 // A zoom of 3 brings this piece more conflicts than a small window can show at once.
 pub const many_conflicts_link = "/?tune=9-1234567812234576783312387454426718585537.major.280"
+
+pub fn look_for(tab: BrowserTab, phrase: Str) {
+  tab.click("Start from a phrase")
+  tab.type("Your phrase", phrase)
+}
+
+pub fn use_offer(tab: BrowserTab, offer: Str) {
+  tab.click(offer)
+  tab.click("Use it")
+}

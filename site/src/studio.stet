@@ -8,6 +8,7 @@ import ./drafts { Draft }
 import ./muse
 import ./notebooks { Entry, Notebook, max_entries }
 import ./notes { Note }
+import ./offers { Offer }
 import ./pieces { Piece, Tempo }
 import ./scales { Scale }
 import ./shapes { Length, Shape, Zoom }
@@ -63,6 +64,8 @@ pub fn clear() {
 pub fn invent() { compose(muse.invent(@tune, u32(Random.below(1 << 32)))) }
 
 pub fn open(take opened: Piece) { commit(Draft(opened)) }
+
+pub fn use_offer(offer: Offer) { compose(offer.tune) }
 
 pub fn set_length(length: Length) { commit(@draft.with_length(length), slider: :length) }
 

@@ -2,11 +2,17 @@
 import icons { Icon }
 import widgets/menus { Menu, MenuItem }
 import ./album { Sample }
+import ./finder
 import ./studio
 import ./wording
 
 pub view Toolbar() {
   <div class="tools">
+    <div class="phrase-tools">
+      <button class="ghost small" on.click={finder.open()}>
+        <Icon name={icons.music}/>"Start from a phrase"
+      </button>
+    </div>
     <Menu class="ghost small">
       view label() { <Icon name={icons.images}/>"Album" }
       for sample in Sample.all {

@@ -1,0 +1,149 @@
+// The dialog in which a phrase is typed, and one of the loops that hold it is chosen.
+import widgets/dialog { Dialog }
+import ./notes { all_notes }
+import ./offers { Offer }
+import ./phrases { Mistake, Phrase, max_words, min_words }
+import ./shapes { Length, Zoom, max_zoom, min_zoom }
+import ./studio
+import ./wording { ordinal }
+
+data Setting { zoom: Zoom, second_zoom: Zoom? = none }
+
+fn Setting.name(self) -> Text {
+  second = @second_zoom else return ordinal(@zoom)
+  "{ordinal(@zoom)} and {ordinal(second)}"
+}
+
+fn Setting.offers_for(self, phrase: Phrase) -> List<Offer> {
+  offers.find(phrase, @zoom, @second_zoom)
+}
+
+live present = Setting { zoom: studio.shape.zoom, second_zoom: studio.shape.second_zoom }
+
+pub var is_open = false
+var picked = @present
+var chosen_length: Length? = none
+
+// This outlasts the dialog, so that another offer can be tried without typing the phrase again.
+var typed = ""
+
+live reading = phrases.read(@typed, studio.scale)
+
+live found: List<Offer> = if @reading is :accepted(phrase) {
+  @picked.offers_for(phrase)
+} else {
+  []
+}
+
+live chosen = @found.get(@found.find_where(offer => offer.length() == @chosen_length) else 0)
+
+pub fn open() {
+  pick(@present)
+  @is_open = true
+}
+
+fn close() { @is_open = false }
+
+fn retype(text: Str) {
+  @typed = text
+  @chosen_length = none
+}
+
+fn pick(setting: Setting) {
+  @picked = setting
+  @chosen_length = none
+}
+
+fn use_chosen() {
+  studio.use_offer(@chosen else return)
+  close()
+}
+
+pub view Finder() {
+  pitches = all_notes[1..].map(note => studio.scale.name_of(note))
+
+  <Dialog class="finder" aria-labelledby="finder-title" on.close={close()}>
+    <h2 id="finder-title">"Start from a phrase"</h2>
+    <label>
+      "Your phrase"
+      <input
+        autofocus
+        autocomplete="off"
+        autocorrect="off"
+        autocapitalize="off"
+        spellcheck="false"
+        aria-describedby="phrase-help"
+        value={@typed}
+        on.input={retype(value)}
+      />
+    </label>
+    <p id="phrase-help">
+      "{studio.scale.title} has " <b>{pitches.join(" ")}</b>
+      ". Type " <kbd>"-"</kbd> " for a rest, " <kbd>"?"</kbd> " for any note, "
+      <kbd>"b"</kbd> " for ♭ and an apostrophe for ′."
+    </p>
+    <p id="finding" role="status">{finding()}</p>
+    if @reading is :accepted(phrase) {
+      <fieldset id="zoom-counts">
+        <legend>"Zoom"</legend>
+        if @present.second_zoom is not none { <SettingChoice setting={@present} phrase={phrase}/> }
+        for zoom in min_zoom..=max_zoom {
+          <SettingChoice setting={Setting { zoom }} phrase={phrase}/>
+        }
+      </fieldset>
+    }
+    if not @found.is_empty() {
+      <fieldset id="offers">
+        <legend>"Loop"</legend>
+        for offer in @found key offer.length() { <OfferChoice offer={offer}/> }
+      </fieldset>
+    }
+    <footer class="row">
+      <button class="end" on.click={close()}>"Close"</button>
+      <button class="primary" disabled={@chosen is none} on.click={use_chosen()}>"Use it"</button>
+    </footer>
+  </Dialog>
+}
+
+view SettingChoice(setting: Setting, phrase: Phrase) {
+  live count = setting.offers_for(phrase).size
+
+  <label class.pair={setting.second_zoom is not none}>
+    <input type="radio" name="setting" checked={setting == @picked} on.change={pick(setting)}/>
+    <span>"{setting.name()} " <small>{@count.with_noun("length", "lengths")}</small></span>
+  </label>
+}
+
+view OfferChoice(offer: Offer) {
+  free = offer.free_count().with_noun("family", "families")
+
+  <label>
+    <input
+      type="radio"
+      name="offer"
+      checked={offer.length() == @chosen?.length()}
+      on.change={@chosen_length = offer.length()}
+    />
+    "{offer.length()} steps, from step {offer.start}, {free} free"
+  </label>
+}
+
+fn finding() -> Text {
+  match @reading {
+    :refused(mistake) => explanation(mistake)
+    :accepted(phrase) if @found.is_empty() => {
+      count = offers.longest_opening(phrase, @picked.zoom, @picked.second_zoom)
+      "The first {count} notes would fit."
+    }
+    :accepted(_) => "{@found.size.with_noun("length holds", "lengths hold")} your phrase."
+  }
+}
+
+fn explanation(mistake: Mistake) -> Text {
+  match mistake {
+    :unknown_word(word) => "“{word}” isn't in the scale."
+    :wrong_count(0) => "Type {min_words} to {max_words} words, separated by spaces."
+    :wrong_count(count) => "A phrase has {min_words} to {max_words} words, and this has {count}."
+    :no_notes => "A phrase needs at least one note or rest, and this has nothing but “?”."
+  }
+}
