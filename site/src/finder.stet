@@ -3,6 +3,7 @@ import widgets/dialog { Dialog }
 import ./notes { all_notes }
 import ./offers { Offer }
 import ./phrases { Mistake, Phrase, max_words, min_words }
+import ./player
 import ./shapes { Length, Zoom, max_zoom, min_zoom }
 import ./studio
 import ./wording { ordinal }
@@ -42,7 +43,10 @@ pub fn open() {
   @is_open = true
 }
 
-fn close() { @is_open = false }
+fn close() {
+  player.stop_offer()
+  @is_open = false
+}
 
 fn retype(text: Str) {
   @typed = text
@@ -52,6 +56,18 @@ fn retype(text: Str) {
 fn pick(setting: Setting) {
   @picked = setting
   @chosen_length = none
+}
+
+fn play_chosen() {
+  if @chosen is some(offer) { player.play_offer(offer.tune) } else { player.stop_offer() }
+}
+
+// What's heard is always what Use it would give.
+task follow_choice {
+  run while @is_open
+  restart on @chosen
+
+  if player.is_playing_offer { play_chosen() }
 }
 
 fn use_chosen() {
@@ -99,6 +115,12 @@ pub view Finder() {
       </fieldset>
     }
     <footer class="row">
+      <button
+        disabled={@chosen is none}
+        on.click={if player.is_playing_offer { player.stop_offer() } else { play_chosen() }}
+      >
+        if player.is_playing_offer { "Stop listening" } else { "Hear it" }
+      </button>
       <button class="end" on.click={close()}>"Close"</button>
       <button class="primary" disabled={@chosen is none} on.click={use_chosen()}>"Use it"</button>
     </footer>

@@ -6,6 +6,7 @@ import ./score
 import ./shapes { Zoom }
 import ./speaker { Speaker, Tone, page_seconds }
 import ./studio
+import ./tunes { Tune }
 
 // Tones are scheduled this far ahead, so that a busy page doesn't make them late.
 const lead_seconds = 0.15
@@ -22,8 +23,13 @@ var heard_since: F64? = none
 // How far the dive that's being heard has gone, from 0 to 1.
 pub var descent = 0.0
 
-// While a merge is under review, it's the outcome that's heard.
-live tune = studio.pending_merge?.after else studio.tune
+// A tune from the finder, for as long as it's being played.
+var offered: Tune? = none
+pub live is_playing_offer = @offered is not none
+
+// An offer, or the outcome of a merge that's under review, is heard in place of what's showing.
+live stand_in = if @is_playing_offer { @offered } else { studio.pending_merge?.after }
+live tune = @stand_in else studio.tune
 live zooms = @tune.shape().zooms()
 live beat_seconds = 60.0 / F64(studio.piece.tempo)
 pub live voices = score.voices(studio.shape)
@@ -35,10 +41,22 @@ pub fn toggle() {
   if @is_playing { stop() } else { @is_playing = true }
 }
 
+// Plays from the top, even if something else was playing.
+pub fn play_offer(take chosen: Tune) {
+  stop()
+  @offered = chosen
+  @is_playing = true
+}
+
+pub fn stop_offer() {
+  if @is_playing_offer { stop() }
+}
+
 fn stop() {
   show.stop()
   for instrument in Instrument.all { Speaker.hush(instrument) }
   @is_playing = false
+  @offered = none
   @heard = Playhead { depth: @heard.depth }
   @upcoming = @heard
   @heard_since = none
@@ -68,7 +86,7 @@ pub fn toggle_voice(instrument: Instrument) {
 
 // The step that the copy at this pace is playing, or none if that copy isn't being heard.
 pub fn step_heard(pace: Int) -> Size? {
-  if studio.pending_merge is not none { return none }  // What's heard then isn't what's showing.
+  if @stand_in is not none { return none }  // What's heard then isn't what's showing.
   voice = try @voices.first_where(other => other.pace == pace)
   if @heard_since is none or @muted.has(voice.instrument) { return none }
   score.step_at(studio.tune, voice.pace, @heard.tick)
@@ -83,6 +101,7 @@ pub fn audition(note: Note) {
 
 task perform {
   run while @is_playing
+  restart on @offered
 
   // Starting the audio can take longer than the lead, which would crowd the first notes together.
   _ = await Speaker.warm_up()
@@ -113,6 +132,7 @@ fn schedule_tick(due: F64) -> F64 {
 
 // A dive is given up if its hole has been closed by a change of zoom.
 fn steer() {
+  if @is_playing_offer { return }  // It has no postcard to fall through.
   if @upcoming.dive is some(current) and not @zooms.has(current.zoom) { @upcoming.dive = none }
   if @is_endless and @upcoming.dive is none { @upcoming.begin_dive(@next_hole) }
 }
