@@ -1,6 +1,7 @@
 // A piece while it's being composed, and what a new length or zoom does to it.
 import ./merges { Merge }
 import ./notes { Note }
+import ./offers { Offer }
 import ./pieces { Piece, Tempo }
 import ./scales { Scale }
 import ./shapes { Length, Shape, Zoom, fits }
@@ -11,23 +12,28 @@ pub type Draft {
   // The tune as it was when its notes were last chosen, which the page calls "your tune". Each new
   // shape is worked out from it, so one with few families doesn't flatten the melody for good.
   pub readonly original: Tune,
+  // The steps of the original that hold the composer's phrase.
+  pub readonly pins: List<Size>,
   // A second zoom whose conflicts are being shown. The piece doesn't change until it's accepted.
   pub readonly pending_merge: Merge? = none,
 }
   claim @piece.tune.notes == @original.reshaped(@piece.tune.shape()).notes
+  claim every pin in @pins { pin < @original.notes.size }
   // A merge is always of the tune as it is now, so accepting it can't overwrite a later change.
   claim if @pending_merge is some(merge) { merge.before == @piece.tune }
 
 pub fn Draft.new(take piece: Piece) -> Draft {
   claim result.piece == piece and result.original == piece.tune and result.pending_merge is none
+  claim result.pins.is_empty()
 
-  Draft { original: piece.tune, piece }
+  Draft { original: piece.tune, piece, pins: [] }
 }
 
-// Accepts a draft from outside, but only if its notes follow from its original.
-pub fn Draft.checked(take piece: Piece, take original: Tune) -> Draft? {
+// Accepts a draft from outside, but only if its original gives its notes and has its pinned steps.
+pub fn Draft.checked(take piece: Piece, take original: Tune, pins: [Size]) -> Draft? {
   if original.reshaped(piece.tune.shape()).notes != piece.tune.notes { return none }
-  Draft { piece, original }
+  if pins.any(pin => pin >= original.notes.size) { return none }
+  Draft { piece, original, pins }
 }
 
 pub fn Draft.shape(self) -> Shape { @piece.tune.shape() }
@@ -76,18 +82,62 @@ fn Draft.hidden_note(self, step: Size) -> Note? {
   if @piece.tune.notes[step] == @original.notes[step] { none } else { @original.notes[step] }
 }
 
+// Whether a pinned step is missing, or shows another note.
+pub fn Draft.is_broken(self) -> Bool {
+  claim result == any pin in @pins {
+    pin >= @shape().length or @piece.tune.notes[pin] != @original.notes[pin]
+  }
+
+  // The line that says so is showing.
+  claim if result { @is_regrouped() }
+
+  not @piece.tune.agrees_at(@pins, @original)
+}
+
+// The steps that are marked and protected.
+pub fn Draft.marks(self) -> List<Size> {
+  claim if @is_broken() { result.is_empty() } else { result == @pins }
+
+  // A mark is never on a note that isn't the phrase's.
+  claim every step in result { @piece.tune.notes.get(step) == @original.notes[step] }
+
+  if @is_broken() { [] } else { @pins }
+}
+
+// The new tune keeps the pins only if the phrase is whole now, and is still whole in it.
 pub fn Draft.with_tune(self, take tune: Tune) -> Draft {
   claim result.piece.tune == tune and result.original == tune and @is_played_like(result)
 
-  Draft(Piece { ..@piece, tune })
+  @with_pinned_tune(tune, if tune.agrees_at(@marks(), @piece.tune) { @marks() } else { [] })
 }
 
-// Goes back to the original's notes, length and zooms.
+fn Draft.with_pinned_tune(self, tune: Tune, take pins: List<Size>) -> Draft {
+  proved require every pin in pins { pin < tune.notes.size }
+
+  Draft { piece: Piece { ..@piece, tune }, original: tune, pins }
+}
+
+pub fn Draft.with_offer(self, offer: Offer) -> Draft {
+  claim result.piece.tune == offer.tune and result.original == offer.tune
+  claim result.pins == offer.pins() and not result.is_broken()
+  claim @is_played_like(result) and result.pending_merge is none
+
+  @with_pinned_tune(offer.tune, offer.pins())
+}
+
+pub fn Draft.unpinned(self) -> Draft {
+  claim result.pins.is_empty() and @has_notes_of(result) and @is_played_like(result)
+
+  Draft { ..self, pins: [] }
+}
+
+// Goes back to the original's notes, length, zooms and pins.
 pub fn Draft.restored(self) -> Draft {
   claim result.piece.tune == @original and result.original == @original
   claim @is_played_like(result) and result.pending_merge is none
+  claim result.pins == @pins and not result.is_broken()
 
-  @with_tune(@original)
+  @with_pinned_tune(@original, @pins)
 }
 
 pub fn Draft.with_scale(self, scale: Scale) -> Draft {
@@ -148,7 +198,11 @@ pub fn Draft.with_zooms(self, zoom: Zoom, second_zoom: Zoom?) -> Draft {
 }
 
 fn Draft.refitted(self, shape: Shape) -> Draft {
-  Draft { piece: Piece { ..@piece, tune: @original.reshaped(shape) }, original: @original }
+  Draft {
+    piece: Piece { ..@piece, tune: @original.reshaped(shape) },
+    original: @original,
+    pins: @pins,
+  }
 }
 
 // Whether `next` has the original in another shape, with no review, and still remembers it.
@@ -194,6 +248,15 @@ pub fn Draft.merged(self) -> Draft {
   }
 
   if @pending_merge is some(merge) { @with_tune(merge.after) } else { self }
+}
+
+// Only a new tune or Unpin costs the composer their pins.
+pub proof fn settings_keep_the_pins(draft: Draft, shape: Shape, scale: Scale, tempo: Tempo) {
+  claim draft.with_length(shape.length).pins == draft.pins
+  claim draft.with_zooms(shape.zoom, shape.second_zoom).pins == draft.pins
+  claim draft.with_scale(scale).pins == draft.pins and draft.with_tempo(tempo).pins == draft.pins
+  claim draft.without_merge().pins == draft.pins
+  claim every step in 0..draft.piece.tune.notes.size { draft.keeping(step).pins == draft.pins }
 }
 
 // A length that's only passed through leaves no mark, and sliding back brings back the melody.

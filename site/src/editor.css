@@ -58,6 +58,10 @@
   font-weight: normal;
 }
 
+.pinned { position: relative }
+.pinned .written { outline: 2px solid var(--airmail-blue); outline-offset: -1px }
+.pin { position: absolute; inset: auto 0 100%; display: grid; justify-content: center; color: var(--airmail-blue); font-size: 0.85rem }
+
 .zoom-title { align-content: end; font-weight: 600 }
 .zoomed { margin: 0.3rem 0 0; padding: 0; list-style: none }
 .zoomed li { display: grid; margin: 0; padding-right: 1px }

@@ -1,4 +1,5 @@
 // The grid in which the melody is written, with a column for each step.
+import icons { Icon }
 import widgets/list_keys
 import ./notes { Note, all_notes }
 import ./player
@@ -123,11 +124,14 @@ fn arc(from: Int, to: Int, steps: Int) -> Text {
 
 // To the keyboard and to a screen reader, a column is a slider that runs from a rest upward.
 view Column(step: Size, note: Note, hidden_note: Note?) {
+  is_pinned = studio.marks.has(step)
+
   <div
     id="step-{step}"
     class="step"
     class.featured={@families.are_linked(step, @featured_step)}
     class.heard={step == player.step_heard(1)}
+    class.pinned={is_pinned}
     role="slider"
     tabindex={if step == @current_step { 0 } else { -1 }}
     aria-label="Step {step}"
@@ -136,11 +140,12 @@ view Column(step: Size, note: Note, hidden_note: Note?) {
     aria-valuemin="0"
     aria-valuemax={all_notes.size - 1}
     aria-valuenow={note.number()}
-    aria-valuetext={spoken(note, hidden_note)}
+    aria-valuetext={spoken(note, hidden_note, is_pinned)}
     on.focus={@chosen_step = step}
     on.pointerenter={@hovered_step = step}
     on.keydown={press_key(step, event)}
   >
+    if is_pinned { <span class="pin"><Icon name={icons.pin}/></span> }
     <span class="step-number">"{step}"</span>
     for row in all_notes.reversed() key row.number() {
       <span
@@ -156,8 +161,9 @@ view Column(step: Size, note: Note, hidden_note: Note?) {
   </div>
 }
 
-fn spoken(note: Note, hidden_note: Note?) -> Text {
+fn spoken(note: Note, hidden_note: Note?, is_pinned: Bool) -> Text {
   name = studio.scale.name_of(note)
+  if is_pinned { return "{name}, pinned" }
   hidden = hidden_note else return name
   "{name}, with your {studio.scale.name_of(hidden)} hidden"
 }

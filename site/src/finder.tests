@@ -1,5 +1,5 @@
 import test_tabs { BrowserTab, css, open_blank_tab, open_tab, role }
-import ./page_helpers { alberti_link, first_melody, look_for, melody, use_offer }
+import ./page_helpers { alberti_link, first_melody, look_for, marks, melody, use_offer }
 
 with test_tabs
 
@@ -45,9 +45,9 @@ test "Use it chooses a new tune, and is one step for Undo" {
   look_for(tab, "C D E G")
   use_offer(tab, "13 steps, from step 11, 1 family free")
   expect melody(tab) == "E G – G D – – C C G D C D" and not tab.is_visible(role(:dialog))
-  expect tab.texts(css("#regrouped span")).is_empty()
+  expect marks(tab) == "0 1 11 12" and tab.texts(css("#regrouped span")).is_empty()
   tab.click("Undo")
-  expect melody(tab) == first_melody and tab.is_disabled("Undo")
+  expect melody(tab) == first_melody and marks(tab) == "" and tab.is_disabled("Undo")
 }
 
 test "a pair of zooms is picked first, and its offers keep both, with the scale and tempo" {
@@ -89,7 +89,9 @@ test "the finder shows the current scale's notes, and reads the phrase by them" 
   expect tab.texts(css("#phrase-help b")) == ["C D E♭ F G A♭ B♭ C′"]
   expect offered(tab)[0] == "8 steps, from step 1, 1 family free"
   tab.click("Use it")
-  expect melody(tab) == "– C E♭ C B♭ C′ E♭ C′"
+  expect melody(tab) == "– C E♭ C B♭ C′ E♭ C′" and marks(tab) == "1 2 4 5"
+  tab.type("Scale", "Major")
+  expect melody(tab) == "– C E C B C′ E C′" and marks(tab) == "1 2 4 5"
 }
 
 test "each mistake gets its own sentence, and no offers" {
@@ -113,7 +115,7 @@ test "the keyboard alone can pick a zoom and an offer, and use it" {
   tab.press_in("Start from a phrase", "enter")
   expect tab.is_focused("Your phrase")
   tab.type("Your phrase", "C D E G")
-  for key in "tab down up tab down down tab tab enter".words() { tab.press(key) }
+  for key in "tab down up tab down down tab tab tab enter".words() { tab.press(key) }
   expect melody(tab) == "– D C D E G C G – D – D E G – G" and tab.is_focused("Start from a phrase")
 }
 

@@ -8,16 +8,21 @@ import ./pieces
 // A browser has only a few megabytes for a site, and all of the notebook is written at each change.
 pub const max_entries = 1000
 
-// A draft, as the codes of its piece and of its original.
-pub data Entry { piece: Text, original: Text }
+// A draft, as the codes of its piece and of its original, and its pins.
+pub data Entry { piece: Text, original: Text, pins: List<Size> = [] }
 pub Entry is Json
 
 pub fn Entry.new(draft: Draft) -> Entry {
-  Entry { piece: draft.piece.encode(), original: codes.encode(draft.original) }
+  Entry { piece: draft.piece.encode(), original: codes.encode(draft.original), pins: draft.pins }
 }
 
 pub fn Entry.draft(self) -> Draft? {
-  Draft.checked(try pieces.decode(@piece), try codes.decode(@original))
+  Draft.checked(try pieces.decode(@piece), try codes.decode(@original), @pins)
+}
+
+// The pins count, or else opening one's own link and changing its tempo would lose them.
+fn Entry.is_same_tune(self, other: Entry) -> Bool {
+  @original == other.original and @pins == other.pins
 }
 
 // The entries are in the order in which they were last written.
@@ -33,11 +38,11 @@ pub fn Notebook.write(edit self, entry: Entry) {
   // No other melody is lost, except for the oldest one in a full notebook.
   claim every index, earlier in old @entries {
     @entries.has(earlier)
-      or earlier.original == entry.original
+      or earlier.original == entry.original and earlier.pins == entry.pins
       or index == 0 and old @entries.size >= max_entries
   }
 
-  if @entries.find_where(earlier => earlier.original == entry.original) is some(index) {
+  if @entries.find_where(earlier => earlier.is_same_tune(entry)) is some(index) {
     _ = @entries.remove(index)
   } else if @entries.size >= max_entries {
     _ = @entries.remove(0)
@@ -67,7 +72,7 @@ pub fn Notebook.drafts(self) -> List<Draft> {
   found
 }
 
-// An entry gives back the notes that were showing, and those that a slide had hidden.
+// An entry gives back the notes that were showing, those that a slide had hidden, and the pins.
 pub proof fn reads_back(draft: Draft) {
   claim Entry(draft).draft() is some(back)
     and back.piece.tune.notes == draft.piece.tune.notes
@@ -75,6 +80,7 @@ pub proof fn reads_back(draft: Draft) {
     and draft.is_played_like(back)
     and back.original.notes == draft.original.notes
     and back.original.shape() == draft.original.shape()
+    and back.pins == draft.pins
 
   pieces.reads_back(draft.piece)
   codes.reads_back(draft.original)

@@ -30,3 +30,13 @@ test "a full notebook gives up its oldest entry, and only for a new melody" {
   notebook.write(entries[1000])
   expect notebook.entries == entries[1..]
 }
+
+test "the same notes with other pins have an entry of their own" {
+  pinned = Entry { ..flattened, pins: [2, 7] }
+  var notebook = Notebook(pinned)
+  for entry in [flattened, pinned] { notebook.write(entry) }
+  expect notebook.entries == [flattened, pinned]
+  expect notebook.drafts().map(draft => draft.pins.size) == [0, 0, 2, 2]
+}
+
+expect Entry { ..short, pins: [4] }.draft() is none

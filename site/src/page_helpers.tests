@@ -37,3 +37,14 @@ pub fn use_offer(tab: BrowserTab, offer: Str) {
   tab.click(offer)
   tab.click("Use it")
 }
+
+pub const pinned_melody = "– D C D E G C G – D – D E G – G"
+
+// Gives the pinned melody, whose phrase is at steps 2 to 5.
+pub fn pin_four_notes(tab: BrowserTab) {
+  look_for(tab, "C D E G")
+  use_offer(tab, "16 steps, from step 2, 3 families free")
+}
+
+// The steps that the grid marks as pinned.
+pub fn marks(tab: BrowserTab) -> Text { tab.texts(css(".pinned:has(.pin) .step-number")).join(" ") }

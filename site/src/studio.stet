@@ -38,6 +38,8 @@ pub live original_length = @draft.original.shape().length
 pub live is_regrouped = @draft.is_regrouped()
 pub live hidden_notes = @draft.hidden_notes()
 pub live hidden_count = @draft.hidden_count()
+pub live marks = @draft.marks()
+pub live has_pins = not @draft.pins.is_empty()
 pub live can_undo = @history.can_undo()
 pub live can_redo = @history.can_redo()
 
@@ -65,7 +67,9 @@ pub fn invent() { compose(muse.invent(@tune, u32(Random.below(1 << 32)))) }
 
 pub fn open(take opened: Piece) { commit(Draft(opened)) }
 
-pub fn use_offer(offer: Offer) { compose(offer.tune) }
+pub fn use_offer(offer: Offer) { commit(@draft.with_offer(offer)) }
+
+pub fn unpin() { commit(@draft.unpinned()) }
 
 pub fn set_length(length: Length) { commit(@draft.with_length(length), slider: :length) }
 

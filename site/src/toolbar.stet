@@ -12,6 +12,9 @@ pub view Toolbar() {
       <button class="ghost small" on.click={finder.open()}>
         <Icon name={icons.music}/>"Start from a phrase"
       </button>
+      <button class="ghost small" disabled={not studio.has_pins} on.click={studio.unpin()}>
+        <Icon name={icons.pin_off}/>"Unpin"
+      </button>
     </div>
     <Menu class="ghost small">
       view label() { <Icon name={icons.images}/>"Album" }

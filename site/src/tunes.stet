@@ -29,6 +29,11 @@ pub fn Tune.checked(shape: Shape, notes: List<Note>) -> Tune? {
 
 pub fn Tune.shape(self) -> Shape { @families.shape }
 
+// Whether both tunes have each of the steps, with the same note.
+pub fn Tune.agrees_at(self, steps: [Size], other: Tune) -> Bool {
+  steps.all(step => step < min(@notes.size, other.notes.size) and @notes[step] == other.notes[step])
+}
+
 // Gives `note` to a step and to all of its family, and changes nothing else.
 pub fn Tune.with_note(self, step: Size, note: Note) -> Tune {
   require step < @notes.size

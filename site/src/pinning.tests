@@ -1,0 +1,83 @@
+// Composing around a phrase, which takes in several parts of the page.
+import test_tabs { open_blank_tab, open_tab }
+import ./page_helpers { look_for, marks, melody, pin_four_notes, pinned_melody, use_offer }
+
+with test_tabs
+
+const pinned_link = "/?tune=3-0212341402023404.pentatonic.280"
+
+test "the phrase's steps are marked and read out, and their relatives aren't" {
+  tab = open_tab("/")
+  pin_four_notes(tab)
+  expect melody(tab) == pinned_melody and marks(tab) == "2 3 4 5"
+  expect tab.attribute("Step 3", "aria-valuetext") == "D, pinned"
+  expect tab.attribute("Step 9", "aria-valuetext") == "D"
+}
+
+test "Unpin changes nothing else, and is one step for Undo" {
+  tab = open_tab("/")
+  pin_four_notes(tab)
+  tab.type("Length", each("16", "8", "10"))
+  showing = melody(tab)
+  tab.click("Unpin")
+  expect melody(tab) == showing and marks(tab) == "" and tab.is_disabled("Unpin")
+  tab.click("Undo")
+  expect melody(tab) == showing and tab.is_enabled("Unpin")
+  tab.click("Redo")
+  tab.reload()
+  tab.type("Length", "16")
+  expect melody(tab) == pinned_melody and marks(tab) == ""
+}
+
+test "Redo and a reload bring the pins back" {
+  tab = open_tab("/")
+  pin_four_notes(tab)
+  for button in ["Undo", "Redo"] { tab.click(button) }
+  expect marks(tab) == "2 3 4 5"
+  tab.type("Length", "4")
+  tab.reload()
+  expect marks(tab) == ""
+  tab.type("Length", "16")
+  expect marks(tab) == "2 3 4 5"
+}
+
+test "the album, a link and another phrase each drop the pins, until Undo" {
+  tab = open_tab("/")
+  pin_four_notes(tab)
+  way = each("album", "link", "phrase")
+  match way {
+    "album" => for button in ["Album", "Moss garden 15 steps, every 2nd note"] { tab.click(button) }
+    "link" => tab.visit(pinned_link)
+    else => {
+      look_for(tab, "- D")
+      use_offer(tab, "16 steps, from step 0, 5 families free")
+    }
+  }
+
+  expect marks(tab) == if way == "phrase" { "0 1" } else { "" }
+  expect tab.is_enabled("Unpin") == (way == "phrase")
+  tab.click("Undo")
+  expect marks(tab) == "2 3 4 5"
+}
+
+test "a copied link has no pins, and slowing it down doesn't wipe out one's own" {
+  tab = open_tab("/")
+  pin_four_notes(tab)
+  tab.click("Copy a link")
+  expect tab.copied()?.ends_with(pinned_link) == true
+  tab.visit(pinned_link)
+  tab.type("Tempo", "200")
+  tab.reload()
+  expect marks(tab) == ""
+  tab.click("Undo")
+  expect marks(tab) == "2 3 4 5"
+}
+
+test "a notebook from before there were pins opens as it did" {
+  tab = open_blank_tab()
+  tab.store(:local, "notebook", `{"entries":[{"piece":"2-1111.minor.120","original":"3-1232"}]}`)
+  tab.visit("/")
+  expect melody(tab) == "C C C C" and tab.is_disabled("Unpin")
+  tab.click("Back to my tune")
+  expect melody(tab) == "C D E♭ D"
+}
