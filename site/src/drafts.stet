@@ -1,5 +1,6 @@
 // A piece while it's being composed, and what a new length or zoom does to it.
 import ./merges { Merge }
+import ./muse
 import ./notes { Note }
 import ./offers { Offer }
 import ./pieces { Piece, Tempo }
@@ -115,6 +116,79 @@ fn Draft.with_pinned_tune(self, tune: Tune, take pins: List<Size>) -> Draft {
   proved require every pin in pins { pin < tune.notes.size }
 
   Draft { piece: Piece { ..@piece, tune }, original: tune, pins }
+}
+
+// The marked steps that keep `step` from being given `note`.
+pub fn Draft.pins_against(self, step: Size, note: Note) -> List<Size> {
+  require step < @piece.tune.notes.size
+  claim every mark: Size {
+    result.has(mark)
+      == (@marks().has(mark)
+        and @piece.tune.families.are_linked(step, mark)
+        and @piece.tune.notes[mark] != note)
+  }
+
+  if @piece.tune.notes[step] == note { [] } else { @piece.tune.families.pinning(step, @marks()) }
+}
+
+pub fn Draft.with_note(self, step: Size, note: Note) -> Draft {
+  require step < @piece.tune.notes.size
+  claim @keeps_phrase_in(result)
+  claim if @piece.tune.notes[step] == note or @is_protected(step) {
+    result == self
+  } else {
+    result.piece.tune == @piece.tune.with_note(step, note) and @is_recomposed_in(result)
+  }
+
+  if @piece.tune.notes[step] == note or not @pins_against(step, note).is_empty() { return self }
+  @with_tune(@piece.tune.with_note(step, note))
+}
+
+pub fn Draft.has_free_family(self) -> Bool {
+  claim result == any step in 0..@shape().length { not @is_protected(step) }
+
+  not @piece.tune.families.free_of(@marks()).is_empty()
+}
+
+pub fn Draft.cleared(self) -> Draft {
+  claim @keeps_phrase_in(result)
+  claim if @has_free_family() { @is_recomposed_in(result) } else { result == self }
+  claim every step, note in result.piece.tune.notes { @is_protected(step) or note == :rest }
+
+  if not @has_free_family() { return self }
+  families = @piece.tune.families
+  var sketch = copy @piece.tune.notes
+  for head in families.free_of(@marks()) { sketch[head] = :rest }
+  @with_tune(Tune(families, sketch))
+}
+
+pub fn Draft.with_surprise(self, seed: u32) -> Draft {
+  claim @keeps_phrase_in(result)
+  claim if @has_free_family() {
+    @is_recomposed_in(result) and result.piece.tune.notes != @piece.tune.notes
+  } else {
+    result == self
+  }
+
+  if @has_free_family() { @with_tune(muse.invent(@piece.tune, @marks(), seed)) } else { self }
+}
+
+pub spec fn Draft.is_protected(self, step: Int) -> Bool {
+  @piece.tune.families.is_pinned(step, @marks())
+}
+
+// Whether each marked step is still marked in `next`, and has the same note.
+pub spec fn Draft.keeps_phrase_in(self, next: Draft) -> Bool {
+  next.marks() == @marks()
+    and every step in @marks() { next.piece.tune.notes[step] == @piece.tune.notes[step] }
+}
+
+// Whether `next` is a new tune that changes no protected family, and pins just what was marked.
+pub spec fn Draft.is_recomposed_in(self, next: Draft) -> Bool {
+  next.original == next.piece.tune
+    and next.piece.tune.keeps_pinned_families(@piece.tune, @marks())
+    and next.pins == @marks()
+    and @is_played_like(next)
 }
 
 pub fn Draft.with_offer(self, offer: Offer) -> Draft {

@@ -22,8 +22,7 @@ live featured_step: Size = min(@hovered_step else @current_step, @length - 1)
 
 fn write(step: Size, note: Note) {
   @chosen_step = step
-  studio.set_note(step, note)
-  player.audition(note)
+  if studio.set_note(step, note) { player.audition(note) }
 }
 
 fn press_key(step: Size, event: KeyEvent) {
@@ -81,22 +80,31 @@ pub view Editor() {
 
 view FamilyCaption() {
   relatives = @families.relatives(@featured_step)
+  pins = @families.pinning(@featured_step, studio.marks)
 
   <p id="family">
     if relatives.size == 1 {
       <strong>"Step {@featured_step}"</strong>
-      " is a family of one. Pick any note for it."
+      " is a family of one. "
     } else if relatives.size == @length {
       <strong>"All {@length} steps"</strong>
-      " are one family. Try another length for more freedom."
+      " are one family. "
     } else if relatives.size > 8 {
       <strong>"Step {@featured_step} and {relatives.size - 1} others"</strong>
-      " are a family. Pick a note for one, and they all follow."
+      " are a family. "
     } else {
       <strong>"Steps {listed(relatives)}"</strong>
-      " are a family. Pick a note for one, and they all follow."
+      " are a family. "
     }
+    {advice(relatives.size, pins)}
   </p>
+}
+
+fn advice(family_size: Size, pins: [Size]) -> Str {
+  if not pins.is_empty() { return "Your phrase pins its note." }
+  if family_size == 1 { return "Pick any note for it." }
+  if family_size == @length { return "Try another length for more freedom." }
+  "Pick a note for one, and they all follow."
 }
 
 // An arc joins each step to the one that a zoom reads in its place.

@@ -6,20 +6,25 @@ import ./tunes { Tune }
 // More tries would smooth every tune into much the same one.
 const tries_per_family = 12
 
-// Starts from random notes, and keeps each random edit that makes them easier to sing.
-pub fn invent(current: Tune, seed: u32) -> Tune {
+// Starts from random notes, and keeps each random edit that makes them easier to sing. A family
+// that has one of the `pins` is left as it is.
+pub fn invent(current: Tune, pins: [Size], seed: u32) -> Tune {
+  require not current.families.free_of(pins).is_empty()
   claim result.shape() == current.shape() and result.notes != current.notes
+  claim result.keeps_pinned_families(current, pins)
 
   families = current.families
+  heads = families.free_of(pins)
   var dice = random.new(seed)
-  var sketch = families.heads.map(_ => all_notes[dice.below(all_notes.size)])
+  var sketch = copy current.notes
+  for head in heads { sketch[head] = all_notes[dice.below(all_notes.size)] }
 
   // The search starts away from the current tune, and never steps onto it.
-  if sketch[0] == current.notes[0] {
-    sketch[0] = if sketch[0] == :pitch(0) { :pitch(1) } else { :pitch(0) }
+  first = heads[0]
+  if sketch[first] == current.notes[first] {
+    sketch[first] = if sketch[first] == :pitch(0) { :pitch(1) } else { :pitch(0) }
   }
 
-  heads = families.all()
   var tune = Tune(families, sketch)
   for _ in 0..heads.size * tries_per_family {
     edited = tune.with_note(heads[dice.below(heads.size)], all_notes[dice.below(all_notes.size)])

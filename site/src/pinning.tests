@@ -1,6 +1,8 @@
 // Composing around a phrase, which takes in several parts of the page.
-import test_tabs { open_blank_tab, open_tab }
-import ./page_helpers { look_for, marks, melody, pin_four_notes, pinned_melody, use_offer }
+import test_tabs { BrowserTab, css, open_blank_tab, open_tab }
+import ./page_helpers {
+  click_cell, first_melody, look_for, marks, melody, pin_four_notes, pinned_melody, use_offer,
+}
 
 with test_tabs
 
@@ -80,4 +82,60 @@ test "a notebook from before there were pins opens as it did" {
   expect melody(tab) == "C C C C" and tab.is_disabled("Unpin")
   tab.click("Back to my tune")
   expect melody(tab) == "C D E♭ D"
+}
+
+fn refusal(steps: Str) -> Text { "That family is pinned by {steps}. Unpin to change it." }
+
+test "a pinned family refuses another note, by click or by key, until it's unpinned" {
+  tab = open_tab("/")
+  pin_four_notes(tab)
+  click_cell(tab, 9, 2)  // It's a D already.
+  expect tab.count(css(".toast")) == 0
+  if each(true, false) { click_cell(tab, 9, 5) } else { tab.press_in("Step 9", "5") }
+  expect melody(tab) == pinned_melody and tab.is_visible(refusal("step 3"))
+  expect tab.texts(css("#family"))
+    == ["Steps 1, 3, 9 and 11 are a family. Your phrase pins its note."]
+  tab.click("Unpin")
+  click_cell(tab, 9, 5)
+  expect melody(tab) == "– A C A E G C G – A – A E G – G"
+}
+
+test "a refusal names every step that pins the family, and isn't a step for Undo" {
+  tab = open_tab("/")
+  look_for(tab, "C - E -")
+  use_offer(tab, "8 steps, from step 0, 2 families free")
+  click_cell(tab, 3, 5)
+  expect tab.is_visible(refusal("steps 1 and 3"))
+  tab.click("Undo")
+  expect melody(tab) == first_melody
+}
+
+fn changed_steps(tab: BrowserTab) -> List<Int> {
+  (before, after) = (pinned_melody.words().list(), tab.texts(css(".cell.written")))
+  List.filled_by(16, step => Int(step)).filter(step => before[step] != after[step])
+}
+
+test "an edit, Surprise me and Clear change only free families, and keep the pins" {
+  tab = open_tab("/")
+  pin_four_notes(tab)
+  click_cell(tab, 10, 5)
+  expect changed_steps(tab) == [10, 14] and marks(tab) == "2 3 4 5"
+  for button in ["Undo", "Surprise me"] { tab.click(button) }
+  changed = changed_steps(tab)
+  expect not changed.is_empty() and changed.all(step => step is 0 | 8 | 10 | 14)
+  tab.reload()
+  tab.click("Clear")
+  expect melody(tab) == pinned_melody and marks(tab) == "2 3 4 5" and tab.count(css(".toast")) == 0
+}
+
+test "with no family free, Surprise me, its key and Clear change nothing, and say why" {
+  tab = open_tab("/")
+  look_for(tab, "C D E G A")
+  use_offer(tab, "13 steps, from step 11, 0 families free")
+  way = each("Surprise me", "s", "Clear")
+  if way == "s" { tab.press(way) } else { tab.click(way) }
+  expect melody(tab) == "E G A G D A A C C G D C D"
+  expect tab.is_visible("Every family has a pinned step. Unpin to change them.")
+  tab.click("Undo")
+  expect melody(tab) == first_melody
 }

@@ -1,5 +1,5 @@
 import test_tabs { BrowserTab, css, open_tab, wait }
-import ./page_helpers { click_cell, first_melody, look_for, melody }
+import ./page_helpers { click_cell, first_melody, look_for, melody, pin_four_notes }
 
 data FakeSpeaker {}
 
@@ -151,6 +151,13 @@ test "a note is sounded as it's written, or else when the loop reaches it" {
   click_cell(tab, 2, 8)
   wait(500ms)
   expect pitches(:chimes) == [2, 4, 16] and pitches(:harp) == [2, 2]
+}
+
+test "a note that a pin refuses isn't sounded, and the pinned one is" {
+  tab = open_tab("/")
+  pin_four_notes(tab)
+  for row in [5, 2] { click_cell(tab, 3, row) }
+  expect pitches(:harp) == [2]
 }
 
 test "the loop can be shortened while it plays a late step" {

@@ -5,14 +5,13 @@ import extra/undo { History }
 import widgets/toasts
 import ./album { Sample }
 import ./drafts { Draft }
-import ./muse
 import ./notebooks { Entry, Notebook, max_entries }
 import ./notes { Note }
 import ./offers { Offer }
 import ./pieces { Piece, Tempo }
 import ./scales { Scale }
 import ./shapes { Length, Shape, Zoom }
-import ./tunes { Tune }
+import ./wording
 
 // A run of changes from one slider is undone as one.
 type Slider = length | tempo
@@ -55,15 +54,17 @@ task open_link {
   start_from(Draft(linked))
 }
 
-pub fn set_note(step: Size, note: Note) {
-  if @tune.notes[step] != note { compose(@tune.with_note(step, note)) }
+// Returns false if a pin is in the way.
+pub fn set_note(step: Size, note: Note) -> Bool {
+  pins = @draft.pins_against(step, note)
+  if not pins.is_empty() { toasts.show("That family is pinned by {wording.steps(pins)}. Unpin to change it.") }
+  commit(@draft.with_note(step, note))
+  pins.is_empty()
 }
 
-pub fn clear() {
-  compose(Tune(@tune.families, List.filled(@shape.length, Note.rest)))
-}
+pub fn clear() { rewrite_free_families(@draft.cleared()) }
 
-pub fn invent() { compose(muse.invent(@tune, u32(Random.below(1 << 32)))) }
+pub fn invent() { rewrite_free_families(@draft.with_surprise(u32(Random.below(1 << 32)))) }
 
 pub fn open(take opened: Piece) { commit(Draft(opened)) }
 
@@ -116,7 +117,10 @@ fn start_from(take shown: Draft) {
   @last_slider = none
 }
 
-fn compose(take composed: Tune) { commit(@draft.with_tune(composed)) }
+fn rewrite_free_families(take changed: Draft) {
+  if not @draft.has_free_family() { toasts.show("Every family has a pinned step. Unpin to change them.") }
+  commit(changed)
+}
 
 fn commit(take changed: Draft, slider: Slider? = none) {
   previous = replace(edit @draft, changed).without_merge()

@@ -34,6 +34,13 @@ pub fn Tune.agrees_at(self, steps: [Size], other: Tune) -> Bool {
   steps.all(step => step < min(@notes.size, other.notes.size) and @notes[step] == other.notes[step])
 }
 
+// Whether each family of `before` that has one of the `pins` still has the same note.
+pub spec fn Tune.keeps_pinned_families(self, before: Tune, pins: [Size]) -> Bool {
+  @families == before.families and every step in 0..@notes.size {
+    if @families.is_pinned(step, pins) { @notes[step] == before.notes[step] }
+  }
+}
+
 // Gives `note` to a step and to all of its family, and changes nothing else.
 pub fn Tune.with_note(self, step: Size, note: Note) -> Tune {
   require step < @notes.size

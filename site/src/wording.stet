@@ -23,6 +23,10 @@ pub fn listed(numbers: [Int]) -> Text {
 
 expect listed([4]) == "4" and listed([2, 6]) == "2 and 6" and listed([1, 3, 9]) == "1, 3 and 9"
 
+pub fn steps(numbers: [Int]) -> Text {
+  if numbers.size == 1 { "step {listed(numbers)}" } else { "steps {listed(numbers)}" }
+}
+
 pub fn zooms(shape: Shape) -> Text {
   shape.zooms().map(zoom => "every {ordinal(zoom)}").join(" and ") + " note"
 }
