@@ -5,9 +5,9 @@ import ./studio
 pub view RegroupedLine() {
   // With a tabindex, this takes the focus when its button goes, so the keyboard keeps its place.
   <div id="regrouped" class.shown={studio.is_regrouped} tabindex="-1">
-    <p role="status" data-longest={message(max_length, max_length)}>
+    <p role="status" data-longest={message(max_length, max_length, true)}>
       if studio.is_regrouped {
-        <span>{message(studio.original_length, studio.hidden_count)}</span>
+        <span>{message(studio.original_length, studio.hidden_count, studio.is_broken)}</span>
       }
     </p>
     if studio.is_regrouped {
@@ -16,8 +16,12 @@ pub view RegroupedLine() {
   </div>
 }
 
-fn message(length: Int, hidden_count: Int) -> Text {
-  words = "Regrouped from your tune of {length} steps. Changing a note keeps this version."
-  if hidden_count == 0 { return words }
-  "{words} {hidden_count.with_noun("note", "notes")} hidden."
+fn message(length: Int, hidden_count: Int, is_broken: Bool) -> Text {
+  var words = "Regrouped from your tune of {length} steps. Changing a note keeps this version."
+  if hidden_count > 0 {
+    words += " {hidden_count.with_noun("note", "notes")} hidden."
+  }
+
+  if is_broken { words += " Your phrase is broken here." }
+  words
 }

@@ -1,10 +1,14 @@
 import test_tabs { BoundingBox, BrowserTab, css, open_blank_tab, open_tab, role }
-import ./page_helpers { alberti_link, click_cell, first_melody, hide_six_notes, melody, outlines }
+import ./page_helpers {
+  alberti_link, click_cell, first_melody, hide_six_notes, marks, melody, outlines, pin_four_notes,
+  pinned_melody,
+}
 
 with test_tabs
 
 const from_16 = "Regrouped from your tune of 16 steps. Changing a note keeps this version."
 const from_8 = "Regrouped from your tune of 8 steps. Changing a note keeps this version."
+const broken = "Your phrase is broken here."
 
 fn line(tab: BrowserTab) -> Text { tab.texts(css("#regrouped [role=status]")).join("") }
 
@@ -133,6 +137,51 @@ test "the keyboard goes on to the grid after Back to my tune" {
   expect tab.is_focused("Step 1")
 }
 
+test "a length that breaks the phrase hides its marks, and Back to my tune brings them back" {
+  tab = open_tab("/")
+  pin_four_notes(tab)
+  tab.type("Length", "8")
+  expect melody(tab) == "– D C D E G C G" and marks(tab) == "2 3 4 5" and line(tab) == from_16
+  tab.type("Length", "10")
+  expect melody(tab) == "– D C D C G C D C D" and marks(tab) == ""
+  expect line(tab) == "{from_16} {broken}"
+  tab.click("Back to my tune")
+  expect melody(tab) == pinned_melody and marks(tab) == "2 3 4 5"
+}
+
+test "a missing step breaks the phrase, and so does a zoom" {
+  tab = open_tab("/")
+  pin_four_notes(tab)
+  tab.type("Length", "4")
+  expect melody(tab) == "– D C D" and marks(tab) == "" and line(tab) == "{from_16} {broken}"
+  tab.type("Length", "16")
+  tab.click("Every 2nd note")
+  expect marks(tab) == "" and line(tab) == "{from_16} 12 notes hidden. {broken}"
+}
+
+fn rewrite(tab: BrowserTab, way: Str) {
+  if way.starts_with("Step") { tab.press_in(way, "1") } else { tab.click(way) }
+}
+
+test "a broken phrase protects nothing, and a new tune drops its pins until Undo" {
+  tab = open_tab("/")
+  pin_four_notes(tab)
+  tab.type("Length", "10")
+  rewrite(tab, each("Step 0", "Step 3", "Clear", "Surprise me"))
+  expect marks(tab) == "" and line(tab) == "" and tab.is_disabled("Unpin")
+  tab.click("Undo")
+  tab.type("Length", "16")
+  expect marks(tab) == "2 3 4 5"
+}
+
+test "a new tune at a length where the phrase is whole keeps its pins" {
+  tab = open_tab("/")
+  pin_four_notes(tab)
+  tab.type("Length", "8")
+  rewrite(tab, each("Step 0", "Clear", "Surprise me"))
+  expect melody(tab).ends_with(" D C D E G C G") and marks(tab) == "2 3 4 5" and line(tab) == ""
+}
+
 // They're measured from the top of the page, since a step may scroll it.
 fn places(tab: BrowserTab) -> List<BoundingBox> {
   top = tab.bounding_box(css("main")).y
@@ -157,5 +206,18 @@ test "the line's coming and going moves neither the slider, the grid nor the cha
     expect places(tab).map(box => box.y) == before.map(box => box.y)  // The chart has other bars.
     tab.click("Every 3rd note")
     expect line(tab) == "" and places(tab) == before
+  }
+}
+
+test "the words about a broken phrase move nothing either" {
+  set_time_limit(120s)
+  tab = open_tab("/")
+  pin_four_notes(tab)
+  for width in [320, 390, 700, 1024] {
+    tab.resize(width, 800)
+    before = places(tab).map(box => box.y)
+    tab.click("Every 2nd note")
+    expect line(tab).ends_with(broken) and places(tab).map(box => box.y) == before
+    tab.click("Every 3rd note")
   }
 }
