@@ -261,10 +261,15 @@ pub fn Draft.with_zooms(self, zoom: Zoom, second_zoom: Zoom?) -> Draft {
     result.piece.tune.notes == @piece.tune.notes
   }
 
+  // A new review starts with the notes of the marked steps.
+  claim if second_zoom != zoom and result.pending_merge is some(proposed) {
+    proposed == Merge(@piece.tune, proposed.after.shape(), pins: @marks())
+  }
+
   if second_zoom == zoom { return self }
   wanted = Shape { ..@shape(), zoom, second_zoom }
   if second_zoom is none { return @refitted(wanted) }
-  merge = Merge(@piece.tune, wanted)
+  merge = Merge(@piece.tune, wanted, pins: @marks())
   proof merges.fitting_has_no_conflicts(merge)
   proof tunes.reshapes_alike(@original, @shape(), wanted)
   if merge.conflicts().is_empty() { return @refitted(wanted) }
@@ -311,9 +316,21 @@ pub fn Draft.without_merge(self) -> Draft {
   Draft { ..self, pending_merge: none }
 }
 
+// Whether the picks in the review would change a marked step.
+pub fn Draft.merge_unpins(self) -> Bool {
+  claim result
+    == any step in @marks() { @merged().piece.tune.notes[step] != @piece.tune.notes[step] }
+
+  // The warning is true: Merge drops the pins if it's given, and keeps the marks if it isn't.
+  claim if result { @merged().pins.is_empty() } else { @keeps_phrase_in(@merged()) }
+
+  @pending_merge is some(merge) and not merge.after.agrees_at(@marks(), @piece.tune)
+}
+
 pub fn Draft.merged(self) -> Draft {
   claim result.piece == Piece { ..@piece, tune: @pending_merge?.after else @piece.tune }
   claim result.original == (@pending_merge?.after else @original) and result.pending_merge is none
+  claim if @pending_merge is not none and @is_broken() { result.pins.is_empty() }
 
   // The composer loses no note of their piece, unless it was listed in a conflict.
   claim every step in 0..@piece.tune.notes.size {

@@ -126,6 +126,23 @@ pub spec fn Families.is_pinned(self, step: Int, pins: [Size]) -> Bool {
   0 <= step < @heads.size and any pin in pins { pin < @heads.size and @heads[pin] == @heads[step] }
 }
 
+// The first of the `pins` in this step's family, or the family's head if it has none.
+pub fn Families.leader(self, step: Size, pins: [Size]) -> Size {
+  require step < @heads.size
+  claim result < @heads.size and @are_linked(step, result)
+  claim every other in 0..@heads.size {
+    if @are_linked(step, other) and @leads(other, pins) { result == other }
+  }
+
+  @steps().find_where(other => @are_linked(step, other) and pins.has(other)) else @heads[step]
+}
+
+pub spec fn Families.leads(self, step: Int, pins: [Size]) -> Bool {
+  if not @is_pinned(step, pins) { return @is_first(step) }
+  (any pin in pins { pin == step })
+    and every pin in pins { pin >= step or @heads[pin] != @heads[step] }
+}
+
 // How many notes the composer is free to choose.
 pub fn Families.count(self) -> Size {
   claim result == range_list(0, @shape.length).count(step => @is_first(step))

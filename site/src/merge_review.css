@@ -4,7 +4,7 @@ h2 { margin-bottom: 0.5rem }
 figure { margin: 0 0 1rem }
 figcaption { margin: 0; color: var(--faint-ink) }
 
-.skyline { display: flex; align-items: end; gap: 1px; height: 4rem }
+.skyline { display: flex; align-items: end; gap: 1px; height: 4.5rem }
 .skyline div { flex: 1; min-width: 0; text-align: center }
 .skyline i { display: block; border-radius: 4px 4px 0 0; background: #e8dfca }
 .skyline small { display: block; color: var(--faint-ink); font-size: 0.65rem }
@@ -23,8 +23,14 @@ label b {
   text-align: center;
 }
 
+.pin { display: flex; align-items: center; gap: 0.25rem; color: var(--airmail-blue) }
+.skyline .pin { justify-content: center; font-size: 0.75rem }
+
+/* Where there are pins, the warning's room is kept, so that a pick moves nothing. */
+#unpinning { flex-basis: 100%; min-height: 1lh; margin: 0; color: var(--airmail-red); font-weight: 600 }
+
 /* The buttons stay in sight however many conflicts there are, and the focus stays above them. */
-.review { scroll-padding-bottom: 8rem }
+.review { scroll-padding-bottom: 10rem }
 footer {
   position: sticky;
   bottom: 0;

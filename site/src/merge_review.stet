@@ -1,16 +1,22 @@
 // Shows the notes that two zooms disagree about, before any of them is changed.
+import icons { Icon }
 import widgets/dialog { AlertDialog }
 import ./merges { Merge }
 import ./notes { Note }
 import ./player
 import ./studio
-import ./wording { listed }
+import ./wording
 
 pub view MergeReview(merge: Merge) {
   conflicts = merge.conflicts()
   heads = merge.after.families.heads
 
-  <AlertDialog class="review" aria-labelledby="review-title" on.close={studio.cancel_merge()}>
+  <AlertDialog
+    class="review"
+    aria-labelledby="review-title"
+    aria-describedby="unpinning"
+    on.close={studio.cancel_merge()}
+  >
     <h2 id="review-title">"{conflicts.size.with_noun("conflict", "conflicts")} to settle"</h2>
     <p>
       "For {wording.zooms(merge.after.shape())} to both give the tune, some steps that differ now have to match. "
@@ -34,6 +40,9 @@ pub view MergeReview(merge: Merge) {
       }
     </div>
     <footer class="row">
+      <p id="unpinning" role="status" hidden={studio.marks.is_empty()}>
+        if studio.merge_unpins { "Merging will unpin your phrase" }
+      </p>
       <button on.click={player.toggle()}>
         if player.is_playing { "Stop listening" } else { "Hear the result" }
       </button>
@@ -51,6 +60,9 @@ view Skyline(title: Str, melody: List<Note>, marked: List<Bool>, ...figure) {
     <div class="skyline" class.crowded={melody.size > 26} aria-hidden="true">
       for step, note in melody key step {
         <div class="note-{note.number()}" class.marked={marked[step]}>
+          if studio.marks.has(step) and note == studio.tune.notes[step] {
+            <span class="pin"><Icon name={icons.pin}/></span>
+          }
           <i style.height="{4 + note.number() * 5}px"></i>
           <small>"{step}"</small>
         </div>
@@ -63,6 +75,7 @@ view Conflict(merge: Merge, head: Size, number: Int) {
   <fieldset>
     <legend>"Conflict {number}: keep"</legend>
     for candidate in merge.candidates(head) key candidate.note.number() {
+      pins = candidate.steps.filter(step => studio.marks.has(step))
       <label class="note-{candidate.note.number()}">
         <input
           type="radio"
@@ -72,8 +85,10 @@ view Conflict(merge: Merge, head: Size, number: Int) {
         />
         <span>
           <b>{studio.scale.name_of(candidate.note)}</b>
-          if candidate.steps.size == 1 { " from step " } else { " from steps " }
-          {listed(candidate.steps)}
+          " from {wording.steps(candidate.steps)}"
+          if not pins.is_empty() {
+            " " <span class="pin"><Icon name={icons.pin}/>"pinned at {wording.steps(pins)}"</span>
+          }
         </span>
       </label>
     }

@@ -1,5 +1,7 @@
 import test_tabs { css, open_tab, role }
-import ./page_helpers { click_cell, first_melody, many_conflicts_link, melody }
+import ./page_helpers {
+  click_cell, first_melody, look_for, many_conflicts_link, marks, melody, pin_four_notes, use_offer,
+}
 
 with test_tabs
 
@@ -93,4 +95,56 @@ test "going down a long review doesn't hide the conflict behind the buttons" {
   tab.click("Also every 3rd note")
   for _ in 0..4 { tab.press("tab") }
   expect not tab.bounding_box(css("input:focus")).overlaps(tab.bounding_box(css("dialog footer")))
+}
+
+const warning = "Merging will unpin your phrase"
+
+test "a review marks the pinned notes, and warns if it can't keep them all" {
+  tab = open_tab("/")
+  pin_four_notes(tab)
+  tab.click("Also every 5th note")
+  choices = tab.texts(css("dialog label"))
+  expect choices == [
+    "D from steps 1, 3, 9 and 11 pinned at step 3",
+    "G from steps 5, 7, 13 and 15 pinned at step 5",
+    "C from steps 2 and 6 pinned at step 2",
+    "rest from steps 10 and 14",
+  ]
+  expect choices.map(choice => tab.is_checked(choice)) == [true, false, true, false]
+  expect tab.texts(css("#before .skyline div:has(.pin)")) == ["2", "3", "4", "5"]
+  expect tab.texts(css("#after .skyline div:has(.pin)")) == ["2", "3", "4"]
+  expect tab.is_visible(warning)
+  tab.click("Cancel")
+  expect marks(tab) == "2 3 4 5"
+  for button in ["Also every 5th note", "Merge, changing 6 notes"] { tab.click(button) }
+  expect melody(tab) == "– D C D E D C D – D C D E D C D"
+  expect marks(tab) == "" and tab.is_disabled("Unpin")
+}
+
+test "a conflict starts with its pinned note, and the warning follows the picks" {
+  tab = open_tab("/")
+  look_for(tab, "C ? E G")
+  tab.click(css("#zoom-counts label", showing: "5th"))
+  use_offer(tab, "8 steps, from step 0, 3 families free")
+  expect melody(tab) == "C – E G – – – G" and marks(tab) == "0 2 3"
+  tab.click("Also every 3rd note")
+  pinned_e = "E from step 2 pinned at step 2"
+  expect tab.is_checked("G from steps 3 and 7 pinned at step 3") and tab.is_checked(pinned_e)
+  expect not tab.is_visible(warning)
+  tab.click("rest from step 6")
+  expect tab.is_visible(warning)
+  tab.click(pinned_e)
+  expect not tab.is_visible(warning)
+  tab.click("Merge, changing 3 notes")
+  expect melody(tab) == "C G E G – G E G" and marks(tab) == "0 2 3"
+}
+
+test "a broken phrase has no say in a review, and Merge drops its pins" {
+  tab = open_tab("/")
+  pin_four_notes(tab)
+  tab.type("Length", "10")
+  tab.click("Also every 5th note")
+  expect tab.count(css(".pin")) == 0 and not tab.is_visible(warning)
+  tab.click("Merge, changing 5 notes")
+  expect melody(tab) == "– D – D – D – D – D" and tab.is_disabled("Unpin")
 }

@@ -1,5 +1,6 @@
 // A second zoom joins families that may hold different notes. A Merge is the proposed outcome,
 // which the composer can inspect and adjust while their own tune stays as it was.
+import ./families { Families }
 import ./notes { Note }
 import ./shapes { Shape, fits }
 import ./tunes { Tune }
@@ -17,12 +18,17 @@ pub type Merge { pub readonly before: Tune, pub readonly after: Tune }
 // One of the notes that a joined family could keep, and the steps that have it now.
 pub data Candidate { note: Note, steps: List<Size> }
 
-// To begin with, each family keeps the note of its first step.
-pub fn Merge.new(take tune: Tune, shape: Shape) -> Merge {
+// To begin with, each family keeps the note of its first pinned step, or else of its first step.
+pub fn Merge.new(take tune: Tune, shape: Shape, pins: [Size] = []) -> Merge {
   require shape.length == tune.notes.size
   claim result.before == tune and result.after.shape() == shape
+  claim every step in 0..tune.notes.size {
+    if result.after.families.leads(step, pins) { result.after.notes[step] == tune.notes[step] }
+  }
 
-  Merge { after: tune.reshaped(shape), before: tune }
+  families = Families(shape)
+  sketch = families.steps().map(step => tune.notes[families.leader(step, pins)])
+  Merge { after: Tune(families, sketch), before: tune }
 }
 
 // The heads of the joined families whose steps disagree.

@@ -39,6 +39,7 @@ pub live hidden_notes = @draft.hidden_notes()
 pub live hidden_count = @draft.hidden_count()
 pub live marks = @draft.marks()
 pub live is_broken = @draft.is_broken()
+pub live merge_unpins = @draft.merge_unpins()
 pub live has_pins = not @draft.pins.is_empty()
 pub live can_undo = @history.can_undo()
 pub live can_redo = @history.can_redo()
