@@ -46,8 +46,9 @@ pub view Transport() {
       }
     </div>
     <label class="setting">
-      "Tempo"
+      <span>"Tempo " <span id="tempo">"{studio.piece.tempo}"</span></span>
       <input
+        aria-label="Tempo"
         type="range"
         min={min_tempo}
         max={max_tempo}
