@@ -43,7 +43,11 @@ main {
 main > header { display: flex; flex-wrap: wrap; align-items: baseline; gap: 0.1rem 1.25rem }
 main > header h1 { margin: 0; font-size: clamp(1.5rem, 4vw, 2rem); font-weight: 500; color: var(--paper) }
 main > header button { align-self: center; margin-inline-start: auto }
-main > header p { flex: 1 1 12rem; margin: 0; color: #b9d0d3 }
+main > header p { flex: 1 1 12rem; display: grid; margin: 0; color: #b9d0d3 }
+
+/* An unseen copy of the longest sentence keeps its room, so that a second zoom moves nothing. */
+main > header p::before { content: attr(data-longest); visibility: hidden }
+main > header p::before, main > header p span { grid-area: 1 / 1 }
 
 .front-and-back { display: grid; grid-template-columns: minmax(0, 4fr) minmax(0, 3fr); gap: 0.9rem }
 

@@ -7,6 +7,7 @@ import ./guide { Guide }
 import ./merge_review { MergeReview }
 import ./postcards { Postcards }
 import ./settings { Settings }
+import ./shapes { Zoom }
 import ./sharing { ShareButton }
 import ./speaker { Speaker, WebSpeaker }
 import ./studio
@@ -19,9 +20,7 @@ view Page() {
   <main class="light" on.keydown={commands.press_key(event)}>
     <header>
       <h1>"The Tune Inside the Postcard"</h1>
-      <p>
-        "Play every {ordinal(studio.shape.zoom)} note of this melody, and you hear the very same melody, slower."
-      </p>
+      <p data-longest={opening([2, 3])}><span>{opening(studio.shape.zooms())}</span></p>
       <ShareButton/>
     </header>
     <div class="front-and-back">
@@ -38,4 +37,9 @@ view Page() {
     if finder.is_open { <Finder/> }
     <ToastList/>
   </main>
+}
+
+fn opening(zooms: [Zoom]) -> Text {
+  choices = zooms.map(zoom => "every {ordinal(zoom)}").join(" or ")
+  "Play {choices} note of this melody, and you hear the very same melody, slower."
 }

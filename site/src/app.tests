@@ -3,6 +3,14 @@ import ./page_helpers { first_melody, many_conflicts_link, melody }
 
 with test_tabs
 
+test "the opening sentence names each zoom" {
+  tab = open_tab("/")
+  ending = "note of this melody, and you hear the very same melody, slower."
+  expect tab.texts(css("main > header p")) == ["Play every 3rd {ending}"]
+  tab.click("Also every 9th note")
+  expect tab.texts(css("main > header p")) == ["Play every 3rd or every 9th {ending}"]
+}
+
 test "the shortcuts play, invent, undo and redo" {
   tab = open_tab("/")
   tab.press(each("p", "z"))
