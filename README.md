@@ -36,8 +36,8 @@ reload bring it back along with what was showing, and nothing else replaces it.
   short or repeated, and each family takes the note of its first step. So dropping or changing one of two
   zooms can bring hidden notes back. Adding a second zoom changes no note by itself.
 - While the length or any note differs from your tune's, a line above the grid says so. Its room is
-  always kept, so its coming and going moves nothing. A second zoom moves none of the controls, but
-  does take room for its own row under the grid.
+  always kept, so its coming and going moves nothing. A second zoom does take room for its own row
+  under the grid. On a phone, the room for its instrument's box is always kept.
 - At your tune's own length, the line counts the steps that differ, rests included. The grid outlines
   your note at each of them, and a screen reader is told of it with the step's value.
 - **Back to my tune**, on that line, restores its notes, length and zooms, and keeps the scale and

@@ -6,3 +6,8 @@
 .voices small { display: block; color: var(--faint-ink); white-space: nowrap }
 
 #tempo { color: var(--faint-ink); font-variant-numeric: tabular-nums }
+
+/* Four boxes need two rows on a phone, so three take two as well, and the fourth moves nothing. */
+@media (width < 32rem) {
+  .voices { grid-template-columns: 1fr 1fr }
+}
