@@ -61,7 +61,7 @@ main > header p::before, main > header p span { grid-area: 1 / 1 }
 h2 { margin: 0; font: italic 500 1.4rem / 1.2 var(--font-heading) }
 
 /* These captions change under the pointer, so they keep their size and nothing moves. */
-.sheet > header p { flex: 1 1 26rem; align-content: center; min-height: 2lh; margin: 0; line-height: 1.25 }
+.sheet > header p { flex: 1 1 23rem; align-content: center; min-height: 2lh; margin: 0; line-height: 1.25 }
 
 /* The controls are on the back of a card, which has an airmail border. */
 .back {
