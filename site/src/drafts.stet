@@ -155,11 +155,7 @@ pub fn Draft.cleared(self) -> Draft {
   claim if @has_free_family() { @is_recomposed_in(result) } else { result == self }
   claim every step, note in result.piece.tune.notes { @is_protected(step) or note == :rest }
 
-  if not @has_free_family() { return self }
-  families = @piece.tune.families
-  var sketch = copy @piece.tune.notes
-  for head in families.free_of(@marks()) { sketch[head] = :rest }
-  @with_tune(Tune(families, sketch))
+  if @has_free_family() { @with_tune(@piece.tune.cleared(@marks())) } else { self }
 }
 
 pub fn Draft.with_surprise(self, seed: u32) -> Draft {

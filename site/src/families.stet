@@ -105,10 +105,13 @@ pub fn Families.all(self) -> List<Size> {
 
 // The head of each family that has none of the `pins`, in order.
 pub fn Families.free_of(self, pins: [Size]) -> List<Size> {
-  claim every step: Size { result.has(step) == (@is_first(step) and not @is_pinned(step, pins)) }
+  claim every step: Size {
+    result.has(step) == (@is_first(step) and not @is_pinned(step, pins))
+  }
+
   claim every index in 1..result.size { result[index - 1] < result[index] }
 
-  @all().filter(head => @pinning(head, pins).is_empty())
+  @steps().filter(step => @heads[step] == step and not pins.any(pin => @heads.get(pin) == step))
 }
 
 // Those of the `pins` that are in the same family as `step`, in order.
@@ -137,6 +140,7 @@ pub fn Families.leader(self, step: Size, pins: [Size]) -> Size {
   @steps().find_where(other => @are_linked(step, other) and pins.has(other)) else @heads[step]
 }
 
+// Whether it's the lowest pinned step of its family, or the first step of a family that has no pin.
 pub spec fn Families.leads(self, step: Int, pins: [Size]) -> Bool {
   if not @is_pinned(step, pins) { return @is_first(step) }
   (any pin in pins { pin == step })

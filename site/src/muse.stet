@@ -17,7 +17,11 @@ pub fn invent(current: Tune, pins: [Size], seed: u32) -> Tune {
   heads = families.free_of(pins)
   var dice = random.new(seed)
   var sketch = copy current.notes
-  for head in heads { sketch[head] = all_notes[dice.below(all_notes.size)] }
+  for head in heads {
+    invariant every step, note in sketch { heads.has(step) or note == current.notes[step] }
+
+    sketch[head] = all_notes[dice.below(all_notes.size)]
+  }
 
   // The search starts away from the current tune, and never steps onto it.
   first = heads[0]
@@ -27,6 +31,8 @@ pub fn invent(current: Tune, pins: [Size], seed: u32) -> Tune {
 
   var tune = Tune(families, sketch)
   for _ in 0..heads.size * tries_per_family {
+    invariant tune.keeps_pinned_families(current, pins)
+
     edited = tune.with_note(heads[dice.below(heads.size)], all_notes[dice.below(all_notes.size)])
     if edited.notes == current.notes { continue }
     if appeal(edited.notes) >= appeal(tune.notes) { tune = edited }

@@ -8,6 +8,13 @@ import ./tunes { Tune }
 // A tune that has a phrase from `start`. A family is free if the phrase gives it no note.
 pub type Offer { pub readonly phrase: Phrase, pub readonly tune: Tune, pub readonly start: Size }
   claim @start < @tune.notes.size and has_phrase(@tune.notes, @phrase, @start)
+  // The free families rest.
+  claim every step, note in @tune.notes {
+    note == :rest or any index, word in @phrase {
+      word is not none
+        and @tune.families.heads[(@start + index) % @tune.notes.size] == @tune.families.heads[step]
+    }
+  }
 
 // Whether the melody has the phrase, note for note, from `start`.
 pub spec fn has_phrase(melody: [Note], phrase: [Note?], start: Size) -> Bool {
@@ -49,6 +56,18 @@ pub fn find(phrase: [Note?], zoom: Zoom, second_zoom: Zoom?) -> List<Offer> {
 
   var found = List<Offer>()
   for length in min_length..=max_length {
+    invariant every offer in found {
+      offer.length() < length
+        and has_room(offer.tune.shape(), phrase)
+        and offer.tune.shape() == Shape { length: offer.length(), zoom, second_zoom }
+    }
+
+    invariant every shorter: Length {
+      if shorter < length and has_room(Shape { length: shorter, zoom, second_zoom }, phrase) {
+        any offer in found { offer.length() == shorter }
+      }
+    }
+
     found.push(earliest(phrase, Shape { length, zoom, second_zoom }) else continue)
   }
 
@@ -77,6 +96,8 @@ fn earliest(phrase: [Note?], shape: Shape) -> Offer? {
   if phrase.size > shape.length { return none }
   families = Families(shape)
   for start in 0..shape.length {
+    invariant every earlier in 0..start { not holds(families, phrase, earlier) }
+
     given = notes_by_head(families, phrase, start) else continue
     return Offer { phrase, start, tune: Tune(families, given.map(note => note else :rest)) }
   }
@@ -86,9 +107,15 @@ fn earliest(phrase: [Note?], shape: Shape) -> Offer? {
 
 // The note that the phrase gives each family, at the family's head, or none if it gives one two.
 fn notes_by_head(families: Families, phrase: [Note?], start: Size) -> List<Note?>? {
+  require phrase.size <= families.heads.size
+  claim (result is not none) == holds(families, phrase, start)
+  claim if result is some(notes) { are_given(notes, families, phrase, start, phrase.size) }
+
   length = families.heads.size
   var given: List<Note?> = List.filled(length, none)
   for index, word in phrase {
+    invariant are_given(given, families, phrase, start, index)
+
     if word is none { continue }
     head = families.heads[(start + index) % length]
     if given[head] is not none and given[head] != word { return none }
@@ -96,6 +123,27 @@ fn notes_by_head(families: Families, phrase: [Note?], start: Size) -> List<Note?
   }
 
   given
+}
+
+// Whether `notes` has each of the first `count` words at its family's head, and nothing else.
+spec fn are_given(
+  notes: [Note?],
+  families: Families,
+  phrase: [Note?],
+  start: Size,
+  count: Size,
+) -> Bool {
+  length = families.heads.size
+  notes.size == length
+    and count <= phrase.size
+    and (every index in 0..count {
+      phrase[index] is none or notes[families.heads[(start + index) % length]] == phrase[index]
+    })
+    and every head in 0..length {
+      notes[head] is none or any index in 0..count {
+        families.heads[(start + index) % length] == head and phrase[index] == notes[head]
+      }
+    }
 }
 
 // Whether it's of this phrase, from the first step that holds it.
@@ -121,4 +169,20 @@ pub fn Offer.pins(self) -> List<Size> {
   steps.sorted()
 }
 
-pub fn Offer.free_count(self) -> Size { @tune.families.free_of(@pins()).size }
+pub fn Offer.free_count(self) -> Size {
+  claim result == range_list(0, @length())
+    .count(step => @tune.families.is_first(step) and not @tune.families.is_pinned(step, @pins()))
+
+  @tune.families.free_of(@pins()).size
+}
+
+// Nothing is missed: if any tune at all has the phrase, its length is offered, from no later a
+// step.
+pub proof fn misses_no_tune(tune: Tune, phrase: Phrase, start: Size) {
+  require start < tune.notes.size and has_phrase(tune.notes, phrase, start)
+  claim any offer in find(phrase, tune.shape().zoom, tune.shape().second_zoom) {
+    offer.tune.shape() == tune.shape() and offer.start <= start
+  }
+
+  prove holds(Families(tune.shape()), phrase, start)
+}

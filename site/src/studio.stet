@@ -59,14 +59,19 @@ task open_link {
 // Returns false if a pin is in the way.
 pub fn set_note(step: Size, note: Note) -> Bool {
   pins = @draft.pins_against(step, note)
-  if not pins.is_empty() { toasts.show("That family is pinned by {wording.steps(pins)}. Unpin to change it.") }
+  if not pins.is_empty() {
+    toasts.show("That family is pinned by {wording.steps(pins)}. Unpin to change it.")
+  }
+
   commit(@draft.with_note(step, note))
   pins.is_empty()
 }
 
 pub fn clear() { rewrite_free_families(@draft.cleared()) }
 
-pub fn invent() { rewrite_free_families(@draft.with_surprise(u32(Random.below(1 << 32)))) }
+pub fn invent() {
+  rewrite_free_families(@draft.with_surprise(u32(Random.below(1 << 32))))
+}
 
 pub fn open(take opened: Piece) { commit(Draft(opened)) }
 
@@ -120,7 +125,10 @@ fn start_from(take shown: Draft) {
 }
 
 fn rewrite_free_families(take changed: Draft) {
-  if not @draft.has_free_family() { toasts.show("Every family has a pinned step. Unpin to change them.") }
+  if not @draft.has_free_family() {
+    toasts.show("Every family has a pinned step. Unpin to change them.")
+  }
+
   commit(changed)
 }
 

@@ -55,6 +55,19 @@ pub fn Tune.with_note(self, step: Size, note: Note) -> Tune {
   Tune(@families, sketch)
 }
 
+// Gives a rest to each family that has none of the `pins`.
+pub fn Tune.cleared(self, pins: [Size]) -> Tune {
+  claim result.keeps_pinned_families(self, pins)
+  claim every step, note in result.notes { @families.is_pinned(step, pins) or note == :rest }
+
+  free = @families.free_of(pins)
+  Tune(@families, List.filled_by(@notes.size, step => if free.has(step) {
+    Note.rest
+  } else {
+    @notes[step]
+  }))
+}
+
 // Carries the melody over to another shape. It's cut short or repeated to fill the new length, and
 // then each family follows its head.
 pub fn Tune.reshaped(self, shape: Shape) -> Tune {
