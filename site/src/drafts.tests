@@ -1,5 +1,5 @@
 import ./album { Sample }
-import ./helpers { heads_by_hand, tune_of }
+import ./helpers { heads_by_hand, phrase_of, tune_of }
 
 fn under_review() -> Draft {
   Draft(Piece { tune: tune_of("3-12324535"), scale: :major, tempo: 280 }).with_zooms(3, 5)
@@ -60,4 +60,38 @@ test "every move shows the tune regrouped, or else opens a review" (sample: Samp
     expect draft.piece.tune.notes == regrouped_by_hand(mine.notes, draft.shape())
     draft = draft.without_merge()
   }
+}
+
+// A length is in bars of four steps, at which the phrase is often still whole.
+type Bars = Int where 1 <= it <= 16
+
+type Change = length(Bars) | zooms(Zoom, Zoom?) | write(Size, Note) | clear | surprise(u32) | back
+
+test "the pins follow a plain model through any changes" (changes: [Change]) {
+  offer = offers.find(phrase_of("C ? E G"), 5, none).first_where(other => other.length() == 8)
+  var draft = Draft(Sample.harbor.piece()).with_offer(offer else panic("8 steps hold the phrase"))
+  var pinned: List<(Size, Note)> = [(0, :pitch(0)), (2, :pitch(2)), (3, :pitch(3))]
+  for change in changes {
+    (before, was_whole) = (draft, shows(draft, pinned))
+    draft = match change {
+      :length(bars) => draft.with_length(4 * bars)
+      :zooms(zoom, second_zoom) => draft.with_zooms(zoom, second_zoom).merged()
+      :write(step, note) => draft.with_note(step % draft.shape().length, note)
+      :clear => draft.cleared()
+      :surprise(seed) => draft.with_surprise(seed)
+      :back => draft.restored()
+    }
+
+    if was_whole and change is not :length(_) | :zooms(_, _) { expect shows(draft, pinned) }
+    if draft.original != before.original and not (was_whole and shows(draft, pinned)) {
+      pinned = []
+    }
+
+    expect draft.pins == pinned.map(pin => pin.0)
+    expect draft.marks() == draft.pins.filter(_ => shows(draft, pinned))
+  }
+}
+
+fn shows(draft: Draft, pinned: [(Size, Note)]) -> Bool {
+  pinned.all(((step, note)) => draft.piece.tune.notes.get(step) == note)
 }
