@@ -62,6 +62,7 @@ pub fn find(phrase: [Note?], zoom: Zoom, second_zoom: Zoom?) -> List<Offer> {
         and offer.tune.shape() == Shape { length: offer.length(), zoom, second_zoom }
     }
 
+    // No shorter length that holds the phrase has been passed over.
     invariant every shorter: Length {
       if shorter < length and has_room(Shape { length: shorter, zoom, second_zoom }, phrase) {
         any offer in found { offer.length() == shorter }
