@@ -58,6 +58,11 @@ fn pick(setting: Setting) {
   @chosen_length = none
 }
 
+// This also puts away a phone's keyboard, which covers the offers.
+fn focus_chosen() {
+  if @chosen is some(offer) { Window.focus("offer-{offer.length()}") }
+}
+
 fn play_chosen() {
   if @chosen is some(offer) { player.play_offer(offer.tune) } else { player.stop_offer() }
 }
@@ -91,6 +96,7 @@ pub view Finder() {
         aria-describedby="phrase-help"
         value={@typed}
         on.input={retype(value)}
+        on.keydown.enter={focus_chosen()}
       />
     </label>
     <p id="phrase-help">
@@ -142,6 +148,7 @@ view OfferChoice(offer: Offer) {
   <label>
     <input
       type="radio"
+      id="offer-{offer.length()}"
       name="offer"
       checked={offer.length() == @chosen?.length()}
       on.change={@chosen_length = offer.length()}

@@ -119,6 +119,13 @@ test "the keyboard alone can pick a zoom and an offer, and use it" {
   expect melody(tab) == "– D C D E G C G – D – D E G – G" and tab.is_focused("Start from a phrase")
 }
 
+test "Enter goes from the phrase to its offers, and uses none" {
+  tab = open_tab("/")
+  look_for(tab, "C D E G")
+  tab.press("enter")
+  expect tab.is_focused("8 steps, from step 2, 1 family free") and melody(tab) == first_melody
+}
+
 test "a shortcut can't change the tune behind the finder" {
   tab = open_tab("/")
   tab.type("Length", "4")
