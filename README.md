@@ -75,22 +75,29 @@ These are **proved**, for every length, zoom and melody that the page allows:
 |-|-|
 | Taking every chosen step, wrapping around the loop, reproduces the melody exactly, rests included. With two zooms, both do. | tunes.stet |
 | Only steps that are forced to match are linked: any melody that gave two linked steps different notes would be changed by a zoom. Steps that aren't linked can differ. | families.stet, tunes.stet |
-| Editing a step changes its whole family, and no other step. | tunes.stet |
+| Editing a step changes its whole family, and no other step. If the family has a marked step, it changes nothing. | tunes.stet, drafts.stet |
 | What's showing is your tune regrouped: each family takes the note that its first step has in your tune. So the same length and zooms show the same notes, and your tune's own show your tune. | tunes.stet, drafts.stet |
 | No length, zoom, scale or tempo replaces your tune, and nor does a review until you merge. A new length or zoom keeps the scale and tempo. | drafts.stet |
 | Adding a second zoom changes no note. Adding one, or changing one of two, puts a merge up for review exactly when the notes that are showing don't fit, and the piece then stays as it is. A new length, a lone zoom and Off never do. | drafts.stet |
 | A piece counts as regrouped exactly when its length or a note differs from your tune's. At your tune's length, each of your notes is either showing or listed as hidden, and their count is right. Nothing else is listed. | drafts.stet |
-| Going back to your tune restores its notes, length and zooms, keeps the scale and tempo, and leaves no review. | drafts.stet |
+| Going back to your tune restores its notes, length, zooms and pins, keeps the scale and tempo, and leaves no review. | drafts.stet |
 | A merge's conflicts are exactly the joined families whose notes differ. It changes no note outside them, and each keeps a note that it already had. | merges.stet |
 | A conflict offers each of its notes once, with exactly the steps that have it. The one that's picked is the one that's merged, and the count of changed notes is right. | merges.stet, drafts.stet |
 | A merge under review is always of the tune as it is now, so it can't overwrite a later change. | drafts.stet |
+| For a zoom or a pair, the offers are exactly the lengths that hold the phrase, shortest first, each from its earliest step. If any tune at all has the phrase, its length is offered. | offers.stet |
+| An offer's tune has the phrase, note for note, where it says. Its free families rest, and their count is right. It's a tune like any other, so it links no steps that its zooms don't. | offers.stet |
+| Using an offer makes it your tune, keeps the scale and tempo, leaves no review, and pins just the phrase's steps, except for any `?`. | offers.stet, drafts.stet |
+| An edit, Surprise me and Clear never change a marked step's note, or unmark it. Clear gives every other family a rest. With no other family, Clear and Surprise me change nothing. | drafts.stet |
+| The phrase is broken exactly when a pinned step is missing or shows another note. Then no step is marked, and an edit, Surprise me, Clear or Merge drops the pins. Otherwise they're all marked. | drafts.stet |
+| No length, zoom, scale, tempo or canceled review changes the pins. Unpin removes them all, and changes nothing else. | drafts.stet |
+| A conflict starts with the note of its lowest marked step, or else of its first. The warning is due exactly when the picks would change a marked step. Merge then drops the pins, and otherwise keeps those that are marked. | merges.stet, drafts.stet |
 | The chart has every length, with its number of families. It stars exactly the freest lengths, and those above 4 that beat all shorter ones, and names all of the freest. | families.stet, freedom.stet |
 | The score has a copy at full speed, one for each zoom and one for two holes deep, each on its own instrument. Each plays every note of the tune, in order and at its own pace. | score.stet |
 | Whenever the score has a slow copy begin a note or a rest, it's the one that the fast copy is on. That also holds while stepping through one of the tune's holes. | score.stet, playheads.stet |
 | Notes from outside are accepted exactly when they contain themselves. | tunes.stet |
 | The code that's saved or shared reads back with the same notes, zooms, scale and tempo. | codes.stet, pieces.stet |
-| A save keeps every other melody that's been saved, except for the oldest of 1,000. What it saves reads back with your tune as well as what was showing. | notebooks.stet |
-| A surprise has the same length and zooms as the tune before it, and a different melody. | muse.stet |
+| A save keeps every other melody that's been saved, except for the oldest of 1,000. What it saves reads back with your tune and its pins, as well as what was showing. | notebooks.stet |
+| A surprise has the same length and zooms as the tune before it, and a different melody unless every family has a marked step. | muse.stet, drafts.stet |
 | Every scale has eight pitches that rise from C, and no two scales are the same. | scales.stet |
 
 The proofs are about values, and stop where those are handed to the screen, the clock, the storage or
@@ -101,6 +108,10 @@ the loudspeaker. They don't rule out a panic. So these are **only tested**:
   conflict that has the keyboard's focus is in sight.
 - That the line and the outlines show those hidden notes, what a screen reader is given for them, and
   that the line moves nothing, in windows from 320 to 1,280 pixels wide, with a mouse or by touch.
+- Reading a phrase from what you type, and how much of its opening would fit.
+- What the finder shows and plays, and that it works by keyboard and in a phone's window.
+- That the grid and the review draw the marks and the warning, what a screen reader is given for them,
+  and the sentences that say why nothing changed.
 - That the player sounds every copy in the score on time, and mutes just the ones that you untick.
 - The speed, the fades and the camera while stepping through.
 - That each scale has the intervals that go with its name, and the instruments' tuning and loudness.
@@ -121,9 +132,17 @@ and any other code that made such a `Shape` would panic before it could be saved
 - Off opens no review, and brings back the notes that the second zoom hid.
 - Giving a step the note that it already shows changes nothing, and so doesn't choose a new tune.
 - A copied link holds what's showing, without any hidden notes.
-- There are no named pieces. A melody is gone after 1,000 newer ones, each edit of a note counting as
-  one, and only a link keeps a piece for good.
-- Unticking follows the instrument and not the speed, also for **Hear the result**.
+- There are no named pieces. A melody is gone after 1,000 newer ones, each change to its notes or pins
+  counting as one, and only a link keeps a piece for good.
+- Unticking follows the instrument and not the speed, also for **Hear the result** and **Hear it**.
+- A phrase may also have the word `rest`, as the grid names that row, and a dash may be long or short. If
+  it has several mistakes, the finder names the first bad word before a wrong count.
+- A `?` counts toward a phrase's length, even at either end, and among the first notes that would fit.
+- The finder keeps what you typed until a reload.
+- **Hear it** plays the chosen offer's whole loop from step 0, in place of whatever was playing, and
+  follows your choice. Leaving the finder stops it.
+- While the phrase is broken, a review has no marks and no warning, though Merge drops the pins. Unpin
+  still works.
 - The review's dialog blocks other changes. If one did reach the tune, it would withdraw the merge.
 - The browser keeps the last 1,000 melodies from all tabs, each with its latest length, zooms, scale
   and tempo. A visit opens the one that was changed last, and Undo leads back through the rest. A link's
@@ -133,12 +152,12 @@ and any other code that made such a `Shape` would panic before it could be saved
 
 ## The code
 
-The rules are in files with no vars or views: those in the table, and shapes and instruments.
-Your tune is a `Draft`'s `original`.
+The rules are in files with no vars or views: those in the table, and phrases, shapes and instruments.
+Your tune is a `Draft`'s `original` with its `pins`, and its `marks()` are the pins that are in force.
 studio.stet holds the piece and its history, player.stet plays it, and speaker.stet talks to Web Audio.
 Each part of the page has its own file, which app.stet puts together.
 
 It uses Stet's look, icons, dialog, menus, toasts, shortcuts, list keys and undo. It leaves out
-extra/data_table, since the grid is a piano roll and has no records to sort or filter, and
-extra/zoomable, since the camera follows the music through an endless picture and isn't steered by
+extra/data_table, since the grid is a piano roll and the finder's offers are one choice in a fixed order,
+and extra/zoomable, since the camera follows the music through an endless picture and isn't steered by
 hand. Every control has its words beside it, so there are no tooltips.
