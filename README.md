@@ -24,13 +24,14 @@ It's written in Stet. Stet's pages are experimental, and this one has only been 
 - A **second zoom** cuts a second hole. If it joins steps that differ, you see them first, choose
   which note to keep, and can hear the result before you merge.
 - **Start from a phrase** finds the loops that have room for a few notes of your own, and pins them.
+- **Spread out** doubles the loop and puts a rest after every step, to make room for passing notes.
 - **Album** and **Surprise me** give you somewhere to start, and **Copy a link** shares a piece.
 
 ## Your tune
 
 Your tune is the melody that you last chose, with the length and zooms that it had then. You choose one
-by changing a note, or by Merge, Clear, Surprise me, a phrase, the album or a link. Undo, Redo and a
-reload bring it back along with what was showing, and nothing else replaces it.
+by changing a note, or by Merge, Clear, Surprise me, Spread out, a phrase, the album or a link. Undo, Redo
+and a reload bring it back along with what was showing, and nothing else replaces it.
 
 - What's showing is always your tune, regrouped for the length and zooms that are set now: it's cut
   short or repeated, and each family takes the note of its first step. So dropping or changing one of two
@@ -63,6 +64,22 @@ apostrophe for ′.
   The line above the grid says so, no step is marked or protected, and choosing a new tune drops the pins.
 - A review marks the pinned notes, and each conflict starts with that of its lowest pinned step. If the
   picks would change a pinned step, the review warns you, and Merge drops the pins.
+
+## Spreading out
+
+**Spread out** makes a new tune of the notes that are showing: what was at step 3 goes to step 6, rests
+included, and each odd step is a new rest. It keeps the zooms, scale and tempo, opens no review, and is one
+step for Undo. A tune that's playing plays on.
+
+- Marked steps take their pins with them, even if no family is free, and the new steps aren't pinned. A
+  broken phrase's pins are dropped.
+- A loop of more than 32 steps has no room to double, so the button changes nothing, and says why.
+- It does the same if the rests would stop the tune from containing itself. That happens when either zoom
+  is even, unless the loop is all rests: with every 2nd note, the gap at step 1 has to match step 2.
+
+**A question for the owner:** is refusing right for an even zoom? Such a zoom ties every gap to a note
+that's already there. The gaps could be filled with those notes, but then writing in one would change the
+old notes too, and with every 2nd note the result would only be the tune played twice.
 
 ## The rules that it keeps
 
