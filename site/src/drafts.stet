@@ -187,6 +187,11 @@ pub spec fn Draft.is_recomposed_in(self, next: Draft) -> Bool {
     and @is_played_like(next)
 }
 
+// Gives none if the notes that are showing can't be spread out.
+pub fn Draft.spread_out(self) -> Draft? {
+  @with_pinned_tune(try @piece.tune.spread_out(), @marks().map(step => 2 * step))
+}
+
 pub fn Draft.with_offer(self, offer: Offer) -> Draft {
   claim result.piece.tune == offer.tune and result.original == offer.tune
   claim result.pins == offer.pins() and not result.is_broken()

@@ -19,6 +19,11 @@ test "a merge keeps the choices, the scale and the tempo that were set during it
   expect settled.merged().piece.encode() == "3x5-15354535.minor.100"
 }
 
+test "spreading out takes the notes that are showing, and withdraws a merge" {
+  expect under_review().spread_out()?.merged().piece.encode() == "3-1020302040503050.major.280"
+  expect under_review().with_length(4).spread_out()?.original == tune_of("3-10203020")
+}
+
 test "two equal zooms are ignored" (zoom: Zoom) {
   expect under_review().with_zooms(zoom, zoom) == under_review()
 }
@@ -65,7 +70,14 @@ test "every move shows the tune regrouped, or else opens a review" (sample: Samp
 // A length is in bars of four steps, at which the phrase is often still whole.
 type Bars = Int where 1 <= it <= 16
 
-type Change = length(Bars) | zooms(Zoom, Zoom?) | write(Size, Note) | clear | surprise(u32) | back
+type Change =
+  | length(Bars)
+  | zooms(Zoom, Zoom?)
+  | write(Size, Note)
+  | clear
+  | surprise(u32)
+  | spread
+  | back
 
 test "the pins follow a plain model through any changes" (changes: [Change]) {
   offer = offers.find(phrase_of("C ? E G"), 5, none).first_where(other => other.length() == 8)
@@ -79,7 +91,12 @@ test "the pins follow a plain model through any changes" (changes: [Change]) {
       :write(step, note) => draft.with_note(step % draft.shape().length, note)
       :clear => draft.cleared()
       :surprise(seed) => draft.with_surprise(seed)
+      :spread => draft.spread_out() else draft
       :back => draft.restored()
+    }
+
+    if change is :spread and draft != before {
+      pinned = pinned.map(((step, note)) => (2 * step, note))
     }
 
     if was_whole and change is not :length(_) | :zooms(_, _) { expect shows(draft, pinned) }

@@ -21,6 +21,9 @@ pub fn Shape.zooms(self) -> List<Zoom> {
   if @second_zoom is some(second) { [@zoom, second] } else { [@zoom] }
 }
 
+// The same zooms on a loop that's twice as long, if there's room for one.
+pub fn Shape.doubled(self) -> Shape? { Shape { ..self, length: try Length.of(2 * @length) } }
+
 // The step that a zoomed melody reads for its own `step`. Steps are counted from 0.
 pub fn zoomed_step(step: Size, zoom: Zoom, length: Size) -> Size {
   require length > 0

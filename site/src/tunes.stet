@@ -88,6 +88,17 @@ pub fn Tune.reshaped(self, shape: Shape) -> Tune {
   Tune(Families(shape), List.filled_by(shape.length, step => @notes[step % @notes.size]))
 }
 
+// Puts a rest after every step. Gives none if that would be too long, or wouldn't contain itself:
+// an even zoom ties each gap to one of the old steps, which a rest in the gap would silence.
+pub fn Tune.spread_out(self) -> Tune? {
+  shape = try @shape().doubled()
+  Tune.checked(shape, List.filled_by(shape.length, step => if step % 2 == 0 {
+    @notes[step / 2]
+  } else {
+    Note.rest
+  }))
+}
+
 // Taking every chosen step, wrapping around the loop, reproduces the melody exactly.
 pub proof fn contains_itself(tune: Tune) {
   claim every zoom in tune.shape().zooms() { zoomed(tune.notes, zoom) == tune.notes }

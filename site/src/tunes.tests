@@ -23,3 +23,31 @@ test "a tune contains itself after any edits" (shape: Shape, edits: List<(u8, No
     expect laps.chunks(zoom).map(chunk => chunk[0]) == tune.notes
   }
 }
+
+fn spread_code(code: Str) -> Text? { tune_of(code).spread_out().map(spread => encode(spread)) }
+
+test "spreading out puts a rest after every step, and moves a rest like any other note" {
+  expect spread_code("3-1202") == "3-10200020"
+  expect spread_code("3x5-15351535") == "3x5-1050305010503050"
+}
+
+test "32 steps have room to double, and 33 don't" {
+  expect spread_code("3-{"1".repeat(32)}") == "3-{"10".repeat(32)}"
+  expect spread_code("3-{"1".repeat(33)}") is none
+}
+
+test "with an even zoom, only a silent loop can be spread out" {
+  expect spread_code(each("2-1223233", "3x2-12222", "4x3-10000")) is none
+  expect spread_code("2-00000") == "2-0000000000"
+}
+
+test "a lone note in any family is spread out exactly when every zoom is odd" (shape: Shape) {
+  silence = tune_of("3-0000").reshaped(shape)
+  for head in silence.families.all() {
+    tune = silence.with_note(head, :pitch(0))
+    var spaced = List<Note>()
+    for note in tune.notes { spaced.extend([note, :rest]) }
+    can_spread = shape.length <= 32 and shape.zooms().all(zoom => zoom % 2 == 1)
+    expect tune.spread_out()?.notes == if can_spread { some(spaced) } else { none }
+  }
+}
