@@ -13,6 +13,11 @@ pub fn outlines(tab: BrowserTab) -> Text {
   List.filled_by(names.size, index => steps[index] + names[index]).join(" ")
 }
 
+// What the line above the grid says.
+pub fn line(tab: BrowserTab) -> Text { tab.texts(css("#regrouped [role=status]")).join("") }
+
+pub fn zooms(tab: BrowserTab) -> List<Text> { tab.texts(css(".choices [aria-pressed=true]")) }
+
 // Takes the first melody past a length at which the 5th has no conflicts.
 pub fn hide_six_notes(tab: BrowserTab) {
   tab.type("Length", "9")

@@ -169,6 +169,17 @@ test "the loop can be shortened while it plays a late step" {
   expect pitches(:chimes)[13..] == [7, 4, 0, 4]
 }
 
+test "a tune that's spread out while it plays goes on in time, with its new rests" {
+  tab = open_tab("/?tune=3-1232.major.600")
+  tab.click("Play")
+  wait(350ms)  // Ticks 0 to 3 have been scheduled.
+  tab.click("Spread out")
+  wait(1s)
+  expect played(:chimes, 12).map(((pitch, tick, _)) => (pitch, tick))
+    == [(0, 0), (2, 1), (4, 2), (2, 3), (4, 4), (2, 6), (0, 8), (2, 10)]
+  expect hushed().is_empty()
+}
+
 test "a merge can be heard before it's accepted" {
   tab = open_tab("/")
   tab.click("Also every 5th note")

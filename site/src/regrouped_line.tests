@@ -1,7 +1,7 @@
 import test_tabs { BoundingBox, BrowserTab, css, open_blank_tab, open_tab, role }
 import ./page_helpers {
-  alberti_link, click_cell, first_melody, hide_six_notes, marks, melody, outlines, pin_four_notes,
-  pinned_melody,
+  alberti_link, click_cell, first_melody, hide_six_notes, line, marks, melody, outlines,
+  pin_four_notes, pinned_melody, zooms,
 }
 
 with test_tabs
@@ -9,10 +9,6 @@ with test_tabs
 const from_16 = "Regrouped from your tune of 16 steps. Changing a note keeps this version."
 const from_8 = "Regrouped from your tune of 8 steps. Changing a note keeps this version."
 const broken = "Your phrase is broken here."
-
-fn line(tab: BrowserTab) -> Text { tab.texts(css("#regrouped [role=status]")).join("") }
-
-fn zooms(tab: BrowserTab) -> List<Text> { tab.texts(css(".choices [aria-pressed=true]")) }
 
 test "the line counts the hidden notes, and goes when Off brings them back" {
   tab = open_tab("/")

@@ -83,7 +83,7 @@ test "a second zoom that Undo put back hides notes only until it's dropped again
   expect melody(tab) == first_melody
 }
 
-type Act = compose | clear | open_sample | follow_link | reload | detour(Detour)
+type Act = compose | spread | clear | open_sample | follow_link | reload | detour(Detour)
 type Acts = List<(Bool, Act)> where it.size <= 6
 
 // Each step's row of the grid, or none for a rest. Unlike its name, that's the same in any scale.
@@ -112,6 +112,11 @@ test "whatever two tabs do, the next visit can get back all that was composed" (
       :compose => {
         tab.click("Surprise me")
         composed.push(rows(tab))
+      }
+      :spread => {
+        before = rows(tab)
+        tab.click("Spread out")
+        if rows(tab) != before { composed.push(rows(tab)) }
       }
       :clear => tab.click("Clear")
       :open_sample => {

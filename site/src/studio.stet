@@ -10,7 +10,7 @@ import ./notes { Note }
 import ./offers { Offer }
 import ./pieces { Piece, Tempo }
 import ./scales { Scale }
-import ./shapes { Length, Shape, Zoom }
+import ./shapes { Length, Shape, Zoom, max_length }
 import ./wording
 
 // A run of changes from one slider is undone as one.
@@ -71,6 +71,16 @@ pub fn clear() { rewrite_free_families(@draft.cleared()) }
 
 pub fn invent() {
   rewrite_free_families(@draft.with_surprise(u32(Random.below(1 << 32))))
+}
+
+pub fn spread_out() {
+  if @draft.spread_out() is some(spread) {
+    commit(spread)
+  } else if @shape.doubled() is none {
+    toasts.show("A loop of more than {max_length / 2} steps has no room to double.")
+  } else {
+    toasts.show("With an even zoom, rests in the gaps would stop the tune from containing itself. Spread out needs odd zooms.")
+  }
 }
 
 pub fn open(take opened: Piece) { commit(Draft(opened)) }

@@ -33,6 +33,9 @@ pub view Toolbar() {
     <button class="ghost small" on.click={studio.clear()}>
       <Icon name={icons.eraser}/>"Clear"
     </button>
+    <button class="ghost small" on.click={studio.spread_out()}>
+      <Icon name={icons.unfold_horizontal}/>"Spread out"
+    </button>
     <button class="ghost small" disabled={not studio.can_undo} on.click={studio.go_back()}>
       <Icon name={icons.undo_2}/>"Undo"
     </button>
