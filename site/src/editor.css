@@ -1,3 +1,8 @@
+/* This still holds the longest caption in two lines, and leaves room for the buttons beside it. */
+@media (width >= 75rem) {
+  #family { flex-basis: 20.5rem }
+}
+
 /* The focus stays a step clear of the note names, which cover the grid's left edge. */
 .scroller { overflow-x: auto; scroll-padding-inline: calc(64px + 16px) 16px }
 

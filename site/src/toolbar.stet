@@ -36,11 +36,13 @@ pub view Toolbar() {
     <button class="ghost small" on.click={studio.spread_out()}>
       <Icon name={icons.unfold_horizontal}/>"Spread out"
     </button>
-    <button class="ghost small" disabled={not studio.can_undo} on.click={studio.go_back()}>
-      <Icon name={icons.undo_2}/>"Undo"
-    </button>
-    <button class="ghost small" disabled={not studio.can_redo} on.click={studio.go_forward()}>
-      <Icon name={icons.redo_2}/>"Redo"
-    </button>
+    <div class="history-tools">
+      <button class="ghost small" disabled={not studio.can_undo} on.click={studio.go_back()}>
+        <Icon name={icons.undo_2}/>"Undo"
+      </button>
+      <button class="ghost small" disabled={not studio.can_redo} on.click={studio.go_forward()}>
+        <Icon name={icons.redo_2}/>"Redo"
+      </button>
+    </div>
   </div>
 }

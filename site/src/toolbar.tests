@@ -1,4 +1,4 @@
-import test_tabs { css, open_tab }
+import test_tabs { css, open_blank_tab, open_tab }
 import ./page_helpers { first_melody, melody }
 
 with test_tabs
@@ -36,4 +36,48 @@ test "Clear leaves only rests, and one Undo takes back two presses of it" {
   expect melody(tab) == "– ".repeat(16).trim()
   tab.click("Undo")
   expect melody(tab) == first_melody
+}
+
+const buttons: List<Text> = [
+  "Start from a phrase",
+  "Unpin",
+  "Album",
+  "Surprise me",
+  "Clear",
+  "Spread out",
+  "Undo",
+  "Redo",
+]
+
+test "every button is whole and clear of the others, down to a small phone" {
+  set_time_limit(120s)
+  tab = open_blank_tab()
+  if each(false, true) { tab.add_touch_screen() }
+  tab.visit("/")
+  for width in [320, 360, 390, 480, 700, 1280] {
+    tab.resize(width, 800)
+    expect not tab.overflows_horizontally(css("html"))
+    header = tab.bounding_box(css("header:has(.tools)"))
+    boxes = buttons.map(button => tab.bounding_box(button))
+    for index, box in boxes {
+      expect header.x <= box.x and box.x + box.width <= header.x + header.width
+      expect not tab.overflows_horizontally(buttons[index])
+      expect not boxes[..index].any(other => other.overlaps(box))
+    }
+
+    expect tab.bounding_box("Undo").y == tab.bounding_box("Redo").y
+  }
+}
+
+test "in a wide window the buttons stay beside the caption, and a long one moves nothing" {
+  set_time_limit(120s)
+  tab = open_tab("/")
+  tab.resize(1280, 900)
+  tab.type("Length", "64")
+  tab.hover("Step 0")
+  (caption, tools) = (tab.bounding_box(css("#family")), tab.bounding_box(css(".tools")))
+  expect tools.x >= caption.x + caption.width
+  tab.hover("Step 10")
+  expect tab.texts(css("#family strong")) == ["Steps 10, 14, 26, 30, 42, 46, 58 and 62"]
+  expect tab.bounding_box(css("#family")).height == caption.height
 }
