@@ -189,6 +189,27 @@ pub spec fn Draft.is_recomposed_in(self, next: Draft) -> Bool {
 
 // Gives none if the notes that are showing can't be spread out.
 pub fn Draft.spread_out(self) -> Draft? {
+  claim (result is none) == (@piece.tune.spread_out() is none)
+  claim if result is some(next) {
+    @piece.tune.is_spread_in(next.piece.tune)
+      and next.original == next.piece.tune
+      and @is_played_like(next)
+      and next.pending_merge is none
+  }
+
+  // Just the marked steps take their pins with them, so a broken phrase's are dropped.
+  claim if result is some(next) {
+    next.pins.size == @marks().size
+      and every index, step in @marks() { next.pins[index] == 2 * step }
+  }
+
+  // Each pin is still marked, and is on the same note of the phrase as before.
+  claim if result is some(next) {
+    next.marks() == next.pins and every index, pin in next.pins {
+      next.piece.tune.notes[pin] == @original.notes[@pins[index]]
+    }
+  }
+
   @with_pinned_tune(try @piece.tune.spread_out(), @marks().map(step => 2 * step))
 }
 

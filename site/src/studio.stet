@@ -79,7 +79,9 @@ pub fn spread_out() {
   } else if @shape.doubled() is none {
     toasts.show("A loop of more than {max_length / 2} steps has no room to double.")
   } else {
-    toasts.show("With an even zoom, rests in the gaps would stop the tune from containing itself. Spread out needs odd zooms.")
+    toasts.show(
+      "With an even zoom, rests in the gaps would stop the tune from containing itself. Spread out needs odd zooms."
+    )
   }
 }
 

@@ -1,7 +1,7 @@
 // A melody that contains itself, and the ways to change one.
 import ./families { Families, follows }
 import ./notes { Note }
-import ./shapes { Shape, fits, zoomed }
+import ./shapes { Shape, Zoom, fits, survives, zoomed, zoomed_step }
 
 // The page keeps its melody in a Tune, so no handler can leave it in a state that breaks this.
 pub type Tune { pub readonly families: Families, pub readonly notes: List<Note> }
@@ -91,12 +91,81 @@ pub fn Tune.reshaped(self, shape: Shape) -> Tune {
 // Puts a rest after every step. Gives none if that would be too long, or wouldn't contain itself:
 // an even zoom ties each gap to one of the old steps, which a rest in the gap would silence.
 pub fn Tune.spread_out(self) -> Tune? {
-  shape = try @shape().doubled()
-  Tune.checked(shape, List.filled_by(shape.length, step => if step % 2 == 0 {
-    @notes[step / 2]
-  } else {
-    Note.rest
-  }))
+  claim if result is some(spread) { @is_spread_in(spread) }
+  claim if @notes.size > 32 { result is none }
+
+  // It's refused only if there's no such tune at all.
+  claim every other: Tune {
+    if @is_spread_in(other) { result is not none }
+  }
+
+  Tune.checked(try @shape().doubled(), with_gaps(@notes))
+}
+
+fn with_gaps(melody: [Note]) -> List<Note> {
+  List.filled_by(2 * melody.size, step => if step % 2 == 0 { melody[step / 2] } else { Note.rest })
+}
+
+// Whether `next` has the same zooms, and just these notes, in order and each followed by a rest.
+pub spec fn Tune.is_spread_in(self, next: Tune) -> Bool {
+  next.shape().zoom == @shape().zoom
+    and next.shape().second_zoom == @shape().second_zoom
+    and next.notes.size == 2 * @notes.size
+    and every step, note in @notes {
+      next.notes[2 * step] == note and next.notes[2 * step + 1] == :rest
+    }
+}
+
+// With odd zooms, any tune that has room can be spread out.
+pub proof fn odd_zooms_spread(tune: Tune) {
+  require tune.notes.size <= 32 and every zoom in tune.shape().zooms() { zoom % 2 == 1 }
+  claim tune.spread_out() is not none
+
+  gaps_survive(tune.notes, tune.shape().zoom)
+  gaps_survive(tune.notes, tune.shape().second_zoom else tune.shape().zoom)
+}
+
+proof fn gaps_survive(melody: [Note], zoom: Zoom) {
+  require 0 < melody.size <= 32 and zoom % 2 == 1 and survives(melody, zoom)
+  claim survives(with_gaps(melody), zoom)
+
+  spec spread = with_gaps(melody)
+  prove every step in 0..spread.size {
+    spread[zoomed_step(step, zoom, spread.size)] == spread[step]
+  } by {
+    zooms_in_doubled_loop(step, zoom, melody.size)
+    prove melody[zoomed_step(step / 2, zoom, melody.size)] == melody[step / 2]
+  }
+}
+
+// An odd zoom reads a gap for a gap, and reads the old steps just as it did before.
+proof fn zooms_in_doubled_loop(step: Size, zoom: Zoom, half: Size) {
+  require 0 < half <= 32 and step < 2 * half and zoom % 2 == 1
+
+  spec source = zoomed_step(step, zoom, 2 * half)
+  claim source % 2 == step % 2
+  claim if step % 2 == 0 { source == 2 * zoomed_step(step / 2, zoom, half) }
+}
+
+// With odd zooms, writing in a gap never changes a note that was spread out.
+pub proof fn gaps_are_free(spread: Tune, gap: Size, note: Note) {
+  require spread.notes.size % 2 == 0 and every zoom in spread.shape().zooms() { zoom % 2 == 1 }
+  require gap < spread.notes.size and gap % 2 == 1
+  claim every step, before in spread.notes {
+    if step % 2 == 0 { spread.with_note(gap, note).notes[step] == before }
+  }
+
+  // A melody that tells the gaps from the old steps fits the shape, so no family has both.
+  spec size = spread.notes.size
+  spec striped = List.filled_by(size, step => if step % 2 == 0 { Note.pitch(0) } else { Note.rest })
+  prove every zoom in spread.shape().zooms() {
+    every step in 0..size { striped[zoomed_step(step, zoom, size)] == striped[step] }
+  } by {
+    zooms_in_doubled_loop(step, zoom, size / 2)
+  }
+
+  prove fits(striped, spread.shape())
+  prove follows(striped, spread.families.heads)
 }
 
 // Taking every chosen step, wrapping around the loop, reproduces the melody exactly.
