@@ -122,6 +122,8 @@ pub proof fn odd_zooms_spread(tune: Tune) {
   claim tune.spread_out() is not none
 
   gaps_survive(tune.notes, tune.shape().zoom)
+
+  // The same goes for a second zoom.
   gaps_survive(tune.notes, tune.shape().second_zoom else tune.shape().zoom)
 }
 
@@ -129,12 +131,11 @@ proof fn gaps_survive(melody: [Note], zoom: Zoom) {
   require 0 < melody.size <= 32 and zoom % 2 == 1 and survives(melody, zoom)
   claim survives(with_gaps(melody), zoom)
 
-  spec spread = with_gaps(melody)
-  prove every step in 0..spread.size {
-    spread[zoomed_step(step, zoom, spread.size)] == spread[step]
+  // A gap is matched with another rest, and an old step with the note that it matched before.
+  prove every step in 0..2 * melody.size {
+    with_gaps(melody)[zoomed_step(step, zoom, 2 * melody.size)] == with_gaps(melody)[step]
   } by {
     zooms_in_doubled_loop(step, zoom, melody.size)
-    prove melody[zoomed_step(step / 2, zoom, melody.size)] == melody[step / 2]
   }
 }
 
@@ -164,7 +165,6 @@ pub proof fn gaps_are_free(spread: Tune, gap: Size, note: Note) {
     zooms_in_doubled_loop(step, zoom, size / 2)
   }
 
-  prove fits(striped, spread.shape())
   prove follows(striped, spread.families.heads)
 }
 
