@@ -108,6 +108,9 @@ These are **proved**, for every length, zoom and melody that the page allows:
 | The phrase is broken exactly when a pinned step is missing or shows another note. Then no step is marked, and an edit, Surprise me, Clear or Merge drops the pins. Otherwise they're all marked. | drafts.stet |
 | No length, zoom, scale, tempo or canceled review changes the pins. Unpin removes them all, and changes nothing else. | drafts.stet |
 | A conflict starts with the note of its lowest marked step, or else of its first. The warning is due exactly when the picks would change a marked step. Merge then drops the pins, and otherwise keeps those that are marked. | merges.stet, drafts.stet |
+| Spreading out makes a new tune of twice the length, with every note that was showing, in order and each followed by a rest. It keeps the zooms, scale and tempo, and leaves no review. | tunes.stet, drafts.stet |
+| Each marked step's pin moves to twice its step, where it's marked and on the same note. Nothing else is pinned, so a broken phrase's pins are dropped. | drafts.stet |
+| Spreading out is refused only if the loop has more than 32 steps, or the result wouldn't contain itself. With odd zooms it works for every loop of up to 32 steps, and writing in a gap then changes none of the old notes. | tunes.stet, drafts.stet |
 | The chart has every length, with its number of families. It stars exactly the freest lengths, and those above 4 that beat all shorter ones, and names all of the freest. | families.stet, freedom.stet |
 | The score has a copy at full speed, one for each zoom and one for two holes deep, each on its own instrument. Each plays every note of the tune, in order and at its own pace. | score.stet |
 | Whenever the score has a slow copy begin a note or a rest, it's the one that the fast copy is on. That also holds while stepping through one of the tune's holes. | score.stet, playheads.stet |
@@ -129,6 +132,8 @@ the loudspeaker. They don't rule out a panic. So these are **only tested**:
 - What the finder shows and plays, and that it works by keyboard and in a phone's window.
 - That the grid and the review draw the marks and the warning, what a screen reader is given for them,
   and the sentences that say why nothing changed.
+- That an even zoom keeps every loop but a silent one from being spread out, the sentences that say why
+  Spread out changed nothing, that the tune plays on, and that the button works by keyboard and fits a phone.
 - That the player sounds every copy in the score on time, and mutes just the ones that you untick.
 - The speed, the fades and the camera while stepping through.
 - That each scale has the intervals that go with its name, and the instruments' tuning and loudness.
@@ -160,6 +165,8 @@ and any other code that made such a `Shape` would panic before it could be saved
   follows your choice. Leaving the finder stops it.
 - While the phrase is broken, a review has no marks and no warning, though Merge drops the pins. Unpin
   still works.
+- A tune that's spread out while it plays keeps counting its steps, as with a new length, and doesn't jump
+  to where the last note has moved.
 - The review's dialog blocks other changes. If one did reach the tune, it would withdraw the merge.
 - The browser keeps the last 1,000 melodies from all tabs, each with its latest length, zooms, scale
   and tempo. A visit opens the one that was changed last, and Undo leads back through the rest. A link's
