@@ -86,6 +86,9 @@ old notes too, and with every 2nd note the result would only be the tune played 
 Steps are counted from 0, so with a zoom of `z` and a length of `n`, step `i` has to match step
 `i × z mod n`. Any zoom works with any length, even if they share a factor.
 
+An edit, Merge, Clear, Surprise me and Spread out go by the notes that are showing, and so do the rules
+about them below. The result becomes your tune, so any hidden notes are dropped, until you Undo.
+
 These are **proved**, for every length, zoom and melody that the page allows:
 
 | Rule | Where, in site/src |
@@ -95,7 +98,7 @@ These are **proved**, for every length, zoom and melody that the page allows:
 | Editing a step changes its whole family, and no other step. If the family has a marked step, it changes nothing. | tunes.stet, drafts.stet |
 | What's showing is your tune regrouped: each family takes the note that its first step has in your tune. So the same length and zooms show the same notes, and your tune's own show your tune. | tunes.stet, drafts.stet |
 | No length, zoom, scale or tempo replaces your tune, and nor does a review until you merge. A new length or zoom keeps the scale and tempo. | drafts.stet |
-| Adding a second zoom changes no note. Adding one, or changing one of two, puts a merge up for review exactly when the notes that are showing don't fit, and the piece then stays as it is. A new length, a lone zoom and Off never do. | drafts.stet |
+| Adding a second zoom changes no note. Adding one, or changing one of two, opens a review exactly when the notes that are showing conflict, and nothing changes until you merge. A new length, a lone zoom and Off never open one. | drafts.stet |
 | A piece counts as regrouped exactly when its length or a note differs from your tune's. At your tune's length, each of your notes is either showing or listed as hidden, and their count is right. Nothing else is listed. | drafts.stet |
 | Going back to your tune restores its notes, length, zooms and pins, keeps the scale and tempo, and leaves no review. | drafts.stet |
 | A merge's conflicts are exactly the joined families whose notes differ. It changes no note outside them, and each keeps a note that it already had. | merges.stet |
@@ -107,16 +110,16 @@ These are **proved**, for every length, zoom and melody that the page allows:
 | An edit, Surprise me and Clear never change a marked step's note, or unmark it. Clear gives every other family a rest. With no other family, Clear and Surprise me change nothing. | drafts.stet |
 | The phrase is broken exactly when a pinned step is missing or shows another note. Then no step is marked, and an edit, Surprise me, Clear or Merge drops the pins. Otherwise they're all marked. | drafts.stet |
 | No length, zoom, scale, tempo or canceled review changes the pins. Unpin removes them all, and changes nothing else. | drafts.stet |
-| A conflict starts with the note of its lowest marked step, or else of its first. The warning is due exactly when the picks would change a marked step. Merge then drops the pins, and otherwise keeps those that are marked. | merges.stet, drafts.stet |
+| A conflict starts with the note of its lowest marked step, or else of its first. The review warns exactly when your picks would change a marked step. Merge then drops the pins, and otherwise keeps those that are marked. | merges.stet, drafts.stet |
 | Spreading out makes a new tune of twice the length, with every note that was showing, in order and each followed by a rest. It keeps the zooms, scale and tempo, and leaves no review. | tunes.stet, drafts.stet |
 | Each marked step's pin moves to twice its step, where it's marked and on the same note. Nothing else is pinned, so a broken phrase's pins are dropped. | drafts.stet |
-| Spreading out is refused only if the loop has more than 32 steps, or the result wouldn't contain itself. With odd zooms it works for every loop of up to 32 steps, and writing in a gap then changes none of the old notes. | tunes.stet, drafts.stet |
-| The chart has every length, with its number of families. It stars exactly the freest lengths, and those above 4 that beat all shorter ones, and names all of the freest. | families.stet, freedom.stet |
-| The score has a copy at full speed, one for each zoom and one for two holes deep, each on its own instrument. Each plays every note of the tune, in order and at its own pace. | score.stet |
-| Whenever the score has a slow copy begin a note or a rest, it's the one that the fast copy is on. That also holds while stepping through one of the tune's holes. | score.stet, playheads.stet |
-| Notes from outside are accepted exactly when they contain themselves. | tunes.stet |
-| The code that's saved or shared reads back with the same notes, zooms, scale and tempo. | codes.stet, pieces.stet |
-| A save keeps every other melody that's been saved, except for the oldest of 1,000. What it saves reads back with your tune and its pins, as well as what was showing. | notebooks.stet |
+| Spreading out is refused only if the loop has more than 32 steps, or the result wouldn't contain itself. If no zoom is even, it works for every loop of up to 32 steps, and writing in a gap then changes none of the old notes. | tunes.stet, drafts.stet |
+| The chart has every length, with its number of families. It names all the lengths that have the most. It stars just those, and each length above 4 that beats all shorter ones. | families.stet, freedom.stet |
+| The score, which is what the player is given to sound, has a copy at full speed, one for each zoom and one that's zoomed twice, each on its own instrument. Each plays every note of the tune, in order and at its own pace. | score.stet |
+| Whenever a slow copy in the score begins a note or a rest, the fast copy begins the same one. That also holds while stepping through one of the tune's holes. | score.stet, playheads.stet |
+| Any tune that's opened from a link or a save contains itself. | tunes.stet |
+| The text that's written in a link or a save reads back with the same notes, zooms, scale and tempo. A save also gives back your tune and its pins. | codes.stet, pieces.stet, notebooks.stet |
+| A save keeps every other melody that's been saved, except for the oldest of 1,000. It may replace an earlier save of the same tune and pins, and with it that save's scale and tempo. | notebooks.stet |
 | A surprise has the same length and zooms as the tune before it, and a different melody unless every family has a marked step. | muse.stet, drafts.stet |
 | Every scale has eight pitches that rise from C, and no two scales are the same. | scales.stet |
 
@@ -140,8 +143,10 @@ the loudspeaker. They don't rule out a panic. So these are **only tested**:
 - That sound comes out. test/sound.mjs has Chromium render the built page's Web Audio, and checks
   each copy's pitches and rests, the rhythm, muting, Stop and clipping. It renders offline on a clock
   of its own, so it doesn't try a sound card or a browser's own rules on autoplay.
-- Undo, and getting a code into and out of the browser's storage and a link. sessions.tests draws whole
-  sessions in two tabs, and checks that the next visit can get back every melody.
+- That a damaged link is refused, and isn't opened with other notes.
+- Undo, that each change is saved, which melody a visit opens, and getting the text into and out of the
+  browser's storage and a link. sessions.tests draws whole sessions in two tabs, and checks that the next
+  visit can get back every melody that Surprise me or Spread out made.
 
 One rule is **checked at run time:** the two zooms are never equal. The studio ignores such a choice,
 and any other code that made such a `Shape` would panic before it could be saved.
@@ -170,8 +175,9 @@ and any other code that made such a `Shape` would panic before it could be saved
 - The review's dialog blocks other changes. If one did reach the tune, it would withdraw the merge.
 - The browser keeps the last 1,000 melodies from all tabs, each with its latest length, zooms, scale
   and tempo. A visit opens the one that was changed last, and Undo leads back through the rest. A link's
-  piece joins them only once you change it. A review's choices aren't saved until you merge, and a
-  browser that's killed may lose its last minute of saves.
+  piece is saved only once you change it, and as you changed it, so keep the link if you want the
+  original. A review's choices aren't saved until you merge, and a browser that's killed may lose its last
+  minute of saves.
 - A note that has begun is held for its full time, even if you change the tune or the tempo meanwhile.
 
 ## The code
