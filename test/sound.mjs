@@ -117,6 +117,14 @@ test("Stop leaves silence, and Play is heard again after it", async () => {
   for (const copy of copies) assert.equal(sound.noteAt(2.65, copy), "C")
 })
 
+test("a note that's due just after Stop isn't struck", async () => {
+  // Step 1, an E, is due at 0.45 s.
+  const steps = [...playOnly(chimes), { wait: 0.44 }, { click: "Stop" }, { wait: 1 }]
+  const [sound] = await record(piece, steps)
+  const strength = sound.part(0.45, 0.05).strength(chimes.lowestHertz * 2 ** (4 / 12))
+  assert(strength < 0.01, `the E has a strength of ${strength}`)
+})
+
 test("a note that's written is heard, even before Play has been pressed", async () => {
   const [sound] = await record(piece, [{ css: "#step-0 .note-6" }, { wait: 0.5 }])
   assert.equal(sound.noteAt(0, harp), "A")
