@@ -63,12 +63,19 @@ class Sound {
   }
 }
 
-// Opens a piece, takes the steps, and returns what each ear heard.
-async function record(code, steps) {
+// Opens a piece, takes the steps, and returns what each ear heard, and the times in seconds at which
+// each note began and each click was made.
+async function perform(code, steps) {
   await site.visit(`/?tune=${code}`)
-  const { rate, ears } = await site.evaluate(`record(${JSON.stringify(steps)})`)
+  const { rate, ears, starts, clicks } = await site.evaluate(`record(${JSON.stringify(steps)})`)
   const bytes = ears.map(base64 => new Uint8Array(Buffer.from(base64, "base64")))
-  return bytes.map(({ buffer }) => new Sound(new Float32Array(buffer), rate))
+  const [left, right] = bytes.map(({ buffer }) => new Sound(new Float32Array(buffer), rate))
+  return { left, right, starts, clicks }
+}
+
+async function record(code, steps) {
+  const { left, right } = await perform(code, steps)
+  return [left, right]
 }
 
 function playOnly(...wanted) {
@@ -124,6 +131,19 @@ test("a note that's due just after Stop isn't struck", async () => {
   const strength = sound.part(0.45, 0.05).strength(chimes.lowestHertz * 2 ** (4 / 12))
   assert(strength < 0.01, `the E has a strength of ${strength}`)
 })
+
+for (const [opening, start, end] of [[[], "Play", "Stop"], [playOnly(), "Chimes", "Chimes"]]) {
+  test(`no note begins after a click on ${end} has silenced it, whenever that comes`, async () => {
+    const rounds = Array.from({ length: 20 }, (_, round) => [
+      { click: start }, { wait: 0.3 + round * 0.007 }, { click: end }, { wait: 1 },
+    ])
+    const { starts, clicks } = await perform("3x5-1535.major.600", [...opening, ...rounds.flat()])
+    for (const time of clicks.slice(opening.length).filter((_, index) => index % 2 === 1)) {
+      assert(starts.some(other => time - 0.11 < other && other < time), "nothing was playing")
+      assert.deepEqual(starts.filter(other => time <= other && other < time + 1), [])
+    }
+  })
+}
 
 test("a note that's written is heard, even before Play has been pressed", async () => {
   const [sound] = await record(piece, [{ css: "#step-0 .note-6" }, { wait: 0.5 }])

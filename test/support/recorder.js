@@ -28,6 +28,19 @@
   context.resume = async () => { state = "running" }
   window.AudioContext = function () { return context }
 
+  // A source that's stopped before its start never sounds.
+  const sources = new Map()
+  const { start, stop } = AudioBufferSourceNode.prototype
+  AudioBufferSourceNode.prototype.start = function (when = 0) {
+    sources.set(this, Math.max(when, context.currentTime))
+    start.call(this, when)
+  }
+  AudioBufferSourceNode.prototype.stop = function (when = 0) {
+    if (Math.max(when, context.currentTime) <= sources.get(this)) sources.delete(this)
+    stop.call(this, when)
+  }
+
+  const clicks = []
   let rendering = null
   let played = 0
   let rendered = 0
@@ -65,13 +78,14 @@
     } else if (step.suspend) {
       state = "suspended"
     } else {
+      clicks.push(played / rate)
       const targets = [...document.querySelectorAll(step.css ?? "button, label")]
       targets.find(target => target.textContent.startsWith(step.click ?? "")).click()
       await letPageRun()
     }
   }
 
-  // Takes the steps, and returns each ear's samples as base64.
+  // Takes the steps, and returns each ear's samples as base64, and the times of the notes and clicks.
   window.record = async steps => {
     while (!document.querySelector("main")) await letPageRun()
     for (const step of steps) await take(step)
@@ -84,6 +98,7 @@
       reader.readAsDataURL(new Blob([buffer.getChannelData(ear).subarray(0, played)]))
     }))
 
-    return { rate, ears: await Promise.all(ears) }
+    const starts = [...sources.values()].filter(time => time < played / rate)
+    return { rate, ears: await Promise.all(ears), starts, clicks }
   }
 })()
