@@ -139,7 +139,8 @@ for (const [opening, start, end] of [[[], "Play", "Stop"], [playOnly(), "Chimes"
     ])
     const { starts, clicks } = await perform("3x5-1535.major.600", [...opening, ...rounds.flat()])
     for (const time of clicks.slice(opening.length).filter((_, index) => index % 2 === 1)) {
-      assert(starts.some(other => time - 0.11 < other && other < time), "nothing was playing")
+      // The last note began within a step, and one jump of the audio clock.
+      assert(starts.some(other => time - 0.122 < other && other < time), "nothing was playing")
       assert.deepEqual(starts.filter(other => time <= other && other < time + 1), [])
     }
   })

@@ -16,7 +16,7 @@ pub port Speaker {
   warm_up() within 1s -> ready | unavailable
   play(tone: Tone)
 
-  // Silences an instrument's tones, including those that haven't started.
+  // Fades out an instrument's tones. Those that haven't begun never do.
   hush(instrument: Instrument)
 }
 
@@ -33,7 +33,10 @@ pub WebSpeaker is Speaker {
   }
 
   fn play(self, tone: Tone) { schedule(tone) }
-  fn hush(self, instrument: Instrument) { fade_out(instrument) }
+  fn hush(self, instrument: Instrument) {
+    call_off(instrument)
+    fade_out(instrument)
+  }
 }
 
 // Four voices at once, and their echo, stay below full scale.
@@ -49,6 +52,10 @@ var mixer: GainNode? = none
 var faders = Map<Instrument, GainNode>()
 var recordings = Map<(Instrument, Int), AudioBuffer>()
 var clock_offset = 0.0
+
+// The tones that may not have begun yet. `start` is on the audio clock.
+data Booking { instrument: Instrument, start: F64, source: AudioBufferSourceNode }
+var bookings = List<Booking>()
 
 fn open_audio() -> AudioContext? {
   if @audio is none and window.supports("AudioContext") { @audio = AudioContext() }
@@ -67,6 +74,13 @@ fn schedule(tone: Tone) {
   damper.connect(open_fader(context, tone.instrument))
   source.start(start)
   source.stop(start + tone.seconds + 8.0 * damper_seconds)
+  forget_begun(context)
+  @bookings.push(Booking { instrument: tone.instrument, start, source })
+}
+
+fn forget_begun(context: AudioContext) {
+  now = context.current_time
+  @bookings.retain(booking => booking.start >= now)
 }
 
 // A phone suspends a page's sound for a call, or when its screen is locked.
@@ -76,7 +90,17 @@ action wake(context: AudioContext) {
   await context.resume()
 }
 
-// The next tone gets a new fader, so those that were scheduled on this one stay silent.
+// A fade alone would let a tone that's nearly due be struck.
+fn call_off(instrument: Instrument) {
+  forget_begun(@audio else return)
+  for booking in @bookings {
+    if booking.instrument == instrument { booking.source.stop() }
+  }
+
+  @bookings.retain(booking => booking.instrument != instrument)
+}
+
+// The next tone gets a new fader, so those that are ringing on this one stay silent.
 fn fade_out(instrument: Instrument) {
   fader = @faders.swap_remove(instrument) else return
   fader.gain.set_target_at_time(0, fader.context.current_time, damper_seconds)
