@@ -110,6 +110,36 @@ test("after a stall the tune goes on from where it was, and doesn't rush", async
   assert.deepEqual(heard, melody.slice(3, 7))
 })
 
+// The Alberti bass at 40 steps, where step 1 is given a D after it has been played.
+const alberti = "3x5-15351535.major.360"
+const playAndEdit = [
+  { css: "#length-40" }, ...playOnly(chimes), { wait: 0.55 }, { css: "#step-1 .note-2" },
+]
+
+test("an edit that holds the page up for 0.7 s doesn't make the tune stumble", async () => {
+  const steps = [...playAndEdit, { wait: 0.7, isStalled: true }, { wait: 6.1 }]
+  const { left, starts } = await perform(alberti, steps)
+  assert.equal(starts.length, 44)
+  starts.forEach((start, tick) => {
+    const lateness = start - starts[0] - tick / 6
+    assert(Math.abs(lateness) < 0.001, `tick ${tick} is ${lateness} s late`)
+  })
+
+  const heard = [1, 41].map(tick => left.part(0, starts[tick] + 1 / 6).noteAt(starts[tick], chimes))
+  assert.deepEqual(heard, ["G", "D"])
+})
+
+test("Stop just after an edit leaves nothing over for the next Play", async () => {
+  const again = [{ wait: 0.1 }, { click: "Stop" }, { click: "Play" }, { wait: 1.4 }]
+  const { left, starts, clicks } = await perform(alberti, [...playAndEdit, ...again])
+  const later = starts.filter(start => start >= clicks.at(-1))
+  const ticks = later.map(start => Number(((start - later[0]) * 6).toFixed(2)))
+  assert.deepEqual(ticks, [0, 1, 2, 3, 4, 5, 6, 7])
+  assert(later[0] - clicks.at(-1) < 0.2)
+  const heard = later.slice(0, 2).map(start => left.part(0, start + 1 / 6).noteAt(start, chimes))
+  assert.deepEqual(heard, ["C", "D"])
+})
+
 test("muting a copy cuts off its note, and leaves the others playing", async () => {
   const steps = [...playOnly(reed, bass), { wait: 0.6 }, { click: "Bass" }, { wait: 1 }]
   const [sound] = await record(piece, steps)
