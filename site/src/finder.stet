@@ -76,8 +76,9 @@ task follow_choice {
 }
 
 fn use_chosen() {
-  studio.use_offer(@chosen else return)
+  offer = @chosen else return
   close()
+  studio.use_offer(offer)
 }
 
 pub view Finder() {

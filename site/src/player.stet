@@ -11,12 +11,16 @@ import ./tunes { Tune }
 // Tones are scheduled this far ahead, so that a busy page doesn't make them late.
 const lead_seconds = 0.15
 
+// On a slow device, saving and drawing a change to the notes can hold the page up for this long.
+const longest_holdup_seconds = 0.7
+
 pub var is_playing = false
 pub var is_endless = false
 pub var muted = Set<Instrument>()
 
 // `upcoming` is the next tick to be scheduled, and `heard` follows it as the sound comes out.
 var upcoming = Playhead {}
+var upcoming_due: F64? = none
 pub var heard = Playhead {}
 var heard_since: F64? = none
 
@@ -59,6 +63,7 @@ fn stop() {
   @offered = none
   @heard = Playhead { depth: @heard.depth }
   @upcoming = @heard
+  @upcoming_due = none
   @heard_since = none
   @descent = 0.0
 }
@@ -105,16 +110,26 @@ task perform {
 
   // Starting the audio can take longer than the lead, which would crowd the first notes together.
   _ = await Speaker.warm_up()
-  var due = page_seconds() + lead_seconds
   loop {
-    // After a stall, the tune goes on from where it was, and doesn't rush to catch up.
-    now = page_seconds()
-    due = max(due, now)
-
-    // Late in a dive, ticks can come faster than the page's timers do.
-    while due <= now + lead_seconds { due += schedule_tick(due) }
+    due = schedule_ahead(lead_seconds)
     await sleep_until(due - lead_seconds)
   }
+}
+
+// Schedules enough of the tune to last through a holdup, and still leave the usual lead. What has
+// been scheduled can only be silenced, so other changes are heard late until it has been played.
+pub fn prepare_for_holdup() {
+  if @upcoming_due is not none { _ = schedule_ahead(longest_holdup_seconds + lead_seconds) }
+}
+
+// Schedules each tick that's due within `seconds`, and returns when the next one is.
+fn schedule_ahead(seconds: F64) -> F64 {
+  // After a stall, the tune goes on from where it was, and doesn't rush to catch up.
+  now = page_seconds()
+  var due = max(@upcoming_due else (now + lead_seconds), now)
+  while due <= now + seconds { due += schedule_tick(due) }
+  @upcoming_due = due
+  due
 }
 
 // Returns how many seconds the tick lasts.

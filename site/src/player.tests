@@ -150,7 +150,7 @@ test "a note is sounded as it's written, or else when the loop reaches it" {
   tab.click("Play")
   click_cell(tab, 2, 8)
   wait(500ms)
-  expect pitches(:chimes) == [2, 4, 16] and pitches(:harp) == [2, 2]
+  expect pitches(:chimes) == [2, 4, 16, 4] and pitches(:harp) == [2, 2, 4]
 }
 
 test "a note that a pin refuses isn't sounded, and the pinned one is" {

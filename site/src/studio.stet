@@ -9,6 +9,7 @@ import ./notebooks { Entry, Notebook, max_entries }
 import ./notes { Note }
 import ./offers { Offer }
 import ./pieces { Piece, Tempo }
+import ./player
 import ./scales { Scale }
 import ./shapes { Length, Shape, Zoom, max_length }
 import ./wording
@@ -132,8 +133,15 @@ fn history_of(saved: Notebook) -> History<Draft> {
 }
 
 fn start_from(take shown: Draft) {
-  @draft = shown
+  show(shown)
   @last_slider = none
+}
+
+// Every change comes through here, so that the player is ready before it's saved or drawn.
+fn show(take shown: Draft) {
+  changes_notes = shown.piece.tune != @tune or shown.piece.scale != @scale or shown.pending_merge != @pending_merge
+  @draft = shown
+  if changes_notes { player.prepare_for_holdup() }
 }
 
 fn rewrite_free_families(take changed: Draft) {
@@ -145,7 +153,8 @@ fn rewrite_free_families(take changed: Draft) {
 }
 
 fn commit(take changed: Draft, slider: Slider? = none) {
-  previous = replace(edit @draft, changed).without_merge()
+  previous = @settled
+  show(changed)
   if previous == @settled { return }
   if slider is none or slider != @last_slider { @history.record(previous) }
   @last_slider = slider
