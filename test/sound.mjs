@@ -116,25 +116,39 @@ const playAndEdit = [
   { css: "#length-40" }, ...playOnly(chimes), { wait: 0.55 }, { css: "#step-1 .note-2" },
 ]
 
-test("an edit that holds the page up for 0.7 s doesn't make the tune stumble", async () => {
-  const steps = [...playAndEdit, { wait: 0.7, isStalled: true }, { wait: 6.1 }]
-  const { left, starts } = await perform(alberti, steps)
-  assert.equal(starts.length, 44)
+function assertInTime(starts, count) {
+  assert.equal(starts.length, count)
   starts.forEach((start, tick) => {
     const lateness = start - starts[0] - tick / 6
     assert(Math.abs(lateness) < 0.001, `tick ${tick} is ${lateness} s late`)
   })
+}
 
+test("an edit that holds the page up for 0.7 s doesn't make the tune stumble", async () => {
+  const steps = [...playAndEdit, { wait: 0.7, isStalled: true }, { wait: 6.1 }]
+  const { left, starts } = await perform(alberti, steps)
+  assertInTime(starts, 44)
   const heard = [1, 41].map(tick => left.part(0, starts[tick] + 1 / 6).noteAt(starts[tick], chimes))
   assert.deepEqual(heard, ["G", "D"])
+})
+
+test("the tune keeps time while the pointer, on its way to an edit, delays the timers", async () => {
+  const [cell, drawing] = ["#step-1 .note-2", { wait: 0.14, isStalled: true }]
+  const events = ["pointermove", "pointerdown", "pointerup"]
+  const way = events.flatMap(pointer => [drawing, { pointer, css: cell }])
+  const edit = [{ wait: 0.5 }, ...way, drawing, { css: cell }, { wait: 0.7, isStalled: true }]
+
+  // Each round falls at another part of a step.
+  const rounds = Array(6).fill([...edit, { click: "Undo" }, { wait: 1.1 }])
+  const { starts } = await perform(alberti, [...playOnly(chimes), ...rounds.flat()])
+  assertInTime(starts, 103)
 })
 
 test("Stop just after an edit leaves nothing over for the next Play", async () => {
   const again = [{ wait: 0.1 }, { click: "Stop" }, { click: "Play" }, { wait: 1.4 }]
   const { left, starts, clicks } = await perform(alberti, [...playAndEdit, ...again])
   const later = starts.filter(start => start >= clicks.at(-1))
-  const ticks = later.map(start => Number(((start - later[0]) * 6).toFixed(2)))
-  assert.deepEqual(ticks, [0, 1, 2, 3, 4, 5, 6, 7])
+  assertInTime(later, 8)
   assert(later[0] - clicks.at(-1) < 0.2)
   const heard = later.slice(0, 2).map(start => left.part(0, start + 1 / 6).noteAt(start, chimes))
   assert.deepEqual(heard, ["C", "D"])

@@ -75,6 +75,9 @@
         await passMillisecond()
         if (!step.isStalled) await runTimers()
       }
+    } else if (step.pointer) {
+      const event = new PointerEvent(step.pointer, { bubbles: true })
+      document.querySelector(step.css).dispatchEvent(event)
     } else if (step.suspend) {
       state = "suspended"
     } else {
