@@ -27,6 +27,14 @@ It's written in Stet. Stet's pages are experimental, and this one has only been 
 - **Spread out** doubles the loop and puts a rest after every step, to make room for passing notes.
 - **Album** and **Surprise me** give you somewhere to start, and **Copy a link** shares a piece.
 
+## Keeping time
+
+- The tune keeps time whenever a change to the notes, by any control, holds the page up for 0.7 s or less.
+  A new length, zoom or scale counts as one, and so does opening, changing or closing a review.
+- For a second after such a change, other changes may be heard up to a second late. Otherwise the player
+  works only 0.15 s ahead. Stop and unticking always act at once, and no note begins after them.
+- After a longer stall, the tune goes on from where it was.
+
 ## Your tune
 
 Your tune is the melody that you last chose, with the length and zooms that it had then. You choose one
@@ -138,11 +146,12 @@ the loudspeaker. They don't rule out a panic. So these are **only tested**:
 - That an even zoom keeps every loop but a silent one from being spread out, the sentences that say why
   Spread out changed nothing, that the tune plays on, and that the button works by keyboard and fits a phone.
 - That the player sounds every copy in the score on time, and mutes just the ones that you untick.
+- That it keeps time through a holdup, how soon each control is heard, and that no note begins after Stop.
 - The speed, the fades and the camera while stepping through.
 - That each scale has the intervals that go with its name, and the instruments' tuning and loudness.
 - That sound comes out. test/sound.mjs has Chromium render the built page's Web Audio, and checks
-  each copy's pitches and rests, the rhythm, muting, Stop and clipping. It renders offline on a clock
-  of its own, so it doesn't try a sound card or a browser's own rules on autoplay.
+  each copy's pitches and rests, the rhythm, holdups, muting, Stop and clipping. It renders offline on a
+  clock of its own, so it doesn't try a sound card or a browser's own rules on autoplay.
 - That a damaged link is refused, and isn't opened with other notes.
 - Undo, that each change is saved, which melody a visit opens, and getting the text into and out of the
   browser's storage and a link. sessions.tests draws whole sessions in two tabs, and checks that the next

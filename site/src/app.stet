@@ -5,6 +5,7 @@ import ./finder { Finder }
 import ./freedom_chart { FreedomChart }
 import ./guide { Guide }
 import ./merge_review { MergeReview }
+import ./player
 import ./postcards { Postcards }
 import ./settings { Settings }
 import ./shapes { Zoom }
@@ -17,7 +18,13 @@ import ./wording { ordinal }
 with Speaker = WebSpeaker {}
 
 view Page() {
-  <main class="light" on.keydown={commands.press_key(event)}>
+  <main
+    class="light"
+    on.keydown={commands.press_key(event)}
+    on.pointermove={player.keep_ahead()}
+    on.pointerdown={player.keep_ahead()}
+    on.pointerup={player.keep_ahead()}
+  >
     <header>
       <h1>"The Tune Inside the Postcard"</h1>
       <p data-longest={opening([2, 3])}><span>{opening(studio.shape.zooms())}</span></p>

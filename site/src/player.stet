@@ -11,8 +11,9 @@ import ./tunes { Tune }
 // Tones are scheduled this far ahead, so that a busy page doesn't make them late.
 const lead_seconds = 0.15
 
-// On a slow device, saving and drawing a change to the notes can hold the page up for this long.
-const longest_holdup_seconds = 0.7
+// On a slow device, a change to the notes may hold the page up for 0.7 s. This outlasts that and
+// the drawing that catches up, and keeps no other change waiting for a whole second.
+const holdup_lead_seconds = 0.95
 
 pub var is_playing = false
 pub var is_endless = false
@@ -116,10 +117,14 @@ task perform {
   }
 }
 
-// Schedules enough of the tune to last through a holdup, and still leave the usual lead. What has
-// been scheduled can only be silenced, so other changes are heard late until it has been played.
+// What has been scheduled can only be silenced, so until it's played, other changes are heard late.
 pub fn prepare_for_holdup() {
-  if @upcoming_due is not none { _ = schedule_ahead(longest_holdup_seconds + lead_seconds) }
+  if @upcoming_due is not none { _ = schedule_ahead(holdup_lead_seconds) }
+}
+
+// A busy browser puts the pointer and the drawing before its timers, so the pointer calls this too.
+pub fn keep_ahead() {
+  if @upcoming_due is not none { _ = schedule_ahead(lead_seconds) }
 }
 
 // Schedules each tick that's due within `seconds`, and returns when the next one is.

@@ -139,7 +139,9 @@ fn start_from(take shown: Draft) {
 
 // Every change comes through here, so that the player is ready before it's saved or drawn.
 fn show(take shown: Draft) {
-  changes_notes = shown.piece.tune != @tune or shown.piece.scale != @scale or shown.pending_merge != @pending_merge
+  changes_notes = shown.piece.tune != @tune
+    or shown.piece.scale != @scale
+    or shown.pending_merge != @pending_merge
   @draft = shown
   if changes_notes { player.prepare_for_holdup() }
 }
