@@ -1,6 +1,7 @@
-import test_tabs { css, open_tab, role }
+import test_tabs { BrowserTab, css, open_tab, role }
 import ./page_helpers {
-  click_cell, first_melody, look_for, many_conflicts_link, marks, melody, pin_four_notes, use_offer,
+  click_cell, first_melody, hide_six_notes, look_for, many_conflicts_link, marks, melody,
+  pin_four_notes, use_offer,
 }
 
 with test_tabs
@@ -144,7 +145,57 @@ test "a broken phrase has no say in a review, and Merge drops its pins" {
   pin_four_notes(tab)
   tab.type("Length", "10")
   tab.click("Also every 5th note")
-  expect tab.count(css(".pin")) == 0 and not tab.is_visible(warning)
+  expect tab.count(css(".pin")) == 0 and tab.is_visible(warning)
   tab.click("Merge, changing 5 notes")
   expect melody(tab) == "– D – D – D – D – D" and tab.is_disabled("Unpin")
+}
+
+const replacing = "Merging will replace your tune of 16 steps, from which this was regrouped."
+
+// What a screen reader says of the review as it opens, after its title. All of it is on the screen.
+fn warnings(tab: BrowserTab) -> List<Text> {
+  ids = tab.attribute(css("dialog"), "aria-describedby") else return []
+  told = ids.words().list().flat_map(id => tab.texts(css("#{id}"))).filter(text => text != "")
+  expect told.size == tab.texts(css("dialog p", showing: "Merging will")).size
+  told
+}
+
+test "a review says that Merge will drop the hidden notes" {
+  tab = open_tab("/")
+  hide_six_notes(tab)
+  tab.click("Also every 2nd note")
+  expect tab.is_visible("1 conflict to settle")
+  expect warnings(tab) == ["{replacing} 6 notes hidden."]
+  for button in ["Cancel", "Off"] { tab.click(button) }
+  expect melody(tab) == first_melody
+}
+
+test "a review says that Merge will replace a longer tune, and is silent about one's own" {
+  tab = open_tab("/")
+  tab.click("Also every 5th note")
+  expect tab.is_visible("2 conflicts to settle") and warnings(tab).is_empty()
+  tab.click("Cancel")
+  tab.type("Length", "8")
+  tab.click("Also every 5th note")
+  expect tab.is_visible("1 conflict to settle") and warnings(tab) == [replacing]
+  tab.click("Merge, changing 2 notes")
+  expect melody(tab) == "C E G E C′ E G E"
+}
+
+test "a review says that Merge will unpin a broken phrase, whatever is picked" {
+  tab = open_tab("/")
+  pin_four_notes(tab)
+  tab.type("Length", "10")
+  tab.click("Also every 2nd note")
+  expect tab.is_visible("2 conflicts to settle") and warnings(tab) == [replacing, warning]
+  for choice in tab.texts(css("dialog label")).reversed() {
+    tab.click(choice)
+    expect warnings(tab) == [replacing, warning]
+  }
+
+  tab.click(css("dialog .primary"))
+  expect melody(tab) == "– D D D D – D D D D" and tab.is_disabled("Unpin")
+  tab.click("Undo")
+  tab.type("Length", "16")
+  expect marks(tab) == "2 3 4 5"
 }
