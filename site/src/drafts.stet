@@ -338,10 +338,16 @@ pub fn Draft.without_merge(self) -> Draft {
   Draft { ..self, pending_merge: none }
 }
 
-// Whether the picks in the review would change a marked step.
+// Whether the review warns that the phrase will be unpinned.
 pub fn Draft.merge_unpins(self) -> Bool {
-  claim result
-    == any step in @marks() { @merged().piece.tune.notes[step] != @piece.tune.notes[step] }
+  // No pin is lost without the warning, and it's never a false alarm.
+  claim result == (@merged().pins != @pins)
+
+  claim if @is_broken() {
+    result == (@pending_merge is not none)
+  } else {
+    result == any step in @marks() { @merged().piece.tune.notes[step] != @piece.tune.notes[step] }
+  }
 
   // The warning is true: Merge drops the pins if it's given, and keeps the marks if it isn't.
   claim if result { @merged().pins.is_empty() } else { @keeps_phrase_in(@merged()) }
@@ -357,6 +363,12 @@ pub fn Draft.merged(self) -> Draft {
   // The composer loses no note of their piece, unless it was listed in a conflict.
   claim every step in 0..@piece.tune.notes.size {
     result.piece.tune.notes[step] == @piece.tune.notes[step]
+      or @pending_merge is some(merge) and merge.conflicts().has(merge.after.families.heads[step])
+  }
+
+  // Unless the piece is regrouped, which the review warns of, the same goes for their own tune.
+  claim @is_regrouped() or every step, note in @original.notes {
+    result.original.notes.get(step) == note
       or @pending_merge is some(merge) and merge.conflicts().has(merge.after.families.heads[step])
   }
 

@@ -1,6 +1,6 @@
 // Whole sessions on the page, which are slow to draw and so are kept apart from any one module.
 import test_tabs { BrowserTab, css, open_tab }
-import ./page_helpers { first_melody, melody }
+import ./page_helpers { first_melody, line, melody }
 import ./scales { Scale }
 import ./shapes { Length, Zoom }
 import ./wording { ordinal }
@@ -36,7 +36,16 @@ fn take_detour(tab: BrowserTab, detour: Detour) {
 
 fn try_zoom(tab: BrowserTab, button: Str) {
   click_if_enabled(tab, button)
-  if tab.count(css("dialog.review")) > 0 { tab.click("Cancel") }
+  if tab.count(css("dialog.review")) == 0 { return }
+
+  // A review warns of replacing the tune exactly when it's regrouped, with the line's own numbers.
+  expect numbers_in(tab.texts(css("dialog p", showing: "will replace")).join(" "))
+    == numbers_in(line(tab))
+  tab.click("Cancel")
+}
+
+fn numbers_in(sentences: Str) -> List<Int> {
+  sentences.words().list().filter_map(word => word.to_int())
 }
 
 fn click_if_enabled(tab: BrowserTab, button: Str) {
