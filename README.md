@@ -51,6 +51,7 @@ and a reload bring it back along with what was showing, and nothing else replace
   your note at each of them, and a screen reader is told of it with the step's value.
 - **Back to my tune**, on that line, restores its notes, length and zooms, and keeps the scale and
   tempo. It opens no review, and is one step for Undo.
+- While that line is showing, a review warns that Merge will replace your tune, and gives the line's count.
 
 ## Your phrase
 
@@ -71,7 +72,7 @@ apostrophe for ′.
 - While a length or a zoom leaves any pinned step missing or showing another note, the phrase is broken.
   The line above the grid says so, no step is marked or protected, and choosing a new tune drops the pins.
 - A review marks the pinned notes, and each conflict starts with that of its lowest pinned step. If the
-  picks would change a pinned step, the review warns you, and Merge drops the pins.
+  picks would change a pinned step, or the phrase is broken, the review warns you, and Merge drops the pins.
 
 ## Spreading out
 
@@ -110,6 +111,7 @@ These are **proved**, for every length, zoom and melody that the page allows:
 | A piece counts as regrouped exactly when its length or a note differs from your tune's. At your tune's length, each of your notes is either showing or listed as hidden, and their count is right. Nothing else is listed. | drafts.stet |
 | Going back to your tune restores its notes, length, zooms and pins, keeps the scale and tempo, and leaves no review. | drafts.stet |
 | A merge's conflicts are exactly the joined families whose notes differ. It changes no note outside them, and each keeps a note that it already had. | merges.stet |
+| Unless what's showing is regrouped, Merge changes no note of your tune outside the conflicts. | drafts.stet |
 | A conflict offers each of its notes once, with exactly the steps that have it. The one that's picked is the one that's merged, and the count of changed notes is right. | merges.stet, drafts.stet |
 | A merge under review is always of the tune as it is now, so it can't overwrite a later change. | drafts.stet |
 | For a zoom or a pair, the offers are exactly the lengths that hold the phrase, shortest first, each from its earliest step. If any tune at all has the phrase, its length is offered. | offers.stet |
@@ -118,7 +120,7 @@ These are **proved**, for every length, zoom and melody that the page allows:
 | An edit, Surprise me and Clear never change a marked step's note, or unmark it. Clear gives every other family a rest. With no other family, Clear and Surprise me change nothing. | drafts.stet |
 | The phrase is broken exactly when a pinned step is missing or shows another note. Then no step is marked, and an edit, Surprise me, Clear or Merge drops the pins. Otherwise they're all marked. | drafts.stet |
 | No length, zoom, scale, tempo or canceled review changes the pins. Unpin removes them all, and changes nothing else. | drafts.stet |
-| A conflict starts with the note of its lowest marked step, or else of its first. The review warns exactly when your picks would change a marked step. Merge then drops the pins, and otherwise keeps those that are marked. | merges.stet, drafts.stet |
+| A conflict starts with the note of its lowest marked step, or else of its first. The warning about your phrase is due exactly when Merge would unpin it: when it's broken, or your picks would change a marked step. Merge then drops all the pins, and otherwise keeps them all. | merges.stet, drafts.stet |
 | Spreading out makes a new tune of twice the length, with every note that was showing, in order and each followed by a rest. It keeps the zooms, scale and tempo, and leaves no review. | tunes.stet, drafts.stet |
 | Each marked step's pin moves to twice its step, where it's marked and on the same note. Nothing else is pinned, so a broken phrase's pins are dropped. | drafts.stet |
 | Spreading out is refused only if the loop has more than 32 steps, or the result wouldn't contain itself. If no zoom is even, it works for every loop of up to 32 steps, and writing in a gap then changes none of the old notes. | tunes.stet, drafts.stet |
@@ -141,8 +143,9 @@ the loudspeaker. They don't rule out a panic. So these are **only tested**:
   that the line moves nothing, in windows from 320 to 1,280 pixels wide, with a mouse or by touch.
 - Reading a phrase from what you type, and how much of its opening would fit.
 - What the finder shows and plays, and that it works by keyboard and in a phone's window.
-- That the grid and the review draw the marks and the warning, what a screen reader is given for them,
-  and the sentences that say why nothing changed.
+- That the grid and the review draw the marks and the warning about your phrase, what a screen reader is
+  given for them, and the sentences that say why nothing changed.
+- That a review warns of replacing your tune exactly when it's regrouped, and tells a screen reader.
 - That an even zoom keeps every loop but a silent one from being spread out, the sentences that say why
   Spread out changed nothing, that the tune plays on, and that the button works by keyboard and fits a phone.
 - That the player sounds every copy in the score on time, and mutes just the ones that you untick.
@@ -177,8 +180,7 @@ and any other code that made such a `Shape` would panic before it could be saved
 - The finder keeps what you typed until a reload.
 - **Hear it** plays the chosen offer's whole loop from step 0, in place of whatever was playing, and
   follows your choice. Leaving the finder stops it.
-- While the phrase is broken, a review has no marks and no warning, though Merge drops the pins. Unpin
-  still works.
+- While the phrase is broken, a review has no marks. Unpin still works.
 - A tune that's spread out while it plays keeps counting its steps, as with a new length, and doesn't jump
   to where the last note has moved.
 - The review's dialog blocks other changes. If one did reach the tune, it would withdraw the merge.

@@ -1,4 +1,4 @@
-import test_tabs { css, open_tab }
+import test_tabs { BrowserTab, css, open_blank_tab, open_tab }
 import ./page_helpers { first_melody, many_conflicts_link, melody }
 
 with test_tabs
@@ -114,6 +114,33 @@ test "every note in a conflict is in sight when the keyboard reaches it" {
   tab = open_tab(many_conflicts_link)
   tab.resize(width, height)
   tab.press_in("Also every 3rd note", "enter")
+  go_through_conflicts(tab)
+}
+
+test "the review's warnings are in sight, and hide no note that the keyboard reaches" {
+  set_time_limit(120s)
+  (width, height) = small_windows[each(0..small_windows.size)]
+  tab = open_blank_tab()
+  if each(false, true) { tab.add_touch_screen() }
+  tab.resize(width, height)
+
+  // The last step of this tune is pinned, so the shorter loop breaks its phrase.
+  code = "9-1234567812234576783312387454426718585537"
+  tab.store(
+    :local,
+    "notebook",
+    `{"entries":[{"piece":"` + code + `.major.280","original":"` + code + `","pins":[39]}]}`,
+  )
+  tab.visit("/")
+  tab.type("Length", "32")
+  tab.press_in("Also every 3rd note", "enter")
+  expect tab.texts(css("dialog footer p", showing: "Merging will")).size == 2
+  expect tab.bounding_boxes(css("dialog footer p"))
+    .all(box => 0.0 <= box.y and box.y + box.height <= F64(height))
+  go_through_conflicts(tab)
+}
+
+fn go_through_conflicts(tab: BrowserTab) {
   for _ in 0..tab.count(css("fieldset")) {
     for key in ["down", "tab"] {
       choice = tab.bounding_box(css("input:focus"))

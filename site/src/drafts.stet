@@ -352,7 +352,8 @@ pub fn Draft.merge_unpins(self) -> Bool {
   // The warning is true: Merge drops the pins if it's given, and keeps the marks if it isn't.
   claim if result { @merged().pins.is_empty() } else { @keeps_phrase_in(@merged()) }
 
-  @pending_merge is some(merge) and not merge.after.agrees_at(@marks(), @piece.tune)
+  @pending_merge is some(merge)
+    and (@is_broken() or not merge.after.agrees_at(@marks(), @piece.tune))
 }
 
 pub fn Draft.merged(self) -> Draft {

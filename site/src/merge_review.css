@@ -26,8 +26,10 @@ label b {
 .pin { display: flex; align-items: center; gap: 0.25rem; color: var(--airmail-blue) }
 .skyline .pin { justify-content: center; font-size: 0.75rem }
 
+footer p { flex-basis: 100%; margin: 0; color: var(--airmail-red); font-weight: 600 }
+
 /* Where there are pins, the warning's room is kept, so that a pick moves nothing. */
-#unpinning { flex-basis: 100%; min-height: 1lh; margin: 0; color: var(--airmail-red); font-weight: 600 }
+#unpinning { min-height: 1lh }
 
 /* The buttons stay in sight however many conflicts there are, and the focus stays above them. */
 .review { scroll-padding-bottom: 10rem }
@@ -40,5 +42,6 @@ footer {
 }
 
 @media (width < 30rem) {
+  .review:has(#replacing:not([hidden])) { scroll-padding-bottom: 16rem }
   footer button { flex: auto }
 }

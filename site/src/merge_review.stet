@@ -14,7 +14,7 @@ pub view MergeReview(merge: Merge) {
   <AlertDialog
     class="review"
     aria-labelledby="review-title"
-    aria-describedby="unpinning"
+    aria-describedby="replacing unpinning"
     on.close={studio.cancel_merge()}
   >
     <h2 id="review-title">"{conflicts.size.with_noun("conflict", "conflicts")} to settle"</h2>
@@ -40,7 +40,13 @@ pub view MergeReview(merge: Merge) {
       }
     </div>
     <footer class="row">
-      <p id="unpinning" role="status" hidden={studio.marks.is_empty()}>
+      <p id="replacing" hidden={not studio.is_regrouped}>
+        if studio.is_regrouped {
+          "Merging will replace your tune of {studio.original_length} steps, from which this was regrouped."
+          {wording.hidden(studio.hidden_count)}
+        }
+      </p>
+      <p id="unpinning" role="status" hidden={not studio.has_pins}>
         if studio.merge_unpins { "Merging will unpin your phrase" }
       </p>
       <button on.click={player.toggle()}>

@@ -1,6 +1,7 @@
 // The line above the grid, which says when what's showing isn't the composer's own tune.
 import ./shapes { max_length }
 import ./studio
+import ./wording
 
 pub view RegroupedLine() {
   // With a tabindex, this takes the focus when its button goes, so the keyboard keeps its place.
@@ -18,10 +19,7 @@ pub view RegroupedLine() {
 
 fn message(length: Int, hidden_count: Int, is_broken: Bool) -> Text {
   var words = "Regrouped from your tune of {length} steps. Changing a note keeps this version."
-  if hidden_count > 0 {
-    words += " {hidden_count.with_noun("note", "notes")} hidden."
-  }
-
+  words += wording.hidden(hidden_count)
   if is_broken { words += " Your phrase is broken here." }
   words
 }

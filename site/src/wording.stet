@@ -27,6 +27,11 @@ pub fn steps(numbers: [Int]) -> Text {
   if numbers.size == 1 { "step {listed(numbers)}" } else { "steps {listed(numbers)}" }
 }
 
+// The sentence that counts the hidden notes, ready to follow another, or nothing if there are none.
+pub fn hidden(count: Int) -> Text {
+  if count == 0 { "" } else { " {count.with_noun("note", "notes")} hidden." }
+}
+
 pub fn zooms(shape: Shape) -> Text {
   shape.zooms().map(zoom => "every {ordinal(zoom)}").join(" and ") + " note"
 }
