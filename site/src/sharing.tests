@@ -36,6 +36,32 @@ test "looking at a link doesn't replace one's own piece" {
   expect melody(tab) == "C E G E"
 }
 
+const alberti_melody = "C G E G C G E G"
+
+test "comparing a link with one's own piece by Undo and Redo doesn't save it" {
+  tab = open_tab("/")
+  click_cell(tab, 0, 2)
+  tab.visit(alberti_link)
+  for button in ["Undo", "Redo"] { tab.click(button) }
+  tab.reload()
+  expect melody(tab) == alberti_melody
+  tab.visit("/")
+  expect melody(tab) == "D E G E C′ A G A E′ E – E C′ A – A"
+  tab.click("Undo")
+  expect melody(tab) == first_melody and tab.is_disabled("Undo")
+}
+
+test "once a link's piece has been changed, Undo and Redo are saved" {
+  tab = open_tab(alberti_link)
+  click_cell(tab, 4, 0)
+  tab.click("Undo")
+  if each(false, true) {
+    for button in ["Undo", "Redo"] { tab.click(button) }
+  }
+
+  expect melody(open_tab("/")) == alberti_melody and tab.address() == "/"
+}
+
 test "a change to a link's piece survives a reload" {
   tab = open_tab(alberti_link)
   click_cell(tab, 4, 0)
