@@ -1,4 +1,4 @@
-import test_tabs { open_blank_tab, open_tab }
+import test_tabs { BrowserTab, open_blank_tab, open_tab }
 import ./page_helpers { alberti_link, click_cell, first_melody, melody }
 
 with test_tabs
@@ -49,6 +49,45 @@ test "comparing a link with one's own piece by Undo and Redo doesn't save it" {
   expect melody(tab) == "D E G E C′ A G A E′ E – E C′ A – A"
   tab.click("Undo")
   expect melody(tab) == first_melody and tab.is_disabled("Undo")
+}
+
+// What can be done with a link without changing a piece, and what another tab can do meanwhile.
+type Glance = compare | reload | review | compose_elsewhere
+type Glances = List<Glance> where it.size <= 4
+
+const short_link = "/?tune=3-1232.major.280"
+
+test "only looking at a link never changes what's saved" (glances: Glances) {
+  var elsewhere: BrowserTab? = none
+  tab = open_blank_tab()
+  tab.store(:local, "notebook", `{"entries":[{"piece":"3-8888.major.280","original":"3-8888"}]}`)
+  var saved = tab.stored(:local, "notebook")
+  tab.visit(short_link)
+  var is_comparing = false
+  for glance in glances {
+    match glance {
+      :compare => {
+        tab.click(if is_comparing { "Redo" } else { "Undo" })
+        is_comparing = not is_comparing
+      }
+      :reload => if not is_comparing { tab.reload() }
+      :review => if not is_comparing {
+        for button in ["Also every 2nd note", "Cancel"] { tab.click(button) }
+      }
+      :compose_elsewhere => {
+        other = elsewhere else open_tab("/")
+        other.click("Surprise me")
+        saved = other.stored(:local, "notebook")
+        elsewhere = other
+      }
+    }
+
+    expect tab.stored(:local, "notebook") == saved
+
+    // The address is what a reload opens.
+    expect (melody(tab) == "C D E D") == not is_comparing
+    expect tab.address() == if is_comparing { "/" } else { short_link }
+  }
 }
 
 test "once a link's piece has been changed, Undo and Redo are saved" {
