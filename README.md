@@ -159,6 +159,7 @@ the loudspeaker. They don't rule out a panic. So these are **only tested**:
 - Undo, that each change is saved, which melody a visit opens, and getting the text into and out of the
   browser's storage and a link. sessions.tests draws whole sessions in two tabs, and checks that the next
   visit can get back every melody that Surprise me or Spread out made.
+- That only looking at a link never changes what your next visit opens.
 
 One rule is **checked at run time:** the two zooms are never equal. The studio ignores such a choice,
 and any other code that made such a `Shape` would panic before it could be saved.
@@ -185,10 +186,11 @@ and any other code that made such a `Shape` would panic before it could be saved
   to where the last note has moved.
 - The review's dialog blocks other changes. If one did reach the tune, it would withdraw the merge.
 - The browser keeps the last 1,000 melodies from all tabs, each with its latest length, zooms, scale
-  and tempo. A visit opens the one that was changed last, and Undo leads back through the rest. A link's
-  piece is saved only once you change it, and as you changed it, so keep the link if you want the
-  original. A review's choices aren't saved until you merge, and a browser that's killed may lose its last
-  minute of saves.
+  and tempo. A visit opens the one that was changed last, and Undo leads back through the rest. A review's
+  choices aren't saved until you merge, and a browser that's killed may lose its last minute of saves.
+- A link's piece is saved only once you change it, and as you changed it, so keep the link if you want the
+  original. Until then, going between it and your own piece by Undo and Redo saves nothing. A reload opens
+  the link's piece if that's showing, and a fresh visit opens yours.
 - A note that has begun is held for its full time, even if you change the tune or the tempo meanwhile.
 
 ## The code

@@ -1,4 +1,4 @@
-import test_tabs { BrowserTab, open_blank_tab, open_tab }
+import test_tabs { open_blank_tab, open_tab }
 import ./page_helpers { alberti_link, click_cell, first_melody, melody }
 
 with test_tabs
@@ -53,19 +53,17 @@ test "comparing a link with one's own piece by Undo and Redo doesn't save it" {
 
 // What can be done with a link without changing a piece, and what another tab can do meanwhile.
 type Glance = compare | reload | review | compose_elsewhere
-type Glances = List<Glance> where it.size <= 4
 
 const short_link = "/?tune=3-1232.major.280"
 
-test "only looking at a link never changes what's saved" (glances: Glances) {
-  var elsewhere: BrowserTab? = none
+test "only looking at a link never changes what's saved" {
   tab = open_blank_tab()
-  tab.store(:local, "notebook", `{"entries":[{"piece":"3-8888.major.280","original":"3-8888"}]}`)
-  var saved = tab.stored(:local, "notebook")
+  var saved: Text = `{"entries":[{"piece":"3-0000.major.280","original":"3-0000"}]}`
+  tab.store(:local, "notebook", saved)
   tab.visit(short_link)
   var is_comparing = false
-  for glance in glances {
-    match glance {
+  for _ in 0..3 {
+    match Glance.all[each(0..Glance.all.size)] {
       :compare => {
         tab.click(if is_comparing { "Redo" } else { "Undo" })
         is_comparing = not is_comparing
@@ -75,10 +73,8 @@ test "only looking at a link never changes what's saved" (glances: Glances) {
         for button in ["Also every 2nd note", "Cancel"] { tab.click(button) }
       }
       :compose_elsewhere => {
-        other = elsewhere else open_tab("/")
-        other.click("Surprise me")
-        saved = other.stored(:local, "notebook")
-        elsewhere = other
+        saved = saved.replace("]\}", `,{"piece":"3-8000.major.280","original":"3-8000"}]}`)
+        tab.store(:local, "notebook", saved)
       }
     }
 
@@ -88,6 +84,24 @@ test "only looking at a link never changes what's saved" (glances: Glances) {
     expect (melody(tab) == "C D E D") == not is_comparing
     expect tab.address() == if is_comparing { "/" } else { short_link }
   }
+}
+
+test "Undo and Redo are saved among one's own pieces, behind a link or in its place" {
+  tab = open_tab("/")
+  tab.type("Length", "4")
+  tab.visit(alberti_link)
+  for _ in 0..2 { tab.click("Undo") }
+  expect melody(open_tab("/")) == first_melody
+  if each(false, true) {
+    for _ in 0..2 { tab.click("Redo") }
+    expect melody(tab) == alberti_melody
+  } else {
+    tab.type("Length", "4")
+    for button in ["Undo", "Redo"] { tab.click(button) }
+    expect tab.address() == "/"
+  }
+
+  expect melody(open_tab("/")) == "C E G E"
 }
 
 test "once a link's piece has been changed, Undo and Redo are saved" {

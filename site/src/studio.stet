@@ -26,6 +26,11 @@ var draft = @notebook.value.latest() else @first_draft
 var history = history_of(@notebook.value)
 var last_slider: Slider? = none
 
+// The code in the link that was opened, until there's a change. Till then its piece is the history's
+// last step, so it's showing whenever there's nothing to redo.
+var untouched_link: Text? = none
+live link_showing = if @history.can_redo() { none } else { @untouched_link }
+
 // Undo never leads back into a review.
 live settled = @draft.without_merge()
 
@@ -55,6 +60,7 @@ task open_link {
 
   @history.record(@settled)
   start_from(Draft(linked))
+  @untouched_link = code
 }
 
 // Returns false if a pin is in the way.
@@ -112,16 +118,19 @@ pub fn set_tempo(tempo: Tempo) { commit(@draft.with_tempo(tempo), slider: :tempo
 
 pub fn go_back() {
   var restored = @settled
+  was_only_looking = @link_showing is not none
   if not @history.undo(edit restored) { return }
   start_from(restored)
-  save()
+
+  // Saving one's own piece again would put it ahead of what another tab has composed since.
+  if was_only_looking { leave_link() } else { save() }
 }
 
 pub fn go_forward() {
   var restored = @settled
   if not @history.redo(edit restored) { return }
   start_from(restored)
-  save()
+  if @link_showing is some(code) { router.replace("./?tune={code}") } else { save() }
 }
 
 fn history_of(saved: Notebook) -> History<Draft> {
@@ -160,13 +169,17 @@ fn commit(take changed: Draft, slider: Slider? = none) {
   if previous == @settled { return }
   if slider is none or slider != @last_slider { @history.record(previous) }
   @last_slider = slider
+  @untouched_link = none
   save()
 }
 
 fn save() {
   entry = Entry(@draft)
   @notebook.change(it => it.write(entry))
+  leave_link()
+}
 
-  // A reload would otherwise open the link's piece over the changed one.
+// A reload would otherwise open the link's piece over the one that's showing.
+fn leave_link() {
   if router.query("tune") is not none { router.replace("./") }
 }
