@@ -22,7 +22,7 @@ async function serve(folder) {
 }
 
 // `prelude` is a script to run in each page before any of its own.
-export async function openSite(folder, prelude) {
+export async function openSite(folder, prelude = "") {
   const server = await serve(folder)
   const profile = await mkdtemp(join(tmpdir(), "postcard-"))
   const flags = ["--headless", "--remote-debugging-pipe", `--user-data-dir=${profile}`]
@@ -60,6 +60,9 @@ export async function openSite(folder, prelude) {
   await send("Page.addScriptToEvaluateOnNewDocument", { source: prelude }, sessionId)
 
   return {
+    // Sends a DevTools command to the page.
+    send: (method, params) => send(method, params, sessionId),
+
     async visit(path) {
       const loaded = once(messages, "Page.loadEventFired")
       const url = `http://127.0.0.1:${server.address().port}${path}`
