@@ -85,3 +85,15 @@ for (const width of [320, 390, 1280]) {
     assert.deepEqual(await melody(), shown)
   })
 }
+
+test("the message fits any window, however long the piece or the site's address", async () => {
+  for (const [length, folder] of [[4, ""], [24, ""], [40, ""], [64, ""], [64, `${"w".repeat(120)}/`]]) {
+    await site.visit(`/?tune=8x9-${"8".repeat(length)}.pentatonic.600`)
+    await inPage(folder => history.replaceState(null, "", `/${folder}`), folder)
+    await showLink()
+    for (const width of [320, 360, 390, 480, 600, 768, 1024, 1280, 1920]) {
+      await resize(width)
+      await assertMessageInSight()
+    }
+  }
+})
