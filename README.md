@@ -9,7 +9,7 @@ It's written in Stet. Stet's pages are experimental, and this one has only been 
 
     stet run --watch       # serves the page, and prints its address
     stet test              # runs the tests, some of them in Chromium
-    stet test --scripts    # also listens to the built page
+    stet test --scripts    # also listens to the built page, and looks at it
     stet prove             # proves the claims
     stet release           # writes the site to site/dist
 
@@ -156,6 +156,8 @@ the loudspeaker. They don't rule out a panic. So these are **only tested**:
   each copy's pitches and rests, the rhythm, holdups, muting, Stop and clipping. It renders offline on a
   clock of its own, so it doesn't try a sound card or a browser's own rules on autoplay.
 - That a damaged link is refused, and isn't opened with other notes.
+- That a link which the browser won't copy is shown whole, beside Dismiss, in windows from 320 pixels wide,
+  and that a triple click selects just the link.
 - Undo, that each change is saved, which melody a visit opens, and getting the text into and out of the
   browser's storage and a link. sessions.tests draws whole sessions in two tabs, and checks that the next
   visit can get back every melody that Surprise me or Spread out made.

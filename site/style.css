@@ -95,6 +95,10 @@ h2 { margin: 0; font: italic 500 1.4rem / 1.2 var(--font-heading) }
 .choices [aria-pressed="true"] { border-color: transparent; background: var(--airmail-red); color: #fff }
 .choices.second [aria-pressed="true"] { background: var(--airmail-blue) }
 
+/* A message may end in a link, which has no spaces to wrap at, and whose selection has to end with it. */
+.toast > span { overflow-wrap: anywhere; white-space: pre-line }
+.toast-dismiss { user-select: none }
+
 @media (width < 30rem) {
   .sheet > header p { min-height: 3lh }
   .setting:has(.choices) { grid-template-columns: minmax(0, 1fr) }

@@ -13,6 +13,7 @@ fn copy_link() {
   if await Clipboard.write(link) {
     toasts.show("Link copied, and ready to send.", kind: :success)
   } else {
-    toasts.show("The browser wouldn't copy it, so here it is: {link}", kind: :error, duration: 0s)
+    // On a line of its own, the link is all that a triple click selects.
+    toasts.show("The browser wouldn't copy it, so here it is:\n{link}", kind: :error, duration: 0s)
   }
 }

@@ -26,8 +26,8 @@ var draft = @notebook.value.latest() else @first_draft
 var history = history_of(@notebook.value)
 var last_slider: Slider? = none
 
-// The code in the link that was opened, until there's a change. Till then its piece is the history's
-// last step, so it's showing whenever there's nothing to redo.
+// The code in the link that was opened, until there's a change. Till then its piece is the
+// history's last step, so it's showing whenever there's nothing to redo.
 var untouched_link: Text? = none
 live link_showing = if @history.can_redo() { none } else { @untouched_link }
 
