@@ -97,3 +97,122 @@ test("the message fits any window, however long the piece or the site's address"
     }
   }
 })
+
+function setContrast(scheme) {
+  const forced = [{ name: "forced-colors", value: "active" }, { name: "prefers-color-scheme", value: scheme }]
+  return site.send("Emulation.setEmulatedMedia", { features: scheme ? forced : [] })
+}
+
+// Opens a visit with just this in its notebook, in a window that's tall enough for the whole page.
+async function openSaved(entry, width = 1280) {
+  await resize(width, width < 1000 ? 3200 : 1700)
+  await site.visit("/")
+  await inPage(saved => localStorage.setItem("notebook", saved), JSON.stringify({ entries: [entry] }))
+  await site.visit("/")
+}
+
+const harbor = { piece: "3-1343654583036505.pentatonic.280", original: "3-1343654583036505" }
+const pinnedAndHidden = { ...harbor, piece: "3x5-1343634383436343.pentatonic.280", pins: [2, 3, 4] }
+
+// What a picture of the window shows in each match's box, as rows of pixels. A pixel is true if it
+// has a contrast of 3 to 1 with the high contrast background.
+async function inkIn(selector) {
+  await inPage(() => {})
+  const { data } = await site.send("Page.captureScreenshot")
+  return inPage(async (selector, data) => {
+    const picture = await createImageBitmap(new Blob([Uint8Array.from(atob(data), c => c.charCodeAt(0))]))
+    const pen = new OffscreenCanvas(picture.width, picture.height).getContext("2d")
+    pen.drawImage(picture, 0, 0)
+    const isDark = matchMedia("(prefers-color-scheme: dark)").matches
+    const isInk = (...color) => {
+      const [red, green, blue] = color.map(part => (part / 255) ** 2.2)
+      const light = 0.2126 * red + 0.7152 * green + 0.0722 * blue + 0.05
+      return (isDark ? light / 0.05 : 1.05 / light) >= 3
+    }
+
+    return [...document.querySelectorAll(selector)].map(element => {
+      const box = element.getBoundingClientRect()
+      const [left, top, right, bottom] = [box.left, box.top, box.right, box.bottom].map(Math.round)
+      return Array.from({ length: bottom - top }, (_, y) => {
+        const row = pen.getImageData(left, top + y, right - left, 1).data
+        return Array.from({ length: right - left }, (_, x) => isInk(...row.subarray(4 * x, 4 * x + 3)))
+      })
+    })
+  }, selector, data)
+}
+
+const middle = items => items[Math.floor(items.length / 2)]
+const isFilled = rows => rows.map(middle).every(Boolean)
+const stepsWhere = (pictures, holds) => pictures.flatMap((rows, step) => holds(rows) ? [step] : [])
+
+for (const scheme of ["light", "dark"]) {
+  test(`in ${scheme} high contrast, the grid shows its cells and the chart its bars`, async () => {
+    await setContrast(scheme)
+    await openSaved(harbor)
+    const cells = await inkIn(".cell:not(.written)")
+    const isRuled = rows => rows.at(-1).every(Boolean) && rows.every(row => row.at(-1))
+    assert.equal(cells.filter(rows => isRuled(rows) && !middle(middle(rows))).length, 16 * 8)
+
+    // The bar for 16 steps is the current one, and is drawn the other way round.
+    const bars = await inkIn(".bar")
+    assert.equal(bars.length, 61)
+    assert.deepEqual(stepsWhere(bars, rows => !isFilled(rows)), [16 - 4])
+    assert(middle((await inkIn("#length-16"))[0][2]))
+  })
+
+  test(`in ${scheme} high contrast, the review shows its notes, and which stand out`, async () => {
+    await setContrast(scheme)
+    await openSaved(harbor)
+    await click("[aria-label='Also every 5th note']")
+    for (const [picture, code, marked] of [
+      ["#before", "1343654583036505", [1, 2, 3, 5, 6, 7, 9, 10, 11, 13, 14, 15]],
+      ["#after", "1343634383436343", [5, 7, 10, 13, 14, 15]],
+    ]) {
+      const notes = await inkIn(`${picture} i`)
+      const heights = notes.map(rows => rows.length - rows.findIndex(middle))
+      assert.deepEqual(heights, [...code].map(row => 4 + 5 * row))
+      assert.deepEqual(stepsWhere(notes, isFilled), marked)
+    }
+  })
+
+  test(`in ${scheme} high contrast, the pins and the outlines of hidden notes show`, async () => {
+    const hasInk = rows => rows.flat().some(Boolean)
+    await setContrast(scheme)
+    await openSaved(pinnedAndHidden)
+    assert.equal((await inkIn(".pin svg")).filter(hasInk).length, 3)
+
+    // An outline is a row of dashes near the top of a cell.
+    const dashes = row => row.filter((isInk, x) => isInk && !row[x - 1]).length
+    const isOutlined = rows => rows.slice(0, 3).some(row => dashes(row) > 4)
+    const outlined = stepsWhere(await inkIn(".cell"), isOutlined).map(cell => Math.floor(cell / 9))
+    assert.deepEqual(outlined, [5, 7, 10, 13, 14, 15])
+
+    await click("#regrouped button")
+    await click("[aria-label='Also every 5th note']")
+    assert.equal((await inkIn(".skyline .pin svg")).filter(hasInk).length, 6)
+  })
+}
+
+// The least space between the texts of two matches that are showing side by side.
+const leastSpace = selector => inPage(selector => {
+  const showing = [...document.querySelectorAll(selector)].filter(it => it.checkVisibility({ visibilityProperty: true }))
+  const boxes = showing.map(element => {
+    const text = new Range()
+    text.selectNodeContents(element)
+    return text.getBoundingClientRect()
+  })
+
+  const pairs = boxes.slice(1).map((box, index) => [boxes[index], box])
+  return Math.min(...pairs.filter(([one, next]) => next.top < one.bottom).map(([one, next]) => next.left - one.right))
+}, selector)
+
+const scrollsSideways = () => inPage(({ scrollWidth, clientWidth } = document.documentElement) => scrollWidth > clientWidth)
+
+test("at 320 pixels, the chart's lengths stand clear of each other", async () => {
+  await setContrast(null)
+  await openSaved(harbor)
+  await resize(320)
+  const space = await leastSpace(".chart .length")
+  assert(4 <= space && space < 320, `the least space is ${space} pixels`)
+  assert(!await scrollsSideways())
+})
