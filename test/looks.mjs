@@ -203,7 +203,9 @@ const leastSpace = selector => inPage(selector => {
   })
 
   const pairs = boxes.slice(1).map((box, index) => [boxes[index], box])
-  return Math.min(...pairs.filter(([one, next]) => next.top < one.bottom).map(([one, next]) => next.left - one.right))
+  const sideBySide = pairs.filter(([one, next]) => next.top < one.bottom)
+  if (sideBySide.length === 0) throw new Error(`there's no row of ${selector}`)
+  return Math.min(...sideBySide.map(([one, next]) => next.left - one.right))
 }, selector)
 
 const scrollsSideways = () => inPage(({ scrollWidth, clientWidth } = document.documentElement) => scrollWidth > clientWidth)
@@ -213,6 +215,75 @@ test("at 320 pixels, the chart's lengths stand clear of each other", async () =>
   await openSaved(harbor)
   await resize(320)
   const space = await leastSpace(".chart .length")
-  assert(4 <= space && space < 320, `the least space is ${space} pixels`)
+  assert(space >= 4, `the least space is ${space} pixels`)
   assert(!await scrollsSideways())
+})
+
+const longest = `9-${"12345678".repeat(8)}`
+
+// Each part of the page, as a saved piece and the buttons that lead to it.
+const screens = [
+  [pinnedAndHidden, []],
+  [{ ...harbor, pins: [2, 3, 4] }, ["[aria-label='Also every 5th note']"]],
+  [{ piece: `${longest}.major.280`, original: longest }, ["[aria-label='Also every 3rd note']"]],
+  [harbor, [".phrase-tools button"]],
+]
+
+// Marks each element that has nothing in it, and so is seen only by its background or its shadow.
+const markShapes = () => inPage(() => {
+  const within = document.querySelector("dialog") ?? document.querySelector("main")
+  for (const element of within.querySelectorAll(":empty:not(svg *, input)")) {
+    const { backgroundColor, boxShadow } = getComputedStyle(element)
+    const isPainted = backgroundColor !== "rgba(0, 0, 0, 0)" || boxShadow !== "none"
+
+    // The margin is blank paper, for the grid to scroll under.
+    if (isPainted && !element.matches(".margin")) element.dataset.shape = ""
+  }
+
+  return [...document.querySelectorAll("[data-shape]")].map(shape => shape.className || shape.tagName)
+})
+
+test("every shape that's drawn in ordinary colors shows in high contrast too", async () => {
+  const lost = new Set()
+  for (const [entry, buttons] of screens) {
+    await setContrast(null)
+    await openSaved(entry)
+    for (const button of buttons) await click(button)
+    const names = await markShapes()
+    for (const scheme of ["light", "dark"]) {
+      await setContrast(scheme)
+      const shapes = await inkIn("[data-shape]")
+      const isBlank = rows => !rows.flat().some(Boolean)
+      for (const index of stepsWhere(shapes, isBlank)) lost.add(names[index].split(" ")[0])
+    }
+  }
+
+  assert.deepEqual([...lost], [])
+})
+
+// Each width at which the layout changes is here, since it's the narrowest for its layout.
+const widths = [320, 340, 360, 390, 432, 480, 520, 576, 700, 960, 1024, 1280]
+
+test("no row of numbers runs together, at any width or length", async () => {
+  // The chart's have the width of a space between them. Steps can be counted, and have a bit less.
+  const rows = { ".chart .length": 3, ".step-number": 2, ".zoomed small": 2, ".skyline small": 2 }
+  const crowded = new Set()
+  await setContrast(null)
+  for (const length of [16, 18, 26, 28, 36, 38, 64]) {
+    // At an even length, the 2nd as a second zoom puts these two notes in conflict.
+    const code = `3-${"12".repeat(length / 2)}`
+    await openSaved({ piece: `${code}.major.280`, original: code })
+    await click("[aria-label='Also every 2nd note']")
+    assert(await inPage(() => document.querySelector("dialog").open))
+    for (const width of widths) {
+      await resize(width)
+      for (const [row, least] of Object.entries(rows)) {
+        if (await leastSpace(row) < least) crowded.add(`${row} at ${width}`)
+      }
+
+      assert(!await scrollsSideways())
+    }
+  }
+
+  assert.deepEqual([...crowded], [])
 })
