@@ -139,6 +139,8 @@ the loudspeaker. They don't rule out a panic. So these are **only tested**:
 - That the controls call those rules with the right values.
 - What the postcards, the grid, the chart and the list of conflicts show, and that the step or the
   conflict that has the keyboard's focus is in sight.
+- That the grid, the chart, the review's pictures, the pins and the outlines show in light and dark high
+  contrast, and that no row of numbers runs together. test/looks.mjs measures those in Chromium.
 - That the line and the outlines show those hidden notes, what a screen reader is given for them, and
   that the line moves nothing, in windows from 320 to 1,280 pixels wide, with a mouse or by touch.
 - Reading a phrase from what you type, and how much of its opening would fit.
@@ -186,6 +188,8 @@ and any other code that made such a `Shape` would panic before it could be saved
 - While the phrase is broken, a review has no marks. Unpin still works.
 - A tune that's spread out while it plays keeps counting its steps, as with a new length, and doesn't jump
   to where the last note has moved.
+- In high contrast, a review's conflicting and changed notes are solid. The rest are hollow, or have only
+  their tops in a loop of more than 26 steps.
 - The review's dialog blocks other changes. If one did reach the tune, it would withdraw the merge.
 - The browser keeps the last 1,000 melodies from all tabs, each with its latest length, zooms, scale
   and tempo. A visit opens the one that was changed last, and Undo leads back through the rest. A review's

@@ -103,3 +103,9 @@ h2 { margin: 0; font: italic 500 1.4rem / 1.2 var(--font-heading) }
   .sheet > header p { min-height: 3lh }
   .setting:has(.choices) { grid-template-columns: minmax(0, 1fr) }
 }
+
+/* A dialog's buttons hide what scrolls below them with a shadow, which high contrast would take away. */
+@media (forced-colors: active) {
+  dialog footer { forced-color-adjust: none; --paper: Canvas }
+  dialog footer > * { forced-color-adjust: auto }
+}

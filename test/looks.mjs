@@ -153,11 +153,10 @@ for (const scheme of ["light", "dark"]) {
     const isRuled = rows => rows.at(-1).every(Boolean) && rows.every(row => row.at(-1))
     assert.equal(cells.filter(rows => isRuled(rows) && !middle(middle(rows))).length, 16 * 8)
 
-    // The bar for 16 steps is the current one, and is drawn the other way round.
-    const bars = await inkIn(".bar")
-    assert.equal(bars.length, 61)
-    assert.deepEqual(stepsWhere(bars, rows => !isFilled(rows)), [16 - 4])
-    assert(middle((await inkIn("#length-16"))[0][2]))
+    assert.equal((await inkIn(".bar")).filter(isFilled).length, 61)
+
+    // Only the current length's column has a frame.
+    assert.deepEqual(stepsWhere(await inkIn(".chart button"), rows => rows[10][0]), [16 - 4])
   })
 
   test(`in ${scheme} high contrast, the review shows its notes, and which stand out`, async () => {
@@ -262,7 +261,7 @@ test("every shape that's drawn in ordinary colors shows in high contrast too", a
 })
 
 // Each width at which the layout changes is here, since it's the narrowest for its layout.
-const widths = [320, 340, 360, 390, 432, 480, 520, 576, 700, 960, 1024, 1280]
+const widths = [320, 360, 390, 432, 480, 520, 576, 700, 960, 1024, 1280]
 
 test("no row of numbers runs together, at any width or length", async () => {
   // The chart's have the width of a space between them. Steps can be counted, and have a bit less.

@@ -75,3 +75,18 @@
 
 .heard .written, .heard b { box-shadow: inset 0 0 0 2px var(--ink) }
 .heard .step-number, .heard small { border-radius: 5px; background: var(--ink); color: var(--paper) }
+
+/* High contrast takes away backgrounds and shadows, except in the system's own colors. */
+@media (forced-colors: active) {
+  .step-number, .cell { border-bottom: 1px solid GrayText }
+  .cell { border-right: 1px solid GrayText }
+  .step:first-child .cell { border-left: 1px solid GrayText }
+  .cell:hover { background: Highlight }
+  .cell.written { forced-color-adjust: none; background: CanvasText; color: Canvas }
+  .cell.outlined { outline-width: 2px }
+  .pinned .written { outline-color: Highlight; box-shadow: inset 0 0 0 2px Canvas }
+  .pin :global(svg) { background: Canvas }
+  .links path, .links path.second { color: Highlight }
+  .featured .step-number { text-decoration: underline }
+  .heard .step-number, .heard small { forced-color-adjust: none; background: Highlight; color: HighlightText }
+}

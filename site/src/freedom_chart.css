@@ -1,4 +1,5 @@
-/* On a narrow screen the bars wrap, so that the best length is never out of sight. */
+/* On a narrow screen the bars wrap, so that the best length is never out of sight, and each has room for
+   its number. */
 .chart { display: grid; grid-template-columns: repeat(var(--across, 61), minmax(0, 1fr)); row-gap: 0.6rem }
 
 @media (width < 64rem) {
@@ -7,6 +8,14 @@
 
 @media (width < 36rem) {
   .chart { --across: 21 }
+}
+
+@media (width < 27rem) {
+  .chart { --across: 16 }
+}
+
+@media (width < 22.5rem) {
+  .chart { --across: 13 }
 }
 
 button {
@@ -35,3 +44,13 @@ button:hover, button[aria-pressed="true"] { background: #efdfb9 }
 [aria-pressed="true"] .length { color: var(--airmail-red); font-weight: bold }
 
 .legend { margin: 0.5rem 0 0; color: var(--faint-ink) }
+
+/* High contrast takes away backgrounds, except in the system's own colors. */
+@media (forced-colors: active) {
+  button { border: 0 }
+  .bar, .roomy .bar { background: CanvasText }
+  button[aria-pressed="true"] { background: Canvas; color: CanvasText; box-shadow: inset 0 0 0 1px Highlight }
+  [aria-pressed="true"] .star { color: inherit }
+  [aria-pressed="true"] .bar { background: Highlight }
+  [aria-pressed="true"] .length { background: Highlight; color: HighlightText }
+}

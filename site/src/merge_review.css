@@ -44,4 +44,14 @@ footer {
 @media (width < 30rem) {
   .review:has(#replacing:not([hidden])) { scroll-padding-bottom: 16rem }
   footer button { flex: auto }
+  .tight div:not(:nth-child(5n + 1)) small { visibility: hidden }
+}
+
+/* In high contrast, a note that stands out is solid, and the rest are hollow. */
+@media (forced-colors: active) {
+  .skyline i { border: 1px solid CanvasText }
+  .skyline .marked i { border-color: Highlight; background: Highlight }
+
+  /* These are too thin to look hollow, so they have only their tops. */
+  .crowded div:not(.marked) i { border-width: 2px 0 0; border-radius: 0 }
 }

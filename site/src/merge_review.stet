@@ -63,7 +63,12 @@ pub view MergeReview(merge: Merge) {
 view Skyline(title: Str, melody: List<Note>, marked: List<Bool>, ...figure) {
   <figure ...>
     <figcaption>{title}</figcaption>
-    <div class="skyline" class.crowded={melody.size > 26} aria-hidden="true">
+    <div
+      class="skyline"
+      class.tight={melody.size > 16}
+      class.crowded={melody.size > 26}
+      aria-hidden="true"
+    >
       for step, note in melody key step {
         <div class="note-{note.number()}" class.marked={marked[step]}>
           if studio.marks.has(step) and note == studio.tune.notes[step] {
