@@ -144,15 +144,28 @@ test("the tune keeps time while the pointer, on its way to an edit, delays the t
   assertInTime(starts, 103)
 })
 
-test("Stop just after an edit leaves nothing over for the next Play", async () => {
-  const again = [{ wait: 0.1 }, { click: "Stop" }, { click: "Play" }, { wait: 1.4 }]
-  const { left, starts, clicks } = await perform(alberti, [...playAndEdit, ...again])
-  const later = starts.filter(start => start >= clicks.at(-1))
-  assertInTime(later, 8)
-  assert(later[0] - clicks.at(-1) < 0.2)
-  const heard = later.slice(0, 2).map(start => left.part(0, start + 1 / 6).noteAt(start, chimes))
-  assert.deepEqual(heard, ["C", "D"])
+test("after an edit and a longer stall, the tune still goes on from where it was", async () => {
+  const steps = [...playAndEdit, { wait: 2, isStalled: true }, { wait: 1 }]
+  const { left, starts } = await perform(alberti, steps)
+  assertInTime(starts.slice(0, 9), 9)
+  assertInTime(starts.slice(10, 14), 4)
+  const heard = starts.slice(9, 13).map(start => left.part(0, start + 1 / 6).noteAt(start, chimes))
+  assert.deepEqual(heard, ["D", "E", "D", "C"])
 })
+
+for (const [when, again] of [
+  ["straight away", [{ wait: 0.1 }, { click: "Stop" }, { click: "Play" }]],
+  ["in the same instant", [{ wait: 0.3 }, { click: "Stop", times: 2 }]],
+]) {
+  test(`after an edit and Stop, Play ${when} starts afresh, with nothing left over`, async () => {
+    const { left, starts, clicks } = await perform(alberti, [...playAndEdit, ...again, { wait: 1.4 }])
+    const later = starts.filter(start => start >= clicks.at(-1))
+    assertInTime(later, 8)
+    assert(later[0] - clicks.at(-1) < 0.2)
+    const heard = later.slice(0, 2).map(start => left.part(0, start + 1 / 6).noteAt(start, chimes))
+    assert.deepEqual(heard, ["C", "D"])
+  })
+}
 
 test("muting a copy cuts off its note, and leaves the others playing", async () => {
   const steps = [...playOnly(reed, bass), { wait: 0.6 }, { click: "Bass" }, { wait: 1 }]

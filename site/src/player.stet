@@ -19,6 +19,9 @@ pub var is_playing = false
 pub var is_endless = false
 pub var muted = Set<Instrument>()
 
+// A task sees only the last of several changes, so this tells it of a stop that Play has followed.
+var stop_count = 0
+
 // `upcoming` is the next tick to be scheduled, and `heard` follows it as the sound comes out.
 var upcoming = Playhead {}
 var upcoming_due: F64? = none
@@ -61,6 +64,7 @@ fn stop() {
   show.stop()
   for instrument in Instrument.all { Speaker.hush(instrument) }
   @is_playing = false
+  @stop_count += 1
   @offered = none
   @heard = Playhead { depth: @heard.depth }
   @upcoming = @heard
@@ -107,7 +111,7 @@ pub fn audition(note: Note) {
 
 task perform {
   run while @is_playing
-  restart on @offered
+  restart on @stop_count
 
   // Starting the audio can take longer than the lead, which would crowd the first notes together.
   _ = await Speaker.warm_up()

@@ -293,7 +293,7 @@ test "once a merge is canceled, it's the old tune that plays on" {
   wait(500ms)
   tab.click("Cancel")
   wait(700ms)
-  expect pitches(:chimes) == [0, 9, 7, 4, 12, 9] and pitches(:reed) == [0]
+  expect pitches(:chimes) == [0, 9, 7, 4, 12, 9, 7] and pitches(:reed) == [0]
 }
 
 test "an offer can be heard, and closing the finder leaves the tune as it was" {

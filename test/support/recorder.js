@@ -83,7 +83,8 @@
     } else {
       clicks.push(played / rate)
       const targets = [...document.querySelectorAll(step.css ?? "button, label")]
-      targets.find(target => target.textContent.startsWith(step.click ?? "")).click()
+      const target = targets.find(target => target.textContent.startsWith(step.click ?? ""))
+      for (let count = 0; count < (step.times ?? 1); count++) target.click()
       await letPageRun()
     }
   }
