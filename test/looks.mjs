@@ -36,7 +36,9 @@ async function click(selector) {
   }, selector))
 }
 
-const melody = () => inPage(() => [...document.querySelectorAll(".written")].map(cell => cell.textContent))
+function melody() {
+  return inPage(() => [...document.querySelectorAll(".written")].map(cell => cell.textContent))
+}
 
 // Presses Copy a link with the clipboard denied, and returns the link in the message.
 async function showLink() {
@@ -58,15 +60,15 @@ const messageBoxes = () => inPage(() => {
 })
 
 async function assertMessageInSight() {
-  const { width, height } = await inPage(() => ({ width: visualViewport.width, height: visualViewport.height }))
+  const [width, height] = await inPage(() => [visualViewport.width, visualViewport.height])
   for (const { left, top, right, bottom } of await messageBoxes()) {
-    const where = `from ${left}, ${top} to ${right}, ${bottom}, in ${width} by ${height}`
-    assert(0 <= left && right <= width && 0 <= top && bottom <= height, `the message has a part ${where}`)
+    const isInside = 0 <= left && right <= width && 0 <= top && bottom <= height
+    assert(isInside, `a part runs from ${left}, ${top} to ${right}, ${bottom}, in ${width} by ${height}`)
   }
 }
 
 for (const width of [320, 390, 1280]) {
-  test(`at ${width} pixels, a link that can't be copied can be read, selected and dismissed`, async () => {
+  test(`at ${width} pixels, an uncopied link can be read, selected and dismissed`, async () => {
     await resize(width)
     await site.visit("/?tune=3x5-15351535.major.360")
     await click("#length-64")
@@ -98,14 +100,18 @@ test("the message fits any window, however long the piece or the site's address"
   }
 })
 
+// Turns high contrast on, as "light" or "dark", or off with null.
 function setContrast(scheme) {
-  const forced = [{ name: "forced-colors", value: "active" }, { name: "prefers-color-scheme", value: scheme }]
+  const forced = [
+    { name: "forced-colors", value: "active" },
+    { name: "prefers-color-scheme", value: scheme },
+  ]
   return site.send("Emulation.setEmulatedMedia", { features: scheme ? forced : [] })
 }
 
 // Opens a visit with just this in its notebook, in a window that's tall enough for the whole page.
-async function openSaved(entry, width = 1280) {
-  await resize(width, width < 1000 ? 3200 : 1700)
+async function openSaved(entry) {
+  await resize(1280, 1700)
   await site.visit("/")
   await inPage(saved => localStorage.setItem("notebook", saved), JSON.stringify({ entries: [entry] }))
   await site.visit("/")
@@ -120,7 +126,8 @@ async function inkIn(selector) {
   await inPage(() => {})
   const { data } = await site.send("Page.captureScreenshot")
   return inPage(async (selector, data) => {
-    const picture = await createImageBitmap(new Blob([Uint8Array.from(atob(data), c => c.charCodeAt(0))]))
+    const bytes = Uint8Array.from(atob(data), letter => letter.charCodeAt(0))
+    const picture = await createImageBitmap(new Blob([bytes]))
     const pen = new OffscreenCanvas(picture.width, picture.height).getContext("2d")
     pen.drawImage(picture, 0, 0)
     const isDark = matchMedia("(prefers-color-scheme: dark)").matches
@@ -142,8 +149,9 @@ async function inkIn(selector) {
 }
 
 const middle = items => items[Math.floor(items.length / 2)]
+const hasInk = rows => rows.flat().some(Boolean)
 const isFilled = rows => rows.map(middle).every(Boolean)
-const stepsWhere = (pictures, holds) => pictures.flatMap((rows, step) => holds(rows) ? [step] : [])
+const indexesWhere = (pictures, holds) => pictures.flatMap((rows, index) => holds(rows) ? [index] : [])
 
 for (const scheme of ["light", "dark"]) {
   test(`in ${scheme} high contrast, the grid shows its cells and the chart its bars`, async () => {
@@ -156,7 +164,7 @@ for (const scheme of ["light", "dark"]) {
     assert.equal((await inkIn(".bar")).filter(isFilled).length, 61)
 
     // Only the current length's column has a frame.
-    assert.deepEqual(stepsWhere(await inkIn(".chart button"), rows => rows[10][0]), [16 - 4])
+    assert.deepEqual(indexesWhere(await inkIn(".chart button"), rows => rows[10][0]), [16 - 4])
   })
 
   test(`in ${scheme} high contrast, the review shows its notes, and which stand out`, async () => {
@@ -170,12 +178,11 @@ for (const scheme of ["light", "dark"]) {
       const notes = await inkIn(`${picture} i`)
       const heights = notes.map(rows => rows.length - rows.findIndex(middle))
       assert.deepEqual(heights, [...code].map(row => 4 + 5 * row))
-      assert.deepEqual(stepsWhere(notes, isFilled), marked)
+      assert.deepEqual(indexesWhere(notes, isFilled), marked)
     }
   })
 
   test(`in ${scheme} high contrast, the pins and the outlines of hidden notes show`, async () => {
-    const hasInk = rows => rows.flat().some(Boolean)
     await setContrast(scheme)
     await openSaved(pinnedAndHidden)
     assert.equal((await inkIn(".pin svg")).filter(hasInk).length, 3)
@@ -183,7 +190,7 @@ for (const scheme of ["light", "dark"]) {
     // An outline is a row of dashes near the top of a cell.
     const dashes = row => row.filter((isInk, x) => isInk && !row[x - 1]).length
     const isOutlined = rows => rows.slice(0, 3).some(row => dashes(row) > 4)
-    const outlined = stepsWhere(await inkIn(".cell"), isOutlined).map(cell => Math.floor(cell / 9))
+    const outlined = indexesWhere(await inkIn(".cell"), isOutlined).map(cell => Math.floor(cell / 9))
     assert.deepEqual(outlined, [5, 7, 10, 13, 14, 15])
 
     await click("#regrouped button")
@@ -194,8 +201,8 @@ for (const scheme of ["light", "dark"]) {
 
 // The least space between the texts of two matches that are showing side by side.
 const leastSpace = selector => inPage(selector => {
-  const showing = [...document.querySelectorAll(selector)].filter(it => it.checkVisibility({ visibilityProperty: true }))
-  const boxes = showing.map(element => {
+  const isShowing = element => element.checkVisibility({ visibilityProperty: true })
+  const boxes = [...document.querySelectorAll(selector)].filter(isShowing).map(element => {
     const text = new Range()
     text.selectNodeContents(element)
     return text.getBoundingClientRect()
@@ -207,7 +214,10 @@ const leastSpace = selector => inPage(selector => {
   return Math.min(...sideBySide.map(([one, next]) => next.left - one.right))
 }, selector)
 
-const scrollsSideways = () => inPage(({ scrollWidth, clientWidth } = document.documentElement) => scrollWidth > clientWidth)
+const scrollsSideways = () => inPage(() => {
+  const { scrollWidth, clientWidth } = document.documentElement
+  return scrollWidth > clientWidth
+})
 
 test("at 320 pixels, the chart's lengths stand clear of each other", async () => {
   await setContrast(null)
@@ -239,7 +249,7 @@ const markShapes = () => inPage(() => {
     if (isPainted && !element.matches(".margin")) element.dataset.shape = ""
   }
 
-  return [...document.querySelectorAll("[data-shape]")].map(shape => shape.className || shape.tagName)
+  return [...document.querySelectorAll("[data-shape]")].map(shape => shape.classList[0] ?? shape.tagName)
 })
 
 test("every shape that's drawn in ordinary colors shows in high contrast too", async () => {
@@ -252,15 +262,14 @@ test("every shape that's drawn in ordinary colors shows in high contrast too", a
     for (const scheme of ["light", "dark"]) {
       await setContrast(scheme)
       const shapes = await inkIn("[data-shape]")
-      const isBlank = rows => !rows.flat().some(Boolean)
-      for (const index of stepsWhere(shapes, isBlank)) lost.add(names[index].split(" ")[0])
+      for (const index of indexesWhere(shapes, rows => !hasInk(rows))) lost.add(names[index])
     }
   }
 
   assert.deepEqual([...lost], [])
 })
 
-// Each width at which the layout changes is here, since it's the narrowest for its layout.
+// These take in the narrowest width for each of the chart's and the review's layouts.
 const widths = [320, 360, 390, 432, 480, 520, 576, 700, 960, 1024, 1280]
 
 test("no row of numbers runs together, at any width or length", async () => {
