@@ -26,6 +26,7 @@ It's written in Stet. Stet's pages are experimental, and this one has only been 
 - **Start from a phrase** finds the loops that have room for a few notes of your own, and pins them.
 - **Spread out** doubles the loop and puts a rest after every step, to make room for passing notes.
 - **Album** and **Surprise me** give you somewhere to start, and **Copy a link** shares a piece.
+- **Undo** takes back a change. Moves of one slider, with no other change between them, are one step.
 
 ## Keeping time
 
@@ -85,10 +86,9 @@ step for Undo. A tune that's playing plays on.
 - A loop of more than 32 steps has no room to double, so the button changes nothing, and says why.
 - It does the same if the rests would stop the tune from containing itself. That happens when either zoom
   is even, unless the loop is all rests: with every 2nd note, the gap at step 1 has to match step 2.
-
-**A question for the owner:** is refusing right for an even zoom? Such a zoom ties every gap to a note
-that's already there. The gaps could be filled with those notes, but then writing in one would change the
-old notes too, and with every 2nd note the result would only be the tune played twice.
+- An even zoom ties every gap to a note that's already there. The gaps could be filled with those notes, but
+  then writing in one would change the old notes too, and with every 2nd note the result would only be the
+  tune played twice.
 
 ## The rules that it keeps
 
