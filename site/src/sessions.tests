@@ -75,6 +75,12 @@ test "detours hide no note unseen, and the first settings bring them all back" (
   expect melody(tab) == first_melody
 }
 
+test "a review at a shorter length gives the line's numbers" {
+  tab = open_tab("/")
+  for detour in [Detour.length(6), :second_zoom(2)] { take_detour(tab, detour) }
+  expect numbers_in(line(tab)) == [16] and tab.attribute("Off", "aria-pressed") == "true"
+}
+
 test "undoing a new tempo doesn't lose the melody behind a zoom with one family" {
   tab = open_tab("/")
   for detour in [Detour.zoom(2), :tempo, :undo, :zoom(3)] { take_detour(tab, detour) }
