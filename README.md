@@ -154,9 +154,9 @@ the loudspeaker. They don't rule out a panic. So these are **only tested**:
 - That it keeps time through a holdup, how soon each control is heard, and that no note begins after Stop.
 - The speed, the fades and the camera while stepping through.
 - That each scale has the intervals that go with its name, and the instruments' tuning and loudness.
-- That sound comes out. test/sound.mjs has Chromium render the built page's Web Audio, and checks
-  each copy's pitches and rests, the rhythm, holdups, muting, Stop and clipping. It renders offline on a
-  clock of its own, so it doesn't try a sound card or a browser's own rules on autoplay.
+- That sound comes out. test/sound.mjs and test/timing.mjs have Chromium render the built page's Web Audio,
+  and check each copy's pitches and rests, the rhythm, holdups, muting, Stop and clipping. They render offline
+  on a clock of their own, so they don't try a sound card or a browser's own rules on autoplay.
 - That a damaged link is refused, and isn't opened with other notes.
 - That a link which the browser won't copy is shown whole, beside Dismiss, in windows from 320 pixels wide,
   and that a triple click selects just the link.
