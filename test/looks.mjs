@@ -100,6 +100,19 @@ test("the message fits any window, however long the piece or the site's address"
   }
 })
 
+test("the link is shown just as well when the browser is slow to refuse", async () => {
+  await resize(320)
+  await site.visit("/?tune=3x5-15351535.major.360")
+  await inPage(() => {
+    const writeText = navigator.clipboard.writeText.bind(navigator.clipboard)
+    const pause = () => new Promise(resolve => setTimeout(resolve, 500))
+    navigator.clipboard.writeText = text => pause().then(() => writeText(text))
+  })
+
+  assert.equal(new URL(await showLink()).search, "?tune=3x5-15351535.major.360")
+  await assertMessageInSight()
+})
+
 // Turns high contrast on, as "light" or "dark", or off with null.
 function setContrast(scheme) {
   const forced = [
