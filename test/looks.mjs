@@ -7,10 +7,12 @@ import { openSite } from "./support/chromium.mjs"
 const site = await openSite(process.env.SITE)
 after(() => site.close())
 
-// Runs a function in the page, once what came before has been drawn and has come to rest.
+// Runs a function in the page, once what came before has been drawn and has come to rest. A busy
+// button's spinner has no end to skip to, so that's waited for.
 function inPage(work, ...values) {
   return site.evaluate(`(async () => {
-    do await new Promise(requestAnimationFrame); while (!document.querySelector("main"))
+    do await new Promise(requestAnimationFrame)
+    while (!document.querySelector("main") || document.querySelector("[aria-busy=true]"))
     document.getAnimations().forEach(animation => animation.finish())
     return (${work})(...${JSON.stringify(values)})
   })()`)
