@@ -159,7 +159,7 @@ the loudspeaker. They don't rule out a panic. So these are **only tested**:
   on a clock of their own, so they don't try a sound card or a browser's own rules on autoplay.
 - That a damaged link is refused, and isn't opened with other notes.
 - That a link which the browser won't copy is shown whole, beside Dismiss, in windows from 320 pixels wide,
-  and that a triple click selects just the link.
+  and that a triple click selects just the link. test/uncopied_link.mjs measures that in Chromium.
 - Undo, that each change is saved, which melody a visit opens, and getting the text into and out of the
   browser's storage and a link. sessions.tests draws whole sessions in two tabs, and checks that the next
   visit can get back every melody that Surprise me or Spread out made.
