@@ -155,3 +155,13 @@ test "the finder fits a small window, and each offer is in sight when the keyboa
     tab.press("down")
   }
 }
+
+test "a pair whose second zoom is the smaller keeps its order" {
+  tab = open_tab("/?tune=5x3-15351535.major.360")
+  look_for(tab, "C D E")
+  expect tab.is_checked("5th and 3rd 30 lengths")
+  use_offer(tab, "8 steps, from step 0, 1 family free")
+  expect melody(tab) == "C D E D – D E D" and marks(tab) == "0 1 2" and zooms(tab) == ["5th", "3rd"]
+  tab.click("Copy a link")
+  expect tab.copied()?.ends_with("?tune=5x3-12320232.major.360") == true
+}

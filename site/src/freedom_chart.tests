@@ -1,4 +1,5 @@
 import test_tabs { css, open_tab }
+import ./page_helpers { first_melody, melody }
 
 with test_tabs
 
@@ -47,4 +48,15 @@ test "the browser's key for Back doesn't shorten the loop" {
   tab = open_tab("/")
   tab.press_in("16 steps, 7 families, starred", "alt+left")
   expect tab.value("Length") == "16"
+}
+
+test "the keys stop at each end of the chart, and one Undo takes back all of their moves" {
+  tab = open_tab("/")
+  tab.click("26 steps, 10 families, starred")
+  for key in ["end", "right"] { tab.press(key) }
+  expect tab.value("Length") == "64"
+  for key in ["home", "left"] { tab.press(key) }
+  expect melody(tab) == "C E G E"
+  tab.click("Undo")
+  expect melody(tab) == first_melody and tab.is_disabled("Undo")
 }

@@ -199,3 +199,16 @@ test "a review says that Merge will unpin a broken phrase, whatever is picked" {
   tab.type("Length", "16")
   expect marks(tab) == "2 3 4 5"
 }
+
+test "a review counts a single hidden note, and its merge can leave a single family" {
+  tab = open_tab("/?tune=9-12325230.major.280")
+  for button in ["Every 7th note", "Also every 2nd note"] { tab.click(button) }
+  expect tab.is_visible("1 conflict to settle")
+  expect warnings(tab)
+    == ["Merging will replace your tune of 8 steps, from which this was regrouped. 1 note hidden."]
+  tab.click(css("dialog label", showing: "D from"))
+  tab.click("Merge, changing 4 notes")
+  expect melody(tab) == "D D D D D D D D"
+  expect tab.texts(css("#family"))
+    == ["All 8 steps are one family. Try another length for more freedom."]
+}

@@ -438,3 +438,28 @@ test "with two holes, falling takes each in turn" {
     expect shortest.is_near(0.1 / zoom, 0.001)
   }
 }
+
+test "Stop leaves the card that falling has reached in front, and Play falls on from there" {
+  tab = open_tab("/")
+  tab.set_frame_rate(4)
+  tab.click("Keep falling")
+  wait(7s)
+  tab.click("Stop")
+  expect front_sky(tab) == 1 and tab.attribute(css(".camera"), "transform") is none
+  expect tab.is_checked("Keep falling")
+  tab.click("Play")
+  wait(7s)
+  expect front_sky(tab) == 2
+}
+
+test "an unticked instrument stays silent in an offer and in a merge, whatever its speed there" {
+  tab = open_tab("/")
+  tab.click("Harp 1/3 speed")
+  look_for(tab, "C D E G")
+  for button in ["5th 33 lengths", "Hear it"] { tab.click(button) }
+  wait(6s)
+  expect Instrument.all.filter(instrument => not tones(instrument).is_empty()) == [:chimes, :bass]
+  for button in ["Close", "Also every 5th note", "Hear the result"] { tab.click(button) }
+  wait(1s)
+  expect not tones(:reed).is_empty() and tones(:harp).is_empty()
+}

@@ -1,5 +1,5 @@
-import test_tabs { open_blank_tab, open_tab }
-import ./page_helpers { alberti_link, click_cell, first_melody, melody }
+import test_tabs { css, open_blank_tab, open_tab }
+import ./page_helpers { alberti_link, click_cell, first_melody, line, marks, melody, pinned_melody }
 
 with test_tabs
 
@@ -214,4 +214,28 @@ test "saved text that can't be read isn't written over" {
   tab.click("Clear")
   kept = tab.stored_keys(:local).filter_map(name => tab.stored(:local, name))
   expect kept.any(saved => saved.contains("3-1232.lydian.120"))
+}
+
+test "a damaged link is no step for Undo, and leaves the address at the first change" {
+  tab = open_tab("/?tune=3-1234.major.280")
+  expect tab.is_visible("That link doesn't hold a tune that contains itself.")
+  expect melody(tab) == first_melody and tab.is_disabled("Undo")
+  click_cell(tab, 0, 2)
+  expect tab.address() == "/"
+  tab.reload()
+  expect melody(tab) == "D E G E C′ A G A E′ E – E C′ A – A" and tab.count(css(".toast")) == 0
+}
+
+test "a save with a broken phrase opens as it was left, and Undo gives the phrase back" {
+  tab = open_blank_tab()
+  tab.store(
+    :local,
+    "notebook",
+    `{"entries":[{"piece":"3-0212141212.pentatonic.280","original":"3-0212341402023404","pins":[2,3,4,5]}]}`,
+  )
+  tab.visit("/")
+  expect melody(tab) == "– D C D C G C D C D" and marks(tab) == ""
+  expect line(tab).ends_with("Your phrase is broken here.")
+  tab.click("Undo")
+  expect melody(tab) == pinned_melody and marks(tab) == "2 3 4 5" and tab.is_disabled("Undo")
 }

@@ -12,6 +12,16 @@ test "a tune from the album brings its own loop, scale and tempo" {
   expect melody(tab) == "C G E G C G E G C G E G"
 }
 
+test "a tune from the album with two zooms has four copies" {
+  tab = open_tab("/")
+  tab.click("Album")
+  tab.click("Two windows 40 steps, every 3rd and every 7th note")
+  expect tab.texts(css("#summary")) == ["40 steps in 10 families"] and tab.value("Tempo") == "360"
+  expect melody(tab).starts_with("C G – G C′ D – G ")
+  expect tab.texts(css(".voices label"))
+    == ["Chimes full speed", "Harp 1/3 speed", "Reed 1/7 speed", "Bass 1/21 speed"]
+}
+
 test "each surprise is a new melody that contains itself" {
   tab = open_tab("/")
   tab.click("Surprise me")
