@@ -10,8 +10,8 @@ import ./postcards { Postcards }
 import ./settings { Settings }
 import ./shapes { Zoom }
 import ./sharing { ShareButton }
+import ./showing
 import ./speaker { Speaker, WebSpeaker }
-import ./studio
 import ./transport { Transport }
 import ./wording { ordinal }
 
@@ -27,7 +27,7 @@ view Page() {
   >
     <header>
       <h1>"The Tune Inside the Postcard"</h1>
-      <p data-longest={opening([2, 3])}><span>{opening(studio.shape.zooms())}</span></p>
+      <p data-longest={opening([2, 3])}><span>{opening(showing.shape.zooms())}</span></p>
       <ShareButton/>
     </header>
     <div class="front-and-back">
@@ -40,7 +40,7 @@ view Page() {
     <Editor/>
     <FreedomChart/>
     <Guide/>
-    if studio.pending_merge is some(merge) { <MergeReview merge={merge}/> }
+    if showing.pending_merge is some(merge) { <MergeReview merge={merge}/> }
     if finder.is_open { <Finder/> }
     <ToastList/>
   </main>

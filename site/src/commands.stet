@@ -21,7 +21,7 @@ pub fn press_key(event: KeyEvent) {
     :play => if not event.repeat { player.toggle() }
     :dive => player.dive()
     :surprise => if not event.repeat { studio.invent() }
-    :undo => studio.go_back()
-    :redo => studio.go_forward()
+    :undo => studio.undo()
+    :redo => studio.redo()
   }
 }

@@ -6,6 +6,7 @@ import ./offers { Offer }
 import ./pieces { Piece, Tempo }
 import ./scales { Scale }
 import ./shapes { Length, Shape, Zoom, fits }
+import ./showing
 import ./tunes { Tune }
 
 pub type Draft {

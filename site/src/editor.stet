@@ -5,6 +5,7 @@ import ./notes { Note, all_notes }
 import ./player
 import ./regrouped_line { RegroupedLine }
 import ./shapes { Zoom, zoomed_step }
+import ./showing
 import ./studio
 import ./toolbar { Toolbar }
 import ./wording { listed, ordinal }
@@ -13,8 +14,8 @@ import ./wording { listed, ordinal }
 var chosen_step: Size = 1
 var hovered_step: Size? = none
 
-live families = studio.tune.families
-live length = studio.shape.length
+live families = showing.tune.families
+live length = showing.shape.length
 
 // The loop may have been shortened since a step was chosen or pointed at.
 live current_step: Size = min(@chosen_step, @length - 1)
@@ -31,7 +32,7 @@ fn press_key(step: Size, event: KeyEvent) {
     next = list_keys.item_after(move, step, @length, :wrap, _ => true) else return
     Window.focus("step-{next}")
   } else {
-    write(step, note_for_key(event.key, studio.tune.notes[step]) else return)
+    write(step, note_for_key(event.key, showing.tune.notes[step]) else return)
   }
 
   @hovered_step = none
@@ -64,15 +65,15 @@ pub view Editor() {
         <div class="margin" aria-hidden="true">
           <span>"step"</span>
           for note in all_notes.reversed() key note.number() {
-            <span>{studio.scale.name_of(note)}</span>
+            <span>{showing.scale.name_of(note)}</span>
           }
         </div>
         <div class="steps" on.pointerleave={@hovered_step = none}>
-          for step, note in studio.tune.notes key step {
-            <Column step={step} note={note} hidden_note={studio.hidden_notes[step]}/>
+          for step, note in showing.tune.notes key step {
+            <Column step={step} note={note} hidden_note={showing.hidden_notes[step]}/>
           }
         </div>
-        for zoom in studio.shape.zooms() { <ZoomedRow zoom={zoom}/> }
+        for zoom in showing.shape.zooms() { <ZoomedRow zoom={zoom}/> }
       </div>
     </div>
   </section>
@@ -80,7 +81,7 @@ pub view Editor() {
 
 view FamilyCaption() {
   relatives = @families.relatives(@featured_step)
-  pins = @families.pinning(@featured_step, studio.marks)
+  pins = @families.pinning(@featured_step, showing.marks)
 
   <p id="family">
     if relatives.size == 1 {
@@ -110,13 +111,13 @@ fn advice(family_size: Size, pins: [Size]) -> Str {
 // An arc joins each step to the one that a zoom reads in its place.
 view Links() {
   <svg class="links" viewBox="0 0 {@length} 1" preserveAspectRatio="none" aria-hidden="true">
-    for zoom in studio.shape.zooms() {
+    for zoom in showing.shape.zooms() {
       for step in @families.steps() {
         target = zoomed_step(step, zoom, @length)
         if target == step { continue }
         <path
           d={arc(step, target, @length)}
-          class.second={zoom != studio.shape.zoom}
+          class.second={zoom != showing.shape.zoom}
           class.featured={@families.are_linked(step, @featured_step)}
         />
       }
@@ -132,7 +133,7 @@ fn arc(from: Int, to: Int, steps: Int) -> Text {
 
 // To the keyboard and to a screen reader, a column is a slider that runs from a rest upward.
 view Column(step: Size, note: Note, hidden_note: Note?) {
-  is_pinned = studio.marks.has(step)
+  is_pinned = showing.marks.has(step)
 
   <div
     id="step-{step}"
@@ -170,21 +171,21 @@ view Column(step: Size, note: Note, hidden_note: Note?) {
 }
 
 fn spoken(note: Note, hidden_note: Note?, is_pinned: Bool) -> Text {
-  name = studio.scale.name_of(note)
+  name = showing.scale.name_of(note)
   if is_pinned { return "{name}, pinned" }
   hidden = hidden_note else return name
-  "{name}, with your {studio.scale.name_of(hidden)} hidden"
+  "{name}, with your {showing.scale.name_of(hidden)} hidden"
 }
 
 // Spells out the zoomed melody under the original, so that anyone can check that they agree.
 view ZoomedRow(zoom: Zoom) {
-  <span class="margin zoom-title" class.second={zoom != studio.shape.zoom}>
+  <span class="margin zoom-title" class.second={zoom != showing.shape.zoom}>
     "every {ordinal(zoom)}"
   </span>
   <ol class="steps zoomed" aria-label="Every {ordinal(zoom)} step, and its note">
     for step in @families.steps() {
       source = zoomed_step(step, zoom, @length)
-      note = studio.tune.notes[source]
+      note = showing.tune.notes[source]
       <li class="note-{note.number()}" class.heard={step == player.step_heard(zoom)}>
         <small>"{source}"</small><b><NoteName note={note}/></b>
       </li>
@@ -193,5 +194,5 @@ view ZoomedRow(zoom: Zoom) {
 }
 
 view NoteName(note: Note) {
-  if note == :rest { "–" } else { "{studio.scale.name_of(note)}" }
+  if note == :rest { "–" } else { "{showing.scale.name_of(note)}" }
 }

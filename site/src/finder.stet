@@ -5,6 +5,7 @@ import ./offers { Offer }
 import ./phrases { Mistake, Phrase, max_words, min_words }
 import ./player
 import ./shapes { Length, Zoom, max_zoom, min_zoom }
+import ./showing
 import ./studio
 import ./wording { ordinal }
 
@@ -19,7 +20,7 @@ fn Setting.offers_for(self, phrase: Phrase) -> List<Offer> {
   offers.find(phrase, @zoom, @second_zoom)
 }
 
-live present = Setting { zoom: studio.shape.zoom, second_zoom: studio.shape.second_zoom }
+live present = Setting { zoom: showing.shape.zoom, second_zoom: showing.shape.second_zoom }
 
 pub var is_open = false
 var picked = @present
@@ -28,7 +29,7 @@ var chosen_length: Length? = none
 // This outlasts the dialog, so that another offer can be tried without typing the phrase again.
 var typed = ""
 
-live reading = phrases.read(@typed, studio.scale)
+live reading = phrases.read(@typed, showing.scale)
 
 live found: List<Offer> = if @reading is :accepted(phrase) {
   @picked.offers_for(phrase)
@@ -82,7 +83,7 @@ fn use_chosen() {
 }
 
 pub view Finder() {
-  pitches = all_notes[1..].map(note => studio.scale.name_of(note))
+  pitches = all_notes[1..].map(note => showing.scale.name_of(note))
 
   <Dialog class="finder" aria-labelledby="finder-title" on.close={close()}>
     <h2 id="finder-title">"Start from a phrase"</h2>
@@ -101,7 +102,7 @@ pub view Finder() {
       />
     </label>
     <p id="phrase-help">
-      "{studio.scale.title} has " <b>{pitches.join(" ")}</b>
+      "{showing.scale.title} has " <b>{pitches.join(" ")}</b>
       ". Type " <kbd>"-"</kbd> " for a rest, " <kbd>"?"</kbd> " for any note, "
       <kbd>"b"</kbd> " for ♭ and an apostrophe for ′."
     </p>

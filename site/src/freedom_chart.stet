@@ -1,12 +1,13 @@
 // The chart of lengths, in which each bar is a button that picks its length.
 import widgets/list_keys
 import ./freedom { Survey }
+import ./showing
 import ./studio
 import ./wording { listed }
 
 // These are kept apart from the shape, so that a new length doesn't repeat the survey.
-live zoom = studio.shape.zoom
-live second_zoom = studio.shape.second_zoom
+live zoom = showing.shape.zoom
+live second_zoom = showing.shape.second_zoom
 live surveys = freedom.survey(@zoom, @second_zoom)
 
 pub view FreedomChart() {
@@ -17,7 +18,7 @@ pub view FreedomChart() {
     <header>
       <h2 id="freedom-title">"Room to compose"</h2>
       <p id="freest">
-        "For {wording.zooms(studio.shape)}, the most freedom is at "
+        "For {wording.zooms(showing.shape)}, the most freedom is at "
         <strong>"{listed(freest.map(survey => Int(survey.length)))} steps"</strong>
         ", with {most.with_noun("note", "notes")} to choose."
       </p>
@@ -34,7 +35,7 @@ pub view FreedomChart() {
 }
 
 view Bar(survey: Survey, most: Size) {
-  is_current = survey.length == studio.shape.length
+  is_current = survey.length == showing.shape.length
   star = if survey.is_roomy { ", starred" } else { "" }
 
   <button
@@ -57,9 +58,9 @@ view Bar(survey: Survey, most: Size) {
 fn press_key(event: KeyEvent) {
   if event.ctrl or event.alt or event.meta { return }
   move = list_keys.move_for(event.key, :row) else return
-  current = @surveys.find_where(survey => survey.length == studio.shape.length)
+  current = @surveys.find_where(survey => survey.length == showing.shape.length)
   next = list_keys.item_after(move, current, @surveys.size, :stop, _ => true) else return
   studio.set_length(@surveys[next].length)
-  Window.focus("length-{studio.shape.length}")
+  Window.focus("length-{showing.shape.length}")
   event.prevent_default()
 }

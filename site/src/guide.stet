@@ -1,11 +1,11 @@
 // A few words on why it works, and on the keys.
 import widgets/shortcuts
 import ./commands
-import ./studio
+import ./showing
 import ./wording { ordinal }
 
 pub view Guide() {
-  zoom = studio.shape.zoom
+  zoom = showing.shape.zoom
 
   <aside class="sheet">
     <div>

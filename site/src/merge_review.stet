@@ -4,6 +4,7 @@ import widgets/dialog { AlertDialog }
 import ./merges { Merge }
 import ./notes { Note }
 import ./player
+import ./showing
 import ./studio
 import ./wording
 
@@ -40,14 +41,14 @@ pub view MergeReview(merge: Merge) {
       }
     </div>
     <footer class="row">
-      <p id="replacing" hidden={not studio.is_regrouped}>
-        if studio.is_regrouped {
-          "Merging will replace your tune of {studio.original_length} steps, from which this was regrouped."
-          {wording.hidden(studio.hidden_count)}
+      <p id="replacing" hidden={not showing.is_regrouped}>
+        if showing.is_regrouped {
+          "Merging will replace your tune of {showing.original_length} steps, from which this was regrouped."
+          {wording.hidden(showing.hidden_count)}
         }
       </p>
-      <p id="unpinning" role="status" hidden={not studio.has_pins}>
-        if studio.merge_unpins { "Merging will unpin your phrase" }
+      <p id="unpinning" role="status" hidden={not showing.has_pins}>
+        if showing.merge_unpins { "Merging will unpin your phrase" }
       </p>
       <button on.click={player.toggle()}>
         if player.is_playing { "Stop listening" } else { "Hear the result" }
@@ -71,7 +72,7 @@ view Skyline(title: Str, melody: List<Note>, marked: List<Bool>, ...figure) {
     >
       for step, note in melody key step {
         <div class="note-{note.number()}" class.marked={marked[step]}>
-          if studio.marks.has(step) and note == studio.tune.notes[step] {
+          if showing.marks.has(step) and note == showing.tune.notes[step] {
             <span class="pin"><Icon name={icons.pin}/></span>
           }
           <i style.height="{4 + note.number() * 5}px"></i>
@@ -86,7 +87,7 @@ view Conflict(merge: Merge, head: Size, number: Int) {
   <fieldset>
     <legend>"Conflict {number}: keep"</legend>
     for candidate in merge.candidates(head) key candidate.note.number() {
-      pins = candidate.steps.filter(step => studio.marks.has(step))
+      pins = candidate.steps.filter(step => showing.marks.has(step))
       <label class="note-{candidate.note.number()}">
         <input
           type="radio"
@@ -95,7 +96,7 @@ view Conflict(merge: Merge, head: Size, number: Int) {
           on.change={studio.keep_note_of(candidate.steps[0])}
         />
         <span>
-          <b>{studio.scale.name_of(candidate.note)}</b>
+          <b>{showing.scale.name_of(candidate.note)}</b>
           " from {wording.steps(candidate.steps)}"
           if not pins.is_empty() {
             " " <span class="pin"><Icon name={icons.pin}/>"pinned at {wording.steps(pins)}"</span>

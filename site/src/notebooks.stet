@@ -51,12 +51,9 @@ pub fn Notebook.write(edit self, entry: Entry) {
   @entries.push(entry)
 }
 
-pub fn Notebook.latest(self) -> Draft? {
-  @entries.last_where(entry => entry.draft() is not none)?.draft()
-}
-
-// The steps for Undo to go back through, oldest first. A melody that was left at another length or
-// zoom has two, and the first shows it as it was composed. An entry that can't be read has none.
+// Oldest first, so a visit opens the last and Undo goes back through the rest. A melody that was
+// left at another length or zoom has two, and the first shows it as it was composed. An entry that
+// can't be read has none.
 pub fn Notebook.drafts(self) -> List<Draft> {
   claim every entry in @entries {
     if entry.draft() is some(saved) { result.has(saved) }

@@ -4,8 +4,8 @@ import ./notes { Note }
 import ./playheads { Cue, Playhead }
 import ./score
 import ./shapes { Zoom }
+import ./showing
 import ./speaker { Speaker, Tone, page_seconds }
-import ./studio
 import ./tunes { Tune }
 
 // Tones are scheduled this far ahead, so that a busy page doesn't make them late.
@@ -36,11 +36,11 @@ var offered: Tune? = none
 pub live is_playing_offer = @offered is not none
 
 // An offer, or the outcome of a merge that's under review, is heard in place of what's showing.
-live stand_in = if @is_playing_offer { @offered } else { studio.pending_merge?.after }
-live tune = @stand_in else studio.tune
+live stand_in = if @is_playing_offer { @offered } else { showing.pending_merge?.after }
+live tune = @stand_in else showing.tune
 live zooms = @tune.shape().zooms()
-live beat_seconds = 60.0 / F64(studio.piece.tempo)
-pub live voices = score.voices(studio.shape)
+live beat_seconds = 60.0 / F64(showing.piece.tempo)
+pub live voices = score.voices(showing.shape)
 
 // With two holes, dives take each in turn.
 live next_hole = @zooms[@upcoming.depth % @zooms.size]
@@ -99,7 +99,7 @@ pub fn step_heard(pace: Int) -> Size? {
   if @stand_in is not none { return none }  // What's heard then isn't what's showing.
   voice = try @voices.first_where(other => other.pace == pace)
   if @heard_since is none or @muted.has(voice.instrument) { return none }
-  score.step_at(studio.tune, voice.pace, @heard.tick)
+  score.step_at(showing.tune, voice.pace, @heard.tick)
 }
 
 // Sounds a note that has just been written, unless the loop is going to play it anyway.
@@ -165,7 +165,7 @@ fn sound(cue: Cue, start: F64) {
   :pitch(degree) = cue.note else return
   Speaker.play(Tone {
     instrument: cue.instrument,
-    semitones: studio.scale.semitones[degree],
+    semitones: showing.scale.semitones[degree],
     start,
     seconds: cue.beats * @beat_seconds,
     volume: cue.volume,

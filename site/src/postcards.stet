@@ -3,7 +3,7 @@ import ./notes { Note }
 import ./player
 import ./scenery { Hole, card_height, card_width, street_y }
 import ./shapes { zoomed }
-import ./studio
+import ./showing
 import ./wording { ordinal }
 
 // The cards go round from noon to sunset, night and dawn.
@@ -20,7 +20,7 @@ fn Place.through(self, hole: Hole) -> Place {
   Place { depth: @depth + 1, pace: @pace * hole.zoom, scale: @scale * hole.scale }
 }
 
-live holes = scenery.holes(studio.shape)
+live holes = scenery.holes(showing.shape)
 live entered_hole = @holes.first_where(hole => hole.zoom == player.heard.dive?.zoom)
 live camera = @entered_hole?.camera(player.descent)
 
@@ -41,7 +41,7 @@ pub view Postcards() {
     </defs>
     // The key keeps the balloons from sliding over when the next card becomes the front one.
     <g key={player.heard.depth} class="camera" transform={@camera}>
-      <Postcard melody={studio.tune.notes} place={Place { depth: player.heard.depth }}/>
+      <Postcard melody={showing.tune.notes} place={Place { depth: player.heard.depth }}/>
     </g>
   </svg>
 }
@@ -156,7 +156,7 @@ view Balloon(melody: List<Note>, pace: Int) {
     <circle key={step} class="chime" cy="-52" r="27"/>
     <path class="basket" d="M-11-26L-6-12H6L11-26M-6-12v8H6v-8"/>
     <path class="envelope" d="M-9-22C-16-32-27-39-27-53a27 27 0 0 1 54 0C27-39 16-32 9-22z"/>
-    if note != :rest { <text y="-42">{studio.scale.name_of(note)}</text> }
+    if note != :rest { <text y="-42">{showing.scale.name_of(note)}</text> }
   </g>
 }
 

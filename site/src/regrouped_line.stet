@@ -1,17 +1,18 @@
 // The line above the grid, which says when what's showing isn't the composer's own tune.
 import ./shapes { max_length }
+import ./showing
 import ./studio
 import ./wording
 
 pub view RegroupedLine() {
   // With a tabindex, this takes the focus when its button goes, so the keyboard keeps its place.
-  <div id="regrouped" class.shown={studio.is_regrouped} tabindex="-1">
+  <div id="regrouped" class.shown={showing.is_regrouped} tabindex="-1">
     <p role="status" data-longest={message(max_length, max_length, true)}>
-      if studio.is_regrouped {
-        <span>{message(studio.original_length, studio.hidden_count, studio.is_broken)}</span>
+      if showing.is_regrouped {
+        <span>{message(showing.original_length, showing.hidden_count, showing.is_broken)}</span>
       }
     </p>
-    if studio.is_regrouped {
+    if showing.is_regrouped {
       <button class="small" on.click={studio.restore_original()}>"Back to my tune"</button>
     }
   </div>

@@ -1,5 +1,6 @@
 // The choices that shape the loop.
 import ./shapes { max_length, max_zoom, min_length, min_zoom }
+import ./showing
 import ./studio
 import ./wording { ordinal }
 
@@ -8,7 +9,7 @@ pub view Settings() {
     <div class="row">
       <h2 id="loop-title">"The loop"</h2>
       <p id="summary" class="end" role="status">
-        "{studio.shape.length} steps in {studio.tune.families.count().with_noun("family", "families")}"
+        "{showing.shape.length} steps in {showing.tune.families.count().with_noun("family", "families")}"
       </p>
     </div>
     <label class="setting">
@@ -17,7 +18,7 @@ pub view Settings() {
         type="range"
         min={min_length}
         max={max_length}
-        value={studio.shape.length}
+        value={showing.shape.length}
         on.input={studio.set_length(value)}
       />
     </label>
@@ -33,8 +34,8 @@ view ZoomChoices() {
       for zoom in min_zoom..=max_zoom {
         <button
           aria-label="Every {ordinal(zoom)} note"
-          aria-pressed={zoom == studio.shape.zoom}
-          disabled={zoom == studio.shape.second_zoom}
+          aria-pressed={zoom == showing.shape.zoom}
+          disabled={zoom == showing.shape.second_zoom}
           on.click={studio.set_zoom(zoom)}
         >
           {ordinal(zoom)}
@@ -49,7 +50,7 @@ view SecondZoomChoices() {
     "Second zoom"
     <div class="choices second" role="group" aria-label="Second zoom">
       <button
-        aria-pressed={studio.shape.second_zoom is none}
+        aria-pressed={showing.shape.second_zoom is none}
         on.click={studio.set_second_zoom(none)}
       >
         "Off"
@@ -57,8 +58,8 @@ view SecondZoomChoices() {
       for zoom in min_zoom..=max_zoom {
         <button
           aria-label="Also every {ordinal(zoom)} note"
-          aria-pressed={zoom == studio.shape.second_zoom}
-          disabled={zoom == studio.shape.zoom}
+          aria-pressed={zoom == showing.shape.second_zoom}
+          disabled={zoom == showing.shape.zoom}
           on.click={studio.set_second_zoom(zoom)}
         >
           {ordinal(zoom)}

@@ -2,14 +2,14 @@
 import browser
 import icons { Icon }
 import widgets/toasts
-import ./studio
+import ./showing
 
 pub view ShareButton() {
   <button on.click={await copy_link()}><Icon name={icons.send}/>"Copy a link"</button>
 }
 
 fn copy_link() {
-  link = "{window.origin}{window.location.pathname}?tune={studio.piece.encode()}"
+  link = "{window.origin}{window.location.pathname}?tune={showing.piece.encode()}"
   if await Clipboard.write(link) {
     toasts.show("Link copied, and ready to send.", kind: :success)
   } else {

@@ -3,6 +3,7 @@ import icons { Icon }
 import widgets/menus { Menu, MenuItem }
 import ./album { Sample }
 import ./finder
+import ./showing
 import ./studio
 import ./wording
 
@@ -12,7 +13,7 @@ pub view Toolbar() {
       <button class="ghost small" on.click={finder.open()}>
         <Icon name={icons.music}/>"Start from a phrase"
       </button>
-      <button class="ghost small" disabled={not studio.has_pins} on.click={studio.unpin()}>
+      <button class="ghost small" disabled={not showing.has_pins} on.click={studio.unpin()}>
         <Icon name={icons.pin_off}/>"Unpin"
       </button>
     </div>
@@ -20,7 +21,7 @@ pub view Toolbar() {
       view label() { <Icon name={icons.images}/>"Album" }
       for sample in Sample.all {
         shape = sample.piece().tune.shape()
-        <MenuItem on.click={studio.open(sample.piece())}>
+        <MenuItem on.click={studio.open_sample(sample)}>
           <span class="sample">
             "{sample.title} " <small>"{shape.length} steps, {wording.zooms(shape)}"</small>
           </span>
@@ -37,10 +38,10 @@ pub view Toolbar() {
       <Icon name={icons.unfold_horizontal}/>"Spread out"
     </button>
     <div class="history-tools">
-      <button class="ghost small" disabled={not studio.can_undo} on.click={studio.go_back()}>
+      <button class="ghost small" disabled={not showing.can_undo} on.click={studio.undo()}>
         <Icon name={icons.undo_2}/>"Undo"
       </button>
-      <button class="ghost small" disabled={not studio.can_redo} on.click={studio.go_forward()}>
+      <button class="ghost small" disabled={not showing.can_redo} on.click={studio.redo()}>
         <Icon name={icons.redo_2}/>"Redo"
       </button>
     </div>

@@ -3,6 +3,7 @@ import icons { Icon }
 import ./pieces { max_tempo, min_tempo }
 import ./player
 import ./scales { Scale }
+import ./showing
 import ./studio
 
 pub view Transport() {
@@ -46,21 +47,21 @@ pub view Transport() {
       }
     </div>
     <label class="setting">
-      <span>"Tempo " <span id="tempo">"{studio.piece.tempo}"</span></span>
+      <span>"Tempo " <span id="tempo">"{showing.piece.tempo}"</span></span>
       <input
         aria-label="Tempo"
         type="range"
         min={min_tempo}
         max={max_tempo}
         step="10"
-        aria-valuetext="{studio.piece.tempo} steps a minute"
-        value={studio.piece.tempo}
+        aria-valuetext="{showing.piece.tempo} steps a minute"
+        value={showing.piece.tempo}
         on.input={studio.set_tempo(value)}
       />
     </label>
     <label class="setting">
       "Scale"
-      <select value={studio.scale} on.change={studio.set_scale(value)}>
+      <select value={showing.scale} on.change={studio.set_scale(value)}>
         for scale in Scale.all { <option value={scale.name}>{scale.title}</option> }
       </select>
     </label>
