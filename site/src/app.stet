@@ -5,8 +5,8 @@ import ./finder { Finder }
 import ./freedom_chart { FreedomChart }
 import ./guide { Guide }
 import ./merge_review { MergeReview }
-import ./player
 import ./postcards { Postcards }
+import ./scheduler
 import ./settings { Settings }
 import ./shapes { Zoom }
 import ./sharing { ShareButton }
@@ -18,12 +18,14 @@ import ./wording { ordinal }
 with Speaker = WebSpeaker {}
 
 view Page() {
+  // A busy browser puts the pointer and the drawing before its timers. So that the scheduler isn't
+  // kept waiting while the pointer moves and clicks, each of those events keeps it ahead too.
   <main
     class="light"
     on.keydown={commands.press_key(event)}
-    on.pointermove={player.keep_ahead()}
-    on.pointerdown={player.keep_ahead()}
-    on.pointerup={player.keep_ahead()}
+    on.pointermove={scheduler.schedule_ahead(:usual)}
+    on.pointerdown={scheduler.schedule_ahead(:usual)}
+    on.pointerup={scheduler.schedule_ahead(:usual)}
   >
     <header>
       <h1>"The Tune Inside the Postcard"</h1>

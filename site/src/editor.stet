@@ -1,6 +1,7 @@
 // The grid in which the melody is written, with a column for each step.
 import icons { Icon }
 import widgets/list_keys
+import ./follower
 import ./notes { Note, all_notes }
 import ./player
 import ./regrouped_line { RegroupedLine }
@@ -139,7 +140,7 @@ view Column(step: Size, note: Note, hidden_note: Note?) {
     id="step-{step}"
     class="step"
     class.featured={@families.are_linked(step, @featured_step)}
-    class.heard={step == player.step_heard(1)}
+    class.heard={step == follower.step_heard(1)}
     class.pinned={is_pinned}
     role="slider"
     tabindex={if step == @current_step { 0 } else { -1 }}
@@ -186,7 +187,7 @@ view ZoomedRow(zoom: Zoom) {
     for step in @families.steps() {
       source = zoomed_step(step, zoom, @length)
       note = showing.tune.notes[source]
-      <li class="note-{note.number()}" class.heard={step == player.step_heard(zoom)}>
+      <li class="note-{note.number()}" class.heard={step == follower.step_heard(zoom)}>
         <small>"{source}"</small><b><NoteName note={note}/></b>
       </li>
     }

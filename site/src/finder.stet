@@ -1,5 +1,6 @@
 // The dialog in which a phrase is typed, and one of the loops that hold it is chosen.
 import widgets/dialog { Dialog }
+import ./lineup
 import ./notes { all_notes }
 import ./offers { Offer }
 import ./phrases { Mistake, Phrase, max_words, min_words }
@@ -73,7 +74,7 @@ task follow_choice {
   run while @is_open
   restart on @chosen
 
-  if player.is_playing_offer { play_chosen() }
+  if lineup.is_offer { play_chosen() }
 }
 
 fn use_chosen() {
@@ -125,9 +126,9 @@ pub view Finder() {
     <footer class="row">
       <button
         disabled={@chosen is none}
-        on.click={if player.is_playing_offer { player.stop_offer() } else { play_chosen() }}
+        on.click={if lineup.is_offer { player.stop_offer() } else { play_chosen() }}
       >
-        if player.is_playing_offer { "Stop listening" } else { "Hear it" }
+        if lineup.is_offer { "Stop listening" } else { "Hear it" }
       </button>
       <button class="end" on.click={close()}>"Close"</button>
       <button class="primary" disabled={@chosen is none} on.click={use_chosen()}>"Use it"</button>

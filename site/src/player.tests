@@ -1,4 +1,5 @@
 import test_tabs { BrowserTab, css, open_tab, wait }
+import ./speaker { Tone }
 import ./page_helpers { click_cell, first_melody, look_for, melody, pin_four_notes, zooms }
 
 data FakeSpeaker {}

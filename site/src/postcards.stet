@@ -1,4 +1,5 @@
 // The stack of postcards. Each shows a melody as a row of houses, and the next card through a hole.
+import ./follower
 import ./notes { Note }
 import ./player
 import ./scenery { Hole, card_height, card_width, street_y }
@@ -21,8 +22,8 @@ fn Place.through(self, hole: Hole) -> Place {
 }
 
 live holes = scenery.holes(showing.shape)
-live entered_hole = @holes.first_where(hole => hole.zoom == player.heard.dive?.zoom)
-live camera = @entered_hole?.camera(player.descent)
+live entered_hole = @holes.first_where(hole => hole.zoom == follower.heard.dive?.zoom)
+live camera = @entered_hole?.camera(follower.descent)
 
 pub view Postcards() {
   <svg
@@ -40,8 +41,8 @@ pub view Postcards() {
       }
     </defs>
     // The key keeps the balloons from sliding over when the next card becomes the front one.
-    <g key={player.heard.depth} class="camera" transform={@camera}>
-      <Postcard melody={showing.tune.notes} place={Place { depth: player.heard.depth }}/>
+    <g key={follower.heard.depth} class="camera" transform={@camera}>
+      <Postcard melody={showing.tune.notes} place={Place { depth: follower.heard.depth }}/>
     </g>
   </svg>
 }
@@ -140,7 +141,7 @@ view Street(melody: List<Note>, is_detailed: Bool) {
 
 // A balloon hops from roof to roof on each card that's being heard, and lights the house below.
 view Balloon(melody: List<Note>, pace: Int) {
-  live heard = player.step_heard(pace)
+  live heard = follower.step_heard(pace)
 
   step = @heard else return
   note = melody.get(step) else return

@@ -22,5 +22,5 @@ pub live is_broken = @draft.is_broken()
 pub live merge_unpins = @draft.merge_unpins()
 pub live has_pins = not @draft.pins.is_empty()
 
-// This is for studio.stet alone, which also readies the player and saves the outcome.
+// This is for studio.stet alone, which also schedules the tune ahead and keeps the outcome.
 pub fn apply(take move: Move) -> Outcome { @timeline.apply(move) }

@@ -22,6 +22,10 @@ pub port Speaker {
 
 pub fn page_seconds() -> F64 { F64(Clock.monotonic_micros()) / 1_000_000.0 }
 
+pub fn sleep_until(time: F64) {
+  await sleep(Duration.from_ms(((time - page_seconds()) * 1000.0).ceil().to_int_clamped(low: 0)))
+}
+
 pub data WebSpeaker {}
 
 pub WebSpeaker is Speaker {

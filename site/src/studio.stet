@@ -5,9 +5,9 @@ import ./drafts { Draft }
 import ./notes { Note }
 import ./offers { Offer }
 import ./pieces { Tempo }
-import ./player
 import ./saves
 import ./scales { Scale }
+import ./scheduler
 import ./shapes { Length, Zoom, max_length }
 import ./showing
 import ./timelines { Move, Slider }
@@ -96,12 +96,12 @@ fn rewrite_free_families(take changed: Draft) {
 
 fn change_to(take changed: Draft, slider: Slider? = none) { make(:change(changed, slider)) }
 
-// Every move comes through here. Saving and drawing new notes can hold the page up, so the player
-// gets ready for that first.
+// Every move comes through here. Saving and drawing new notes can hold the page up, so enough of
+// the tune to outlast that is scheduled first.
 fn make(take move: Move) {
   before = showing.draft
   outcome = showing.apply(move)
-  if changes_notes(before, showing.draft) { player.prepare_for_holdup() }
+  if changes_notes(before, showing.draft) { scheduler.schedule_ahead(:holdup) }
   saves.keep(outcome, showing.draft)
 }
 

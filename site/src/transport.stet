@@ -1,5 +1,6 @@
 // The controls for listening.
 import icons { Icon }
+import ./lineup
 import ./pieces { max_tempo, min_tempo }
 import ./player
 import ./scales { Scale }
@@ -23,18 +24,18 @@ pub view Transport() {
         <input
           type="checkbox"
           role="switch"
-          checked={player.is_endless}
+          checked={lineup.is_endless}
           on.change={player.set_endless(checked)}
         />
         "Keep falling"
       </label>
     </div>
     <div class="voices" role="group" aria-label="Copies to hear">
-      for voice in player.voices {
+      for voice in lineup.voices {
         <label>
           <input
             type="checkbox"
-            checked={not player.muted.has(voice.instrument)}
+            checked={not lineup.muted.has(voice.instrument)}
             on.change={player.toggle_voice(voice.instrument)}
           />
           <span>
