@@ -10,47 +10,49 @@ import ./showing
 import ./tunes { Tune }
 
 pub type Draft {
+  // What's showing.
   pub readonly piece: Piece,
-  // The tune as it was when its notes were last chosen, which the page calls "your tune". Each new
-  // shape is worked out from it, so one with few families doesn't flatten the melody for good.
-  pub readonly original: Tune,
-  // The steps of the original that hold the composer's phrase.
+  // The tune as it was when its notes were last chosen. Each new shape is worked out from it, so
+  // one with few families doesn't flatten the melody for good.
+  pub readonly your_tune: Tune,
+  // The steps of your tune that hold the phrase. Only `marks()` says which are in force.
   pub readonly pins: List<Size>,
   // A second zoom whose conflicts are being shown. The piece doesn't change until it's accepted.
   pub readonly pending_merge: Merge? = none,
 }
-  claim @piece.tune.notes == @original.reshaped(@piece.tune.shape()).notes
-  claim every pin in @pins { pin < @original.notes.size }
+  claim @piece.tune.notes == @your_tune.reshaped(@piece.tune.shape()).notes
+  claim every pin in @pins { pin < @your_tune.notes.size }
   // A merge is always of the tune as it is now, so accepting it can't overwrite a later change.
   claim if @pending_merge is some(merge) { merge.before == @piece.tune }
 
 pub fn Draft.new(take piece: Piece) -> Draft {
-  claim result.piece == piece and result.original == piece.tune and result.pending_merge is none
+  claim result.piece == piece and result.your_tune == piece.tune and result.pending_merge is none
   claim result.pins.is_empty()
 
-  Draft { original: piece.tune, piece, pins: [] }
+  Draft { your_tune: piece.tune, piece, pins: [] }
 }
 
-// Accepts a draft from outside, but only if its original gives its notes and has its pinned steps.
-pub fn Draft.checked(take piece: Piece, take original: Tune, pins: [Size]) -> Draft? {
-  if original.reshaped(piece.tune.shape()).notes != piece.tune.notes { return none }
-  if pins.any(pin => pin >= original.notes.size) { return none }
-  Draft { piece, original, pins }
+// Accepts a draft from outside, but only if your tune gives its notes and has its pinned steps.
+pub fn Draft.checked(take piece: Piece, take your_tune: Tune, pins: [Size]) -> Draft? {
+  if your_tune.reshaped(piece.tune.shape()).notes != piece.tune.notes { return none }
+  if pins.any(pin => pin >= your_tune.notes.size) { return none }
+  Draft { piece, your_tune, pins }
 }
 
 pub fn Draft.shape(self) -> Shape { @piece.tune.shape() }
 
-// Whether the length or any note differs from the original's. Other zooms alone don't count.
+// Whether the length or any note differs from your tune's. Other zooms alone don't count.
 pub fn Draft.is_regrouped(self) -> Bool {
-  claim result == (@shape().length != @original.shape().length or @hidden_count() > 0)
+  claim result == (@shape().length != @your_tune.shape().length or @hidden_count() > 0)
 
-  @piece.tune.notes != @original.notes
+  @piece.tune.notes != @your_tune.notes
 }
 
 pub fn Draft.hidden_count(self) -> Size {
   claim result
-    == if @shape().length == @original.shape().length {
-      range_list(0, @shape().length).count(step => @piece.tune.notes[step] != @original.notes[step])
+    == if @shape().length == @your_tune.shape().length {
+      range_list(0, @shape().length)
+        .count(step => @piece.tune.notes[step] != @your_tune.notes[step])
     } else {
       0
     }
@@ -58,21 +60,21 @@ pub fn Draft.hidden_count(self) -> Size {
   @hidden_notes().count(hidden => hidden is not none)
 }
 
-// For each step that's showing, the original's note if the shape has put another in its place.
+// For each step that's showing, your tune's note if the shape has put another in its place.
 pub fn Draft.hidden_notes(self) -> List<Note?> {
   spec showing = @piece.tune.notes
-  spec own = @original.notes
+  spec yours = @your_tune.notes
   claim result.size == showing.size
 
-  // At the original's length, each of its notes is either showing or listed.
-  claim if showing.size == own.size {
-    every step, note in own { showing[step] == note or result[step] == note }
+  // At your tune's length, each of its notes is either showing or listed.
+  claim if showing.size == yours.size {
+    every step, note in yours { showing[step] == note or result[step] == note }
   }
 
   // Nothing else is listed, so at other lengths nothing is.
   claim every step, hidden in result {
     if hidden is some(note) {
-      showing.size == own.size and note == own[step] and note != showing[step]
+      showing.size == yours.size and note == yours[step] and note != showing[step]
     }
   }
 
@@ -80,35 +82,35 @@ pub fn Draft.hidden_notes(self) -> List<Note?> {
 }
 
 fn Draft.hidden_note(self, step: Size) -> Note? {
-  if @piece.tune.notes.size != @original.notes.size { return none }
-  if @piece.tune.notes[step] == @original.notes[step] { none } else { @original.notes[step] }
+  if @piece.tune.notes.size != @your_tune.notes.size { return none }
+  if @piece.tune.notes[step] == @your_tune.notes[step] { none } else { @your_tune.notes[step] }
 }
 
 // Whether a pinned step is missing, or shows another note.
 pub fn Draft.is_broken(self) -> Bool {
   claim result == any pin in @pins {
-    pin >= @shape().length or @piece.tune.notes[pin] != @original.notes[pin]
+    pin >= @shape().length or @piece.tune.notes[pin] != @your_tune.notes[pin]
   }
 
   // The line that says so is showing.
   claim if result { @is_regrouped() }
 
-  not @piece.tune.agrees_at(@pins, @original)
+  not @piece.tune.agrees_at(@pins, @your_tune)
 }
 
-// The steps that are marked and protected.
+// The pins that are in force, which the page draws and protects.
 pub fn Draft.marks(self) -> List<Size> {
   claim if @is_broken() { result.is_empty() } else { result == @pins }
 
   // A mark is never on a note that isn't the phrase's.
-  claim every step in result { @piece.tune.notes.get(step) == @original.notes[step] }
+  claim every step in result { @piece.tune.notes.get(step) == @your_tune.notes[step] }
 
   if @is_broken() { [] } else { @pins }
 }
 
 // The new tune keeps the pins only if the phrase is whole now, and is still whole in it.
 pub fn Draft.with_tune(self, take tune: Tune) -> Draft {
-  claim result.piece.tune == tune and result.original == tune and @is_played_like(result)
+  claim result.piece.tune == tune and result.your_tune == tune and @is_played_like(result)
 
   @with_pinned_tune(tune, if tune.agrees_at(@marks(), @piece.tune) { @marks() } else { [] })
 }
@@ -116,7 +118,7 @@ pub fn Draft.with_tune(self, take tune: Tune) -> Draft {
 fn Draft.with_pinned_tune(self, tune: Tune, take pins: List<Size>) -> Draft {
   proved require every pin in pins { pin < tune.notes.size }
 
-  Draft { piece: Piece { ..@piece, tune }, original: tune, pins }
+  Draft { piece: Piece { ..@piece, tune }, your_tune: tune, pins }
 }
 
 // The marked steps that keep `step` from being given `note`.
@@ -182,7 +184,7 @@ pub spec fn Draft.keeps_phrase_in(self, next: Draft) -> Bool {
 
 // Whether `next` is a new tune that changes no protected family, and pins just what was marked.
 pub spec fn Draft.is_recomposed_in(self, next: Draft) -> Bool {
-  next.original == next.piece.tune
+  next.your_tune == next.piece.tune
     and next.piece.tune.keeps_pinned_families(@piece.tune, @marks())
     and next.pins == @marks()
     and @is_played_like(next)
@@ -193,7 +195,7 @@ pub fn Draft.spread_out(self) -> Draft? {
   claim (result is none) == (@piece.tune.spread_out() is none)
   claim if result is some(next) {
     @piece.tune.is_spread_in(next.piece.tune)
-      and next.original == next.piece.tune
+      and next.your_tune == next.piece.tune
       and @is_played_like(next)
       and next.pending_merge is none
   }
@@ -207,7 +209,7 @@ pub fn Draft.spread_out(self) -> Draft? {
   // Each pin is still marked, and is on the same note of the phrase as before.
   claim if result is some(next) {
     next.marks() == next.pins and every index, pin in next.pins {
-      next.piece.tune.notes[pin] == @original.notes[@pins[index]]
+      next.piece.tune.notes[pin] == @your_tune.notes[@pins[index]]
     }
   }
 
@@ -215,7 +217,7 @@ pub fn Draft.spread_out(self) -> Draft? {
 }
 
 pub fn Draft.with_offer(self, offer: Offer) -> Draft {
-  claim result.piece.tune == offer.tune and result.original == offer.tune
+  claim result.piece.tune == offer.tune and result.your_tune == offer.tune
   claim result.pins == offer.pins() and not result.is_broken()
   claim @is_played_like(result) and result.pending_merge is none
 
@@ -228,13 +230,13 @@ pub fn Draft.unpinned(self) -> Draft {
   Draft { ..self, pins: [] }
 }
 
-// Goes back to the original's notes, length, zooms and pins.
+// Goes back to your tune's notes, length, zooms and pins.
 pub fn Draft.restored(self) -> Draft {
-  claim result.piece.tune == @original and result.original == @original
+  claim result.piece.tune == @your_tune and result.your_tune == @your_tune
   claim @is_played_like(result) and result.pending_merge is none
   claim result.pins == @pins and not result.is_broken()
 
-  @with_pinned_tune(@original, @pins)
+  @with_pinned_tune(@your_tune, @pins)
 }
 
 pub fn Draft.with_scale(self, scale: Scale) -> Draft {
@@ -253,10 +255,10 @@ pub spec fn Draft.is_played_like(self, other: Draft) -> Bool {
   other.piece.scale == @piece.scale and other.piece.tempo == @piece.tempo
 }
 
-// Whether they have the same notes showing, hidden by a slide, and under review.
+// Whether they have the same notes showing, hidden by a length or a zoom, and under review.
 pub spec fn Draft.has_notes_of(self, other: Draft) -> Bool {
   other.piece.tune == @piece.tune
-    and other.original == @original
+    and other.your_tune == @your_tune
     and other.pending_merge == @pending_merge
 }
 
@@ -268,8 +270,8 @@ pub fn Draft.with_length(self, length: Length) -> Draft {
 }
 
 pub fn Draft.with_zooms(self, zoom: Zoom, second_zoom: Zoom?) -> Draft {
-  // No choice of zooms costs the composer a note of their tune.
-  claim result.original == @original and @is_played_like(result)
+  // No choice of zooms costs your tune a note.
+  claim result.your_tune == @your_tune and @is_played_like(result)
 
   claim if second_zoom == zoom {
     result == self
@@ -294,22 +296,22 @@ pub fn Draft.with_zooms(self, zoom: Zoom, second_zoom: Zoom?) -> Draft {
   if second_zoom is none { return @refitted(wanted) }
   merge = Merge(@piece.tune, wanted, pins: @marks())
   proof merges.fitting_has_no_conflicts(merge)
-  proof tunes.reshapes_alike(@original, @shape(), wanted)
+  proof tunes.reshapes_alike(@your_tune, @shape(), wanted)
   if merge.conflicts().is_empty() { return @refitted(wanted) }
   Draft { ..self, pending_merge: merge }
 }
 
 fn Draft.refitted(self, shape: Shape) -> Draft {
   Draft {
-    piece: Piece { ..@piece, tune: @original.reshaped(shape) },
-    original: @original,
+    piece: Piece { ..@piece, tune: @your_tune.reshaped(shape) },
+    your_tune: @your_tune,
     pins: @pins,
   }
 }
 
-// Whether `next` has the original in another shape, with no review, and still remembers it.
+// Whether `next` shows your tune in another shape, with no review, and still remembers it.
 pub spec fn Draft.is_refitted_in(self, next: Draft, shape: Shape) -> Bool {
-  next.shape() == shape and next.original == @original and next.pending_merge is none
+  next.shape() == shape and next.your_tune == @your_tune and next.pending_merge is none
 }
 
 // Whether `next` has the shape already if the melody fits it, and otherwise has it under review.
@@ -323,7 +325,7 @@ pub spec fn Draft.is_proposed_in(self, next: Draft, shape: Shape) -> Bool {
 
 pub fn Draft.keeping(self, step: Size) -> Draft {
   require step < @piece.tune.notes.size
-  claim result.piece == @piece and result.original == @original
+  claim result.piece == @piece and result.your_tune == @your_tune
 
   // The note that's picked is the one that's merged, and the other conflicts stay as they were set.
   claim if @pending_merge is some(merge) {
@@ -334,7 +336,7 @@ pub fn Draft.keeping(self, step: Size) -> Draft {
 }
 
 pub fn Draft.without_merge(self) -> Draft {
-  claim result.piece == @piece and result.original == @original and result.pending_merge is none
+  claim result.piece == @piece and result.your_tune == @your_tune and result.pending_merge is none
 
   Draft { ..self, pending_merge: none }
 }
@@ -359,18 +361,18 @@ pub fn Draft.merge_unpins(self) -> Bool {
 
 pub fn Draft.merged(self) -> Draft {
   claim result.piece == Piece { ..@piece, tune: @pending_merge?.after else @piece.tune }
-  claim result.original == (@pending_merge?.after else @original) and result.pending_merge is none
+  claim result.your_tune == (@pending_merge?.after else @your_tune) and result.pending_merge is none
   claim if @pending_merge is not none and @is_broken() { result.pins.is_empty() }
 
-  // The composer loses no note of their piece, unless it was listed in a conflict.
+  // No note that's showing is lost, unless it was listed in a conflict.
   claim every step in 0..@piece.tune.notes.size {
     result.piece.tune.notes[step] == @piece.tune.notes[step]
       or @pending_merge is some(merge) and merge.conflicts().has(merge.after.families.heads[step])
   }
 
-  // Unless the piece is regrouped, which the review warns of, the same goes for their own tune.
-  claim @is_regrouped() or every step, note in @original.notes {
-    result.original.notes.get(step) == note
+  // Unless the piece is regrouped, which the review warns of, the same goes for your tune.
+  claim @is_regrouped() or every step, note in @your_tune.notes {
+    result.your_tune.notes.get(step) == note
       or @pending_merge is some(merge) and merge.conflicts().has(merge.after.families.heads[step])
   }
 
@@ -386,7 +388,7 @@ pub proof fn settings_keep_the_pins(draft: Draft, shape: Shape, scale: Scale, te
   claim every step in 0..draft.piece.tune.notes.size { draft.keeping(step).pins == draft.pins }
 }
 
-// A length that's only passed through leaves no mark, and sliding back brings back the melody.
+// A length that's only passed through leaves no trace, and sliding back brings back the melody.
 pub proof fn sliding_loses_nothing(draft: Draft, passed: Length, chosen: Length) {
   claim draft.with_length(passed).with_length(chosen).piece.tune.notes
     == draft.with_length(chosen).piece.tune.notes
@@ -397,9 +399,9 @@ pub proof fn sliding_loses_nothing(draft: Draft, passed: Length, chosen: Length)
 // Whichever way they were reached, the same length and zooms show the same notes of a tune, and the
 // tune's own show all of it.
 pub proof fn settings_decide_the_notes(one: Draft, other: Draft) {
-  claim if one.original == other.original and one.shape() == other.shape() {
+  claim if one.your_tune == other.your_tune and one.shape() == other.shape() {
     one.piece.tune.notes == other.piece.tune.notes
   }
 
-  claim if one.shape() == one.original.shape() { one.piece.tune.notes == one.original.notes }
+  claim if one.shape() == one.your_tune.shape() { one.piece.tune.notes == one.your_tune.notes }
 }

@@ -21,7 +21,7 @@ test "a merge keeps the choices, the scale and the tempo that were set during it
 
 test "spreading out takes the notes that are showing, and withdraws a merge" {
   expect under_review().spread_out()?.merged().piece.encode() == "3-1020302040503050.major.280"
-  expect under_review().with_length(4).spread_out()?.original == tune_of("3-10203020")
+  expect under_review().with_length(4).spread_out()?.your_tune == tune_of("3-10203020")
 }
 
 test "two equal zooms are ignored" (zoom: Zoom) {
@@ -43,7 +43,7 @@ fn regrouped_by_hand(melody: [Note], shape: Shape) -> List<Note> {
 type Move = length(Length) | zoom(Zoom) | second_zoom(Zoom?)
 
 test "every move shows the tune regrouped, or else opens a review" (sample: Sample, moves: [Move]) {
-  mine = sample.piece().tune
+  your_tune = sample.piece().tune
   var draft = Draft(sample.piece())
   for move in moves {
     (before, showing) = (draft.shape(), draft.piece.tune.notes)
@@ -62,7 +62,7 @@ test "every move shows the tune regrouped, or else opens a review" (sample: Samp
       not is_slide and second_zoom is not none and regrouped_by_hand(showing, wanted) != showing
     expect (draft.pending_merge is not none) == needs_review
     expect draft.shape() == if needs_review { before } else { wanted }
-    expect draft.piece.tune.notes == regrouped_by_hand(mine.notes, draft.shape())
+    expect draft.piece.tune.notes == regrouped_by_hand(your_tune.notes, draft.shape())
     draft = draft.without_merge()
   }
 }
@@ -100,7 +100,7 @@ test "the pins follow a plain model through any changes" (changes: [Change]) {
     }
 
     if was_whole and change is not :length(_) | :zooms(_, _) { expect shows(draft, pinned) }
-    if draft.original != before.original and not (was_whole and shows(draft, pinned)) {
+    if draft.your_tune != before.your_tune and not (was_whole and shows(draft, pinned)) {
       pinned = []
     }
 

@@ -178,7 +178,7 @@ fn spoken(note: Note, hidden_note: Note?, is_pinned: Bool) -> Text {
   "{name}, with your {showing.scale.name_of(hidden)} hidden"
 }
 
-// Spells out the zoomed melody under the original, so that anyone can check that they agree.
+// Spells out the zoomed melody under the grid, so that anyone can check that they agree.
 view ZoomedRow(zoom: Zoom) {
   <span class="margin zoom-title" class.second={zoom != showing.shape.zoom}>
     "every {ordinal(zoom)}"

@@ -43,7 +43,7 @@ pub view MergeReview(merge: Merge) {
     <footer class="row">
       <p id="replacing" hidden={not showing.is_regrouped}>
         if showing.is_regrouped {
-          "Merging will replace your tune of {showing.original_length} steps, from which this was regrouped."
+          "Merging will replace your tune of {showing.your_tune_length} steps, from which this was regrouped."
           {wording.hidden(showing.hidden_count)}
         }
       </p>

@@ -1,5 +1,5 @@
 // A second zoom joins families that may hold different notes. A Merge is the proposed outcome,
-// which the composer can inspect and adjust while their own tune stays as it was.
+// which the composer can inspect and adjust while what's showing stays as it was.
 import ./families { Families }
 import ./notes { Note }
 import ./shapes { Shape, fits }

@@ -8,21 +8,23 @@ import ./pieces
 // A browser has only a few megabytes for a site, and all of the notebook is written at each change.
 pub const max_entries = 1000
 
-// A draft, as the codes of its piece and of its original, and its pins.
-pub data Entry { piece: Text, original: Text, pins: List<Size> = [] }
-pub Entry is Json
+// A draft, as the codes of its piece and of your tune, and its pins.
+pub data Entry { piece: Text, your_tune: Text, pins: List<Size> = [] }
+
+// Notebooks that are already saved have the older name.
+pub Entry is Json { your_tune as "original" }
 
 pub fn Entry.new(draft: Draft) -> Entry {
-  Entry { piece: draft.piece.encode(), original: codes.encode(draft.original), pins: draft.pins }
+  Entry { piece: draft.piece.encode(), your_tune: codes.encode(draft.your_tune), pins: draft.pins }
 }
 
 pub fn Entry.draft(self) -> Draft? {
-  Draft.checked(try pieces.decode(@piece), try codes.decode(@original), @pins)
+  Draft.checked(try pieces.decode(@piece), try codes.decode(@your_tune), @pins)
 }
 
 // The pins count, or else opening one's own link and changing its tempo would lose them.
 fn Entry.is_same_tune(self, other: Entry) -> Bool {
-  @original == other.original and @pins == other.pins
+  @your_tune == other.your_tune and @pins == other.pins
 }
 
 // The entries are in the order in which they were last written.
@@ -38,7 +40,7 @@ pub fn Notebook.write(edit self, entry: Entry) {
   // No other melody is lost, except for the oldest one in a full notebook.
   claim every index, earlier in old @entries {
     @entries.has(earlier)
-      or earlier.original == entry.original and earlier.pins == entry.pins
+      or earlier.your_tune == entry.your_tune and earlier.pins == entry.pins
       or index == 0 and old @entries.size >= max_entries
   }
 
@@ -62,23 +64,24 @@ pub fn Notebook.drafts(self) -> List<Draft> {
   var found = List<Draft>()
   for entry in @entries {
     draft = entry.draft() else continue
-    if draft.piece.tune != draft.original { found.push(draft.restored()) }
+    if draft.piece.tune != draft.your_tune { found.push(draft.restored()) }
     found.push(draft)
   }
 
   found
 }
 
-// An entry gives back the notes that were showing, those that a slide had hidden, and the pins.
+// An entry gives back the notes that were showing, those that a length or a zoom had hidden, and
+// the pins.
 pub proof fn reads_back(draft: Draft) {
   claim Entry(draft).draft() is some(back)
     and back.piece.tune.notes == draft.piece.tune.notes
     and back.shape() == draft.shape()
     and draft.is_played_like(back)
-    and back.original.notes == draft.original.notes
-    and back.original.shape() == draft.original.shape()
+    and back.your_tune.notes == draft.your_tune.notes
+    and back.your_tune.shape() == draft.your_tune.shape()
     and back.pins == draft.pins
 
   pieces.reads_back(draft.piece)
-  codes.reads_back(draft.original)
+  codes.reads_back(draft.your_tune)
 }

@@ -1,5 +1,5 @@
-const short = Entry { piece: "3-1232.major.280", original: "3-1232" }
-const flattened = Entry { piece: "2-11111111.minor.100", original: "3-12324535" }
+const short = Entry { piece: "3-1232.major.280", your_tune: "3-1232" }
+const flattened = Entry { piece: "2-11111111.minor.100", your_tune: "3-12324535" }
 
 fn pieces_in(notebook: Notebook) -> List<Text> {
   notebook.drafts().map(draft => draft.piece.encode())
@@ -24,7 +24,7 @@ test "an entry that can't be read is passed over, but kept" {
 }
 
 test "a full notebook gives up its oldest entry, and only for a new melody" {
-  entries = List.filled_by(1001, number => Entry { piece: "", original: "{number}" })
+  entries = List.filled_by(1001, number => Entry { piece: "", your_tune: "{number}" })
   var notebook = Notebook(entries[0])
   for entry in entries { notebook.write(entry) }
   notebook.write(entries[1000])

@@ -1,4 +1,4 @@
-// The line above the grid, which says when what's showing isn't the composer's own tune.
+// The line above the grid, which says when what's showing isn't your tune.
 import ./shapes { max_length }
 import ./showing
 import ./studio
@@ -9,11 +9,11 @@ pub view RegroupedLine() {
   <div id="regrouped" class.shown={showing.is_regrouped} tabindex="-1">
     <p role="status" data-longest={message(max_length, max_length, true)}>
       if showing.is_regrouped {
-        <span>{message(showing.original_length, showing.hidden_count, showing.is_broken)}</span>
+        <span>{message(showing.your_tune_length, showing.hidden_count, showing.is_broken)}</span>
       }
     </p>
     if showing.is_regrouped {
-      <button class="small" on.click={studio.restore_original()}>"Back to my tune"</button>
+      <button class="small" on.click={studio.restore_your_tune()}>"Back to my tune"</button>
     }
   </div>
 }

@@ -13,7 +13,7 @@ pub live pending_merge = @draft.pending_merge
 pub live tune = @piece.tune
 pub live shape = @tune.shape()
 pub live scale = @piece.scale
-pub live original_length = @draft.original.shape().length
+pub live your_tune_length = @draft.your_tune.shape().length
 pub live is_regrouped = @draft.is_regrouped()
 pub live hidden_notes = @draft.hidden_notes()
 pub live hidden_count = @draft.hidden_count()

@@ -70,7 +70,7 @@ pub fn set_second_zoom(second_zoom: Zoom?) {
   change_to(showing.draft.with_zooms(showing.shape.zoom, second_zoom))
 }
 
-pub fn restore_original() { change_to(showing.draft.restored()) }
+pub fn restore_your_tune() { change_to(showing.draft.restored()) }
 
 pub fn keep_note_of(step: Size) { change_to(showing.draft.keeping(step)) }
 
