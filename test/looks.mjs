@@ -71,18 +71,18 @@ for (const scheme of ["light", "dark"]) {
     assert.deepEqual(indexesWhere(await inkIn(".chart button"), rows => rows[10][0]), [16 - 4])
   })
 
-  test(`in ${scheme} high contrast, the review shows its notes, and which stand out`, async () => {
+  test(`in ${scheme} high contrast, the review shows its notes, and which are highlighted`, async () => {
     await setContrast(scheme)
     await openSaved(harbor)
     await click("[aria-label='Also every 5th note']")
-    for (const [picture, code, marked] of [
+    for (const [picture, code, highlighted] of [
       ["#before", "1343654583036505", [1, 2, 3, 5, 6, 7, 9, 10, 11, 13, 14, 15]],
       ["#after", "1343634383436343", [5, 7, 10, 13, 14, 15]],
     ]) {
       const notes = await inkIn(`${picture} i`)
       const heights = notes.map(rows => rows.length - rows.findIndex(middle))
       assert.deepEqual(heights, [...code].map(row => 4 + 5 * row))
-      assert.deepEqual(indexesWhere(notes, isFilled), marked)
+      assert.deepEqual(indexesWhere(notes, isFilled), highlighted)
     }
   })
 
@@ -142,8 +142,8 @@ const screens = [
   [harbor, [".phrase-tools button"]],
 ]
 
-// Marks each element that has nothing in it, and so is seen only by its background or its shadow.
-const markShapes = () => inPage(() => {
+// Tags each element that has nothing in it, and so is seen only by its background or its shadow.
+const tagShapes = () => inPage(() => {
   const within = document.querySelector("dialog") ?? document.querySelector("main")
   for (const element of within.querySelectorAll(":empty:not(svg *, input)")) {
     const { backgroundColor, boxShadow } = getComputedStyle(element)
@@ -162,7 +162,7 @@ test("every shape that's drawn in ordinary colors shows in high contrast too", a
     await setContrast(null)
     await openSaved(entry)
     for (const button of buttons) await click(button)
-    const names = await markShapes()
+    const names = await tagShapes()
     for (const scheme of ["light", "dark"]) {
       await setContrast(scheme)
       const shapes = await inkIn("[data-shape]")

@@ -112,17 +112,17 @@ pub fn Draft.marks(self) -> List<Size> {
 pub fn Draft.with_tune(self, take tune: Tune) -> Draft {
   claim result.piece.tune == tune and result.your_tune == tune and @is_played_like(result)
 
-  @with_pinned_tune(tune, if tune.agrees_at(@marks(), @piece.tune) { @marks() } else { [] })
+  @with_tune_and_pins(tune, if tune.agrees_at(@marks(), @piece.tune) { @marks() } else { [] })
 }
 
-fn Draft.with_pinned_tune(self, tune: Tune, take pins: List<Size>) -> Draft {
+fn Draft.with_tune_and_pins(self, tune: Tune, take pins: List<Size>) -> Draft {
   proved require every pin in pins { pin < tune.notes.size }
 
   Draft { piece: Piece { ..@piece, tune }, your_tune: tune, pins }
 }
 
 // The marked steps that keep `step` from being given `note`.
-pub fn Draft.pins_against(self, step: Size, note: Note) -> List<Size> {
+pub fn Draft.marks_against(self, step: Size, note: Note) -> List<Size> {
   require step < @piece.tune.notes.size
   claim every mark: Size {
     result.has(mark)
@@ -131,7 +131,7 @@ pub fn Draft.pins_against(self, step: Size, note: Note) -> List<Size> {
         and @piece.tune.notes[mark] != note)
   }
 
-  if @piece.tune.notes[step] == note { [] } else { @piece.tune.families.pinning(step, @marks()) }
+  if @piece.tune.notes[step] == note { [] } else { @piece.tune.families.marks_in(step, @marks()) }
 }
 
 pub fn Draft.with_note(self, step: Size, note: Note) -> Draft {
@@ -143,7 +143,7 @@ pub fn Draft.with_note(self, step: Size, note: Note) -> Draft {
     result.piece.tune == @piece.tune.with_note(step, note) and @is_recomposed_in(result)
   }
 
-  if @piece.tune.notes[step] == note or not @pins_against(step, note).is_empty() { return self }
+  if @piece.tune.notes[step] == note or not @marks_against(step, note).is_empty() { return self }
   @with_tune(@piece.tune.with_note(step, note))
 }
 
@@ -173,7 +173,7 @@ pub fn Draft.with_surprise(self, seed: u32) -> Draft {
 }
 
 pub spec fn Draft.is_protected(self, step: Int) -> Bool {
-  @piece.tune.families.is_pinned(step, @marks())
+  @piece.tune.families.has_mark(step, @marks())
 }
 
 // Whether each marked step is still marked in `next`, and has the same note.
@@ -185,7 +185,7 @@ pub spec fn Draft.keeps_phrase_in(self, next: Draft) -> Bool {
 // Whether `next` is a new tune that changes no protected family, and pins just what was marked.
 pub spec fn Draft.is_recomposed_in(self, next: Draft) -> Bool {
   next.your_tune == next.piece.tune
-    and next.piece.tune.keeps_pinned_families(@piece.tune, @marks())
+    and next.piece.tune.keeps_marked_families(@piece.tune, @marks())
     and next.pins == @marks()
     and @is_played_like(next)
 }
@@ -213,7 +213,7 @@ pub fn Draft.spread_out(self) -> Draft? {
     }
   }
 
-  @with_pinned_tune(try @piece.tune.spread_out(), @marks().map(step => 2 * step))
+  @with_tune_and_pins(try @piece.tune.spread_out(), @marks().map(step => 2 * step))
 }
 
 pub fn Draft.with_offer(self, offer: Offer) -> Draft {
@@ -221,7 +221,7 @@ pub fn Draft.with_offer(self, offer: Offer) -> Draft {
   claim result.pins == offer.pins() and not result.is_broken()
   claim @is_played_like(result) and result.pending_merge is none
 
-  @with_pinned_tune(offer.tune, offer.pins())
+  @with_tune_and_pins(offer.tune, offer.pins())
 }
 
 pub fn Draft.unpinned(self) -> Draft {
@@ -236,7 +236,7 @@ pub fn Draft.restored(self) -> Draft {
   claim @is_played_like(result) and result.pending_merge is none
   claim result.pins == @pins and not result.is_broken()
 
-  @with_pinned_tune(@your_tune, @pins)
+  @with_tune_and_pins(@your_tune, @pins)
 }
 
 pub fn Draft.with_scale(self, scale: Scale) -> Draft {
@@ -288,13 +288,13 @@ pub fn Draft.with_zooms(self, zoom: Zoom, second_zoom: Zoom?) -> Draft {
 
   // A new review starts with the notes of the marked steps.
   claim if second_zoom != zoom and result.pending_merge is some(proposed) {
-    proposed == Merge(@piece.tune, proposed.after.shape(), pins: @marks())
+    proposed == Merge(@piece.tune, proposed.after.shape(), marks: @marks())
   }
 
   if second_zoom == zoom { return self }
   wanted = Shape { ..@shape(), zoom, second_zoom }
   if second_zoom is none { return @refitted(wanted) }
-  merge = Merge(@piece.tune, wanted, pins: @marks())
+  merge = Merge(@piece.tune, wanted, marks: @marks())
   proof merges.fitting_has_no_conflicts(merge)
   proof tunes.reshapes_alike(@your_tune, @shape(), wanted)
   if merge.conflicts().is_empty() { return @refitted(wanted) }

@@ -63,8 +63,8 @@
   font-weight: normal;
 }
 
-.pinned { position: relative }
-.pinned .written { outline: 2px solid var(--airmail-blue); outline-offset: -1px }
+.marked { position: relative }
+.marked .written { outline: 2px solid var(--airmail-blue); outline-offset: -1px }
 .pin { position: absolute; inset: auto 0 100%; display: grid; justify-content: center; color: var(--airmail-blue); font-size: 0.85rem }
 
 .zoom-title { align-content: end; font-weight: 600 }
@@ -84,7 +84,7 @@
   .cell:hover { background: Highlight }
   .cell.written { forced-color-adjust: none; background: CanvasText; color: Canvas }
   .cell.outlined { outline-width: 2px }
-  .pinned .written { outline-color: Highlight; box-shadow: inset 0 0 0 2px Canvas }
+  .marked .written { outline-color: Highlight; box-shadow: inset 0 0 0 2px Canvas }
   .pin :global(svg) { background: Canvas }
   .links path, .links path.second { color: Highlight }
   .featured .step-number { text-decoration: underline }

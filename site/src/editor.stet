@@ -82,7 +82,7 @@ pub view Editor() {
 
 view FamilyCaption() {
   relatives = @families.relatives(@featured_step)
-  pins = @families.pinning(@featured_step, showing.marks)
+  marks = @families.marks_in(@featured_step, showing.marks)
 
   <p id="family">
     if relatives.size == 1 {
@@ -98,12 +98,12 @@ view FamilyCaption() {
       <strong>"Steps {listed(relatives)}"</strong>
       " are a family. "
     }
-    {advice(relatives.size, pins)}
+    {advice(relatives.size, marks)}
   </p>
 }
 
-fn advice(family_size: Size, pins: [Size]) -> Str {
-  if not pins.is_empty() { return "Your phrase pins its note." }
+fn advice(family_size: Size, marks: [Size]) -> Str {
+  if not marks.is_empty() { return "Your phrase pins its note." }
   if family_size == 1 { return "Pick any note for it." }
   if family_size == @length { return "Try another length for more freedom." }
   "Pick a note for one, and they all follow."
@@ -134,14 +134,14 @@ fn arc(from: Int, to: Int, steps: Int) -> Text {
 
 // To the keyboard and to a screen reader, a column is a slider that runs from a rest upward.
 view Column(step: Size, note: Note, hidden_note: Note?) {
-  is_pinned = showing.marks.has(step)
+  is_marked = showing.marks.has(step)
 
   <div
     id="step-{step}"
     class="step"
     class.featured={@families.are_linked(step, @featured_step)}
     class.heard={step == follower.step_heard(1)}
-    class.pinned={is_pinned}
+    class.marked={is_marked}
     role="slider"
     tabindex={if step == @current_step { 0 } else { -1 }}
     aria-label="Step {step}"
@@ -150,12 +150,12 @@ view Column(step: Size, note: Note, hidden_note: Note?) {
     aria-valuemin="0"
     aria-valuemax={all_notes.size - 1}
     aria-valuenow={note.number()}
-    aria-valuetext={spoken(note, hidden_note, is_pinned)}
+    aria-valuetext={spoken(note, hidden_note, is_marked)}
     on.focus={@chosen_step = step}
     on.pointerenter={@hovered_step = step}
     on.keydown={press_key(step, event)}
   >
-    if is_pinned { <span class="pin"><Icon name={icons.pin}/></span> }
+    if is_marked { <span class="pin"><Icon name={icons.pin}/></span> }
     <span class="step-number">"{step}"</span>
     for row in all_notes.reversed() key row.number() {
       <span
@@ -171,9 +171,9 @@ view Column(step: Size, note: Note, hidden_note: Note?) {
   </div>
 }
 
-fn spoken(note: Note, hidden_note: Note?, is_pinned: Bool) -> Text {
+fn spoken(note: Note, hidden_note: Note?, is_marked: Bool) -> Text {
   name = showing.scale.name_of(note)
-  if is_pinned { return "{name}, pinned" }
+  if is_marked { return "{name}, pinned" }
   hidden = hidden_note else return name
   "{name}, with your {showing.scale.name_of(hidden)} hidden"
 }

@@ -103,48 +103,50 @@ pub fn Families.all(self) -> List<Size> {
   @steps().filter(step => @heads[step] == step)
 }
 
-// The head of each family that has none of the `pins`, in order.
-pub fn Families.free_of(self, pins: [Size]) -> List<Size> {
+// The head of each family that has none of the `marks`, in order.
+pub fn Families.free_of(self, marks: [Size]) -> List<Size> {
   claim every step: Size {
-    result.has(step) == (@is_first(step) and not @is_pinned(step, pins))
+    result.has(step) == (@is_first(step) and not @has_mark(step, marks))
   }
 
   claim every index in 1..result.size { result[index - 1] < result[index] }
 
-  @steps().filter(step => @heads[step] == step and not pins.any(pin => @heads.get(pin) == step))
+  @steps().filter(step => @heads[step] == step and not marks.any(mark => @heads.get(mark) == step))
 }
 
-// Those of the `pins` that are in the same family as `step`, in order.
-pub fn Families.pinning(self, step: Size, pins: [Size]) -> List<Size> {
+// Those of the `marks` that are in the same family as `step`, in order.
+pub fn Families.marks_in(self, step: Size, marks: [Size]) -> List<Size> {
   require step < @heads.size
   claim every other: Size {
-    result.has(other) == (pins.has(other) and other < @heads.size and @are_linked(step, other))
+    result.has(other) == (marks.has(other) and other < @heads.size and @are_linked(step, other))
   }
 
-  @relatives(step).filter(other => pins.has(other))
+  @relatives(step).filter(other => marks.has(other))
 }
 
-// Whether one of the `pins` is in this step's family.
-pub spec fn Families.is_pinned(self, step: Int, pins: [Size]) -> Bool {
-  0 <= step < @heads.size and any pin in pins { pin < @heads.size and @heads[pin] == @heads[step] }
+// Whether one of the `marks` is in this step's family.
+pub spec fn Families.has_mark(self, step: Int, marks: [Size]) -> Bool {
+  0 <= step < @heads.size
+    and any mark in marks { mark < @heads.size and @heads[mark] == @heads[step] }
 }
 
-// The first of the `pins` in this step's family, or the family's head if it has none.
-pub fn Families.leader(self, step: Size, pins: [Size]) -> Size {
+// The first of the `marks` in this step's family, or the family's head if it has none.
+pub fn Families.leader(self, step: Size, marks: [Size]) -> Size {
   require step < @heads.size
   claim result < @heads.size and @are_linked(step, result)
   claim every other in 0..@heads.size {
-    if @are_linked(step, other) and @leads(other, pins) { result == other }
+    if @are_linked(step, other) and @leads(other, marks) { result == other }
   }
 
-  @steps().find_where(other => @are_linked(step, other) and pins.has(other)) else @heads[step]
+  @steps().find_where(other => @are_linked(step, other) and marks.has(other)) else @heads[step]
 }
 
-// Whether it's the lowest pinned step of its family, or the first step of a family that has no pin.
-pub spec fn Families.leads(self, step: Int, pins: [Size]) -> Bool {
-  if not @is_pinned(step, pins) { return @is_first(step) }
-  (any pin in pins { pin == step })
-    and every pin in pins { pin >= step or @heads[pin] != @heads[step] }
+// Whether it's the lowest marked step of its family, or the first step of a family that has no
+// mark.
+pub spec fn Families.leads(self, step: Int, marks: [Size]) -> Bool {
+  if not @has_mark(step, marks) { return @is_first(step) }
+  (any mark in marks { mark == step })
+    and every mark in marks { mark >= step or @heads[mark] != @heads[step] }
 }
 
 // How many notes the composer is free to choose.

@@ -8,8 +8,8 @@ figcaption { margin: 0; color: var(--faint-ink) }
 .skyline div { flex: 1; min-width: 0; text-align: center }
 .skyline i { display: block; border-radius: 4px 4px 0 0; background: #e8dfca }
 .skyline small { display: block; color: var(--faint-ink); font-size: 0.65rem }
-.skyline .marked i { background: var(--note); box-shadow: inset 0 0 0 1px var(--ink) }
-.skyline .marked small { color: var(--ink); font-weight: bold }
+.skyline .highlighted i { background: var(--note); box-shadow: inset 0 0 0 1px var(--ink) }
+.skyline .highlighted small { color: var(--ink); font-weight: bold }
 .crowded div:not(:nth-child(5n + 1)) small { visibility: hidden }
 .crowded small { white-space: nowrap }
 
@@ -47,11 +47,11 @@ footer {
   .tight div:not(:nth-child(5n + 1)) small { visibility: hidden }
 }
 
-/* In high contrast, a note that stands out is solid, and the rest are hollow. */
+/* In high contrast, a highlighted note is solid, and the rest are hollow. */
 @media (forced-colors: active) {
   .skyline i { border: 1px solid CanvasText }
-  .skyline .marked i { border-color: Highlight; background: Highlight }
+  .skyline .highlighted i { border-color: Highlight; background: Highlight }
 
   /* These are too thin to look hollow, so they have only their tops. */
-  .crowded div:not(.marked) i { border-width: 2px 0 0; border-radius: 0 }
+  .crowded div:not(.highlighted) i { border-width: 2px 0 0; border-radius: 0 }
 }

@@ -27,13 +27,13 @@ pub view MergeReview(merge: Merge) {
       id="before"
       title="Now, with the conflicting notes in color"
       melody={merge.before.notes}
-      marked={heads.map(head => conflicts.has(head))}
+      highlighted={heads.map(head => conflicts.has(head))}
     />
     <Skyline
       id="after"
       title="After merging, with the changed notes in color"
       melody={merge.after.notes}
-      marked={merge.after.families.steps().map(step => merge.changes(step))}
+      highlighted={merge.after.families.steps().map(step => merge.changes(step))}
     />
     <div class="conflicts">
       for index, head in conflicts key head {
@@ -61,7 +61,7 @@ pub view MergeReview(merge: Merge) {
   </AlertDialog>
 }
 
-view Skyline(title: Str, melody: List<Note>, marked: List<Bool>, ...figure) {
+view Skyline(title: Str, melody: List<Note>, highlighted: List<Bool>, ...figure) {
   <figure ...>
     <figcaption>{title}</figcaption>
     <div
@@ -71,7 +71,7 @@ view Skyline(title: Str, melody: List<Note>, marked: List<Bool>, ...figure) {
       aria-hidden="true"
     >
       for step, note in melody key step {
-        <div class="note-{note.number()}" class.marked={marked[step]}>
+        <div class="note-{note.number()}" class.highlighted={highlighted[step]}>
           if showing.marks.has(step) and note == showing.tune.notes[step] {
             <span class="pin"><Icon name={icons.pin}/></span>
           }
@@ -87,7 +87,7 @@ view Conflict(merge: Merge, head: Size, number: Int) {
   <fieldset>
     <legend>"Conflict {number}: keep"</legend>
     for candidate in merge.candidates(head) key candidate.note.number() {
-      pins = candidate.steps.filter(step => showing.marks.has(step))
+      marks = candidate.steps.filter(step => showing.marks.has(step))
       <label class="note-{candidate.note.number()}">
         <input
           type="radio"
@@ -98,8 +98,8 @@ view Conflict(merge: Merge, head: Size, number: Int) {
         <span>
           <b>{showing.scale.name_of(candidate.note)}</b>
           " from {wording.steps(candidate.steps)}"
-          if not pins.is_empty() {
-            " " <span class="pin"><Icon name={icons.pin}/>"pinned at {wording.steps(pins)}"</span>
+          if not marks.is_empty() {
+            " " <span class="pin"><Icon name={icons.pin}/>"pinned at {wording.steps(marks)}"</span>
           }
         </span>
       </label>

@@ -16,8 +16,8 @@ test "a second zoom shows the conflicting notes, and changes nothing yet" {
     "G from steps 2 and 6",
     "rest from steps 10 and 14",
   ]
-  expect tab.texts(css("#before .marked")).join(" ") == "1 2 3 5 6 7 9 10 11 13 14 15"
-  expect tab.texts(css("#after .marked")).join(" ") == "5 7 10 13 14 15"
+  expect tab.texts(css("#before .highlighted")).join(" ") == "1 2 3 5 6 7 9 10 11 13 14 15"
+  expect tab.texts(css("#after .highlighted")).join(" ") == "5 7 10 13 14 15"
   expect melody(tab) == first_melody
 }
 
@@ -26,7 +26,7 @@ test "merging keeps the chosen notes, opens a second hole, and can be undone" {
   tab.click("Also every 5th note")
   tab.click("rest from steps 10 and 14")
   expect tab.is_checked("rest from steps 10 and 14") and not tab.is_checked("G from steps 2 and 6")
-  expect tab.texts(css("#after .marked")).join(" ") == "2 5 6 7 13 15"
+  expect tab.texts(css("#after .highlighted")).join(" ") == "2 5 6 7 13 15"
   expect tab.texts(css("#before .note-0")) == ["10", "14"]
   expect tab.texts(css("#after .note-0")) == ["2", "6", "10", "14"]
   tab.click("Merge, changing 6 notes")

@@ -18,16 +18,16 @@ pub type Merge { pub readonly before: Tune, pub readonly after: Tune }
 // One of the notes that a joined family could keep, and the steps that have it now.
 pub data Candidate { note: Note, steps: List<Size> }
 
-// To begin with, each family keeps the note of its first pinned step, or else of its first step.
-pub fn Merge.new(take tune: Tune, shape: Shape, pins: [Size] = []) -> Merge {
+// To begin with, each family keeps the note of its lowest marked step, or else of its first step.
+pub fn Merge.new(take tune: Tune, shape: Shape, marks: [Size] = []) -> Merge {
   require shape.length == tune.notes.size
   claim result.before == tune and result.after.shape() == shape
   claim every step in 0..tune.notes.size {
-    if result.after.families.leads(step, pins) { result.after.notes[step] == tune.notes[step] }
+    if result.after.families.leads(step, marks) { result.after.notes[step] == tune.notes[step] }
   }
 
   families = Families(shape)
-  sketch = families.steps().map(step => tune.notes[families.leader(step, pins)])
+  sketch = families.steps().map(step => tune.notes[families.leader(step, marks)])
   Merge { after: Tune(families, sketch), before: tune }
 }
 

@@ -29,8 +29,8 @@ test "families that already agree are joined without a conflict" {
   expect merge.conflicts().is_empty() and merge.change_count() == 0
 }
 
-test "a conflict starts with the note of its lowest pinned step, whatever the pins' order" {
+test "a conflict starts with the note of its lowest marked step, whatever the marks' order" {
   tune = tune_of("3-12324535")
-  expect encode(Merge(tune, with_fifths, pins: [7, 2]).after) == "3x5-15354535"
-  expect encode(Merge(tune, with_fifths, pins: [7, 3, 5]).after) == "3x5-12324232"
+  expect encode(Merge(tune, with_fifths, marks: [7, 2]).after) == "3x5-15354535"
+  expect encode(Merge(tune, with_fifths, marks: [7, 3, 5]).after) == "3x5-12324232"
 }

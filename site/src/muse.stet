@@ -7,14 +7,14 @@ import ./tunes { Tune }
 const tries_per_family = 12
 
 // Starts from random notes, and keeps each random edit that makes them easier to sing. A family
-// that has one of the `pins` is left as it is.
-pub fn invent(current: Tune, pins: [Size], seed: u32) -> Tune {
-  require not current.families.free_of(pins).is_empty()
+// that has one of the `marks` is left as it is.
+pub fn invent(current: Tune, marks: [Size], seed: u32) -> Tune {
+  require not current.families.free_of(marks).is_empty()
   claim result.shape() == current.shape() and result.notes != current.notes
-  claim result.keeps_pinned_families(current, pins)
+  claim result.keeps_marked_families(current, marks)
 
   families = current.families
-  heads = families.free_of(pins)
+  heads = families.free_of(marks)
   var dice = random.new(seed)
   var sketch = copy current.notes
   for head in heads {
@@ -31,7 +31,7 @@ pub fn invent(current: Tune, pins: [Size], seed: u32) -> Tune {
 
   var tune = Tune(families, sketch)
   for _ in 0..heads.size * tries_per_family {
-    invariant tune.keeps_pinned_families(current, pins)
+    invariant tune.keeps_marked_families(current, marks)
 
     edited = tune.with_note(heads[dice.below(heads.size)], all_notes[dice.below(all_notes.size)])
     if edited.notes == current.notes { continue }

@@ -170,9 +170,10 @@ pub fn Offer.pins(self) -> List<Size> {
   steps.sorted()
 }
 
+// Once the offer is used, all of its pins are marks.
 pub fn Offer.free_count(self) -> Size {
   claim result == range_list(0, @length())
-    .count(step => @tune.families.is_first(step) and not @tune.families.is_pinned(step, @pins()))
+    .count(step => @tune.families.is_first(step) and not @tune.families.has_mark(step, @pins()))
 
   @tune.families.free_of(@pins()).size
 }

@@ -52,4 +52,4 @@ pub fn pin_four_notes(tab: BrowserTab) {
 }
 
 // The steps that the grid marks as pinned.
-pub fn marks(tab: BrowserTab) -> Text { tab.texts(css(".pinned:has(.pin) .step-number")).join(" ") }
+pub fn marks(tab: BrowserTab) -> Text { tab.texts(css(".marked:has(.pin) .step-number")).join(" ") }

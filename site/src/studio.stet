@@ -23,15 +23,15 @@ task open_link {
   make(:open_link(Draft(linked), code))
 }
 
-// Returns false if a pin is in the way.
+// Returns false if a marked step is in the way.
 pub fn set_note(step: Size, note: Note) -> Bool {
-  pins = showing.draft.pins_against(step, note)
-  if not pins.is_empty() {
-    toasts.show("That family is pinned by {wording.steps(pins)}. Unpin to change it.")
+  marks = showing.draft.marks_against(step, note)
+  if not marks.is_empty() {
+    toasts.show("That family is pinned by {wording.steps(marks)}. Unpin to change it.")
   }
 
   change_to(showing.draft.with_note(step, note))
-  pins.is_empty()
+  marks.is_empty()
 }
 
 pub fn clear() { rewrite_free_families(showing.draft.cleared()) }

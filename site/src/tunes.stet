@@ -34,10 +34,10 @@ pub fn Tune.agrees_at(self, steps: [Size], other: Tune) -> Bool {
   steps.all(step => step < min(@notes.size, other.notes.size) and @notes[step] == other.notes[step])
 }
 
-// Whether each family of `before` that has one of the `pins` still has the same note.
-pub spec fn Tune.keeps_pinned_families(self, before: Tune, pins: [Size]) -> Bool {
+// Whether each family of `before` that has one of the `marks` still has the same note.
+pub spec fn Tune.keeps_marked_families(self, before: Tune, marks: [Size]) -> Bool {
   @families == before.families and every step in 0..@notes.size {
-    if @families.is_pinned(step, pins) { @notes[step] == before.notes[step] }
+    if @families.has_mark(step, marks) { @notes[step] == before.notes[step] }
   }
 }
 
@@ -55,12 +55,12 @@ pub fn Tune.with_note(self, step: Size, note: Note) -> Tune {
   Tune(@families, sketch)
 }
 
-// Gives a rest to each family that has none of the `pins`.
-pub fn Tune.cleared(self, pins: [Size]) -> Tune {
-  claim result.keeps_pinned_families(self, pins)
-  claim every step, note in result.notes { @families.is_pinned(step, pins) or note == :rest }
+// Gives a rest to each family that has none of the `marks`.
+pub fn Tune.cleared(self, marks: [Size]) -> Tune {
+  claim result.keeps_marked_families(self, marks)
+  claim every step, note in result.notes { @families.has_mark(step, marks) or note == :rest }
 
-  free = @families.free_of(pins)
+  free = @families.free_of(marks)
   Tune(@families, List.filled_by(@notes.size, step => if free.has(step) {
     Note.rest
   } else {
