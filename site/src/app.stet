@@ -29,7 +29,7 @@ view Page() {
   >
     <header>
       <h1>"The Tune Inside the Postcard"</h1>
-      <p data-longest={opening([2, 3])}><span>{opening(showing.shape.zooms())}</span></p>
+      <p data-longest={opening([2, 3])}><span>{opening(showing.zooms.all())}</span></p>
       <ShareButton/>
     </header>
     <div class="front-and-back">

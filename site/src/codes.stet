@@ -1,21 +1,21 @@
 // A tune as a short line of text, for links and for saving. In "3x5-12320232", the zooms are 3 and
 // 5, and then each step is a degree of the scale from 1 to 8, or 0 for a rest.
 import ./notes { Degree, Note }
-import ./shapes { Length, Shape, Zoom }
+import ./shapes { Length, Shape, Zoom, Zooms }
 import ./tunes { Tune }
 
 pub fn encode(tune: Tune) -> Text {
   // A piece's code has full stops between its parts.
   claim not result.bytes.has('.')
 
-  "{encode_shape(tune.shape())}-{encode_melody(tune.notes)}"
+  "{encode_zooms(tune.shape().zooms)}-{encode_melody(tune.notes)}"
 }
 
-fn encode_shape(shape: Shape) -> Text {
+fn encode_zooms(zooms: Zooms) -> Text {
   claim not result.bytes.has('-') and not result.bytes.has('.')
-  claim decode_shape(result, shape.length) == shape
+  claim decode_zooms(result) == zooms
 
-  if shape.second_zoom is some(second) { "{shape.zoom}x{second}" } else { "{shape.zoom}" }
+  if zooms.second is some(second) { "{zooms.first}x{second}" } else { "{zooms.first}" }
 }
 
 fn encode_melody(melody: [Note]) -> Text {
@@ -34,7 +34,7 @@ spec fn spells(steps: [u8], melody: [Note]) -> Bool {
 // Gives none unless the text is a melody that contains itself.
 pub fn decode(code: Str) -> Tune? {
   (zooms, some(steps)) = code.cut('-') else return none
-  shape = try decode_shape(zooms, try Length.of(steps.size))
+  shape = Shape { length: try Length.of(steps.size), zooms: try decode_zooms(zooms) }
   Tune.checked(shape, try decode_melody(steps))
 }
 
@@ -53,12 +53,11 @@ fn decode_note(symbol: u8) -> Note? {
   if digit == 0 { :rest } else { :pitch(try Degree.of(digit - 1)) }
 }
 
-fn decode_shape(zooms: Str, length: Length) -> Shape? {
-  (first, rest) = zooms.cut('x')
-  zoom = try Zoom.of(try first.to_int())
-  second = rest else return Shape { length, zoom }
-  second_zoom = try Zoom.of(try second.to_int())
-  if second_zoom == zoom { none } else { Shape { length, zoom, second_zoom } }
+fn decode_zooms(code: Str) -> Zooms? {
+  (start, rest) = code.cut('x')
+  first = try Zoom.of(try start.to_int())
+  second = rest else return Zooms { first }
+  Zooms.checked(first, try Zoom.of(try second.to_int()))
 }
 
 // No tune is lost or changed by being written down.

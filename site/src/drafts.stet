@@ -5,7 +5,7 @@ import ./notes { Note }
 import ./offers { Offer }
 import ./pieces { Piece, Tempo }
 import ./scales { Scale }
-import ./shapes { Length, Shape, Zoom, fits }
+import ./shapes { Length, Shape, Zooms, fits }
 import ./showing
 import ./tunes { Tune }
 
@@ -269,31 +269,28 @@ pub fn Draft.with_length(self, length: Length) -> Draft {
   @refitted(Shape { ..@shape(), length })
 }
 
-pub fn Draft.with_zooms(self, zoom: Zoom, second_zoom: Zoom?) -> Draft {
+pub fn Draft.with_zooms(self, zooms: Zooms) -> Draft {
   // No choice of zooms costs your tune a note.
   claim result.your_tune == @your_tune and @is_played_like(result)
 
-  claim if second_zoom == zoom {
-    result == self
-  } else if second_zoom is none {
-    @is_refitted_in(result, Shape { ..@shape(), zoom, second_zoom })
+  claim if zooms.second is none {
+    @is_refitted_in(result, Shape { ..@shape(), zooms })
   } else {
-    @is_proposed_in(result, Shape { ..@shape(), zoom, second_zoom })
+    @is_proposed_in(result, Shape { ..@shape(), zooms })
   }
 
   // Adding a second zoom changes no note by itself.
-  claim if zoom == @shape().zoom and @shape().second_zoom is none {
+  claim if zooms.first == @shape().zooms.first and @shape().zooms.second is none {
     result.piece.tune.notes == @piece.tune.notes
   }
 
   // A new review starts with the notes of the marked steps.
-  claim if second_zoom != zoom and result.pending_merge is some(proposed) {
+  claim if result.pending_merge is some(proposed) {
     proposed == Merge(@piece.tune, proposed.after.shape(), marks: @marks())
   }
 
-  if second_zoom == zoom { return self }
-  wanted = Shape { ..@shape(), zoom, second_zoom }
-  if second_zoom is none { return @refitted(wanted) }
+  wanted = Shape { ..@shape(), zooms }
+  if zooms.second is none { return @refitted(wanted) }
   merge = Merge(@piece.tune, wanted, marks: @marks())
   proof merges.fitting_has_no_conflicts(merge)
   proof tunes.reshapes_alike(@your_tune, @shape(), wanted)
@@ -382,7 +379,7 @@ pub fn Draft.merged(self) -> Draft {
 // Only a new tune or Unpin costs the composer their pins.
 pub proof fn settings_keep_the_pins(draft: Draft, shape: Shape, scale: Scale, tempo: Tempo) {
   claim draft.with_length(shape.length).pins == draft.pins
-  claim draft.with_zooms(shape.zoom, shape.second_zoom).pins == draft.pins
+  claim draft.with_zooms(shape.zooms).pins == draft.pins
   claim draft.with_scale(scale).pins == draft.pins and draft.with_tempo(tempo).pins == draft.pins
   claim draft.without_merge().pins == draft.pins
   claim every step in 0..draft.piece.tune.notes.size { draft.keeping(step).pins == draft.pins }

@@ -1,8 +1,10 @@
 import ./album { Sample }
 import ./helpers { heads_by_hand, phrase_of, tune_of }
+import ./shapes { Zoom }
 
 fn under_review() -> Draft {
-  Draft(Piece { tune: tune_of("3-12324535"), scale: :major, tempo: 280 }).with_zooms(3, 5)
+  Draft(Piece { tune: tune_of("3-12324535"), scale: :major, tempo: 280 })
+    .with_zooms(Zooms { first: 3, second: 5 })
 }
 
 expect under_review().piece.encode() == "3-12324535.major.280"
@@ -24,14 +26,10 @@ test "spreading out takes the notes that are showing, and withdraws a merge" {
   expect under_review().with_length(4).spread_out()?.your_tune == tune_of("3-10203020")
 }
 
-test "two equal zooms are ignored" (zoom: Zoom) {
-  expect under_review().with_zooms(zoom, zoom) == under_review()
-}
-
 test "a slide loses nothing, even with a new scale, tempo or lone zoom on the way" {
   flat = under_review().with_length(9).with_scale(:minor).with_tempo(100)
   expect flat.piece.encode() == "3-111111111.minor.100"
-  back = flat.with_zooms(2, none).with_length(8).with_zooms(3, none)
+  back = flat.with_zooms(Zooms { first: 2 }).with_length(8).with_zooms(Zooms { first: 3 })
   expect back.piece.encode() == "3-12324535.minor.100"
 }
 
@@ -47,7 +45,7 @@ test "every move shows the tune regrouped, or else opens a review" (sample: Samp
   var draft = Draft(sample.piece())
   for move in moves {
     (before, showing) = (draft.shape(), draft.piece.tune.notes)
-    var length = before.length, zoom = before.zoom, second_zoom = before.second_zoom
+    var length = before.length, zoom = before.zooms.first, second_zoom = before.zooms.second
     match move {
       :length(chosen) => length = chosen
       :zoom(chosen) => zoom = chosen
@@ -55,9 +53,9 @@ test "every move shows the tune regrouped, or else opens a review" (sample: Samp
     }
 
     if second_zoom == zoom { continue }
-    wanted = Shape { length, zoom, second_zoom }
+    wanted = Shape { length, zooms: Zooms { first: zoom, second: second_zoom } }
     is_slide = move is :length(_)
-    draft = if is_slide { draft.with_length(length) } else { draft.with_zooms(zoom, second_zoom) }
+    draft = if is_slide { draft.with_length(length) } else { draft.with_zooms(wanted.zooms) }
     needs_review =
       not is_slide and second_zoom is not none and regrouped_by_hand(showing, wanted) != showing
     expect (draft.pending_merge is not none) == needs_review
@@ -72,7 +70,7 @@ type Bars = Int where 1 <= it <= 16
 
 type Change =
   | length(Bars)
-  | zooms(Zoom, Zoom?)
+  | zooms(Zooms)
   | write(Size, Note)
   | clear
   | surprise(u32)
@@ -80,14 +78,15 @@ type Change =
   | back
 
 test "the pins follow a plain model through any changes" (changes: [Change]) {
-  offer = offers.find(phrase_of("C ? E G"), 5, none).first_where(other => other.length() == 8)
+  offer =
+    offers.find(phrase_of("C ? E G"), Zooms { first: 5 }).first_where(other => other.length() == 8)
   var draft = Draft(Sample.harbor.piece()).with_offer(offer else panic("8 steps hold the phrase"))
   var pinned: List<(Size, Note)> = [(0, :pitch(0)), (2, :pitch(2)), (3, :pitch(3))]
   for change in changes {
     (before, was_whole) = (draft, shows(draft, pinned))
     draft = match change {
       :length(bars) => draft.with_length(4 * bars)
-      :zooms(zoom, second_zoom) => draft.with_zooms(zoom, second_zoom).merged()
+      :zooms(zooms) => draft.with_zooms(zooms).merged()
       :write(step, note) => draft.with_note(step % draft.shape().length, note)
       :clear => draft.cleared()
       :surprise(seed) => draft.with_surprise(seed)
@@ -99,7 +98,7 @@ test "the pins follow a plain model through any changes" (changes: [Change]) {
       pinned = pinned.map(((step, note)) => (2 * step, note))
     }
 
-    if was_whole and change is not :length(_) | :zooms(_, _) { expect shows(draft, pinned) }
+    if was_whole and change is not :length(_) | :zooms(_) { expect shows(draft, pinned) }
     if draft.your_tune != before.your_tune and not (was_whole and shows(draft, pinned)) {
       pinned = []
     }

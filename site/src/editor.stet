@@ -74,7 +74,7 @@ pub view Editor() {
             <Column step={step} note={note} hidden_note={showing.hidden_notes[step]}/>
           }
         </div>
-        for zoom in showing.shape.zooms() { <ZoomedRow zoom={zoom}/> }
+        for zoom in showing.zooms.all() { <ZoomedRow zoom={zoom}/> }
       </div>
     </div>
   </section>
@@ -112,13 +112,13 @@ fn advice(family_size: Size, marks: [Size]) -> Str {
 // An arc joins each step to the one that a zoom reads in its place.
 view Links() {
   <svg class="links" viewBox="0 0 {@length} 1" preserveAspectRatio="none" aria-hidden="true">
-    for zoom in showing.shape.zooms() {
+    for zoom in showing.zooms.all() {
       for step in @families.steps() {
         target = zoomed_step(step, zoom, @length)
         if target == step { continue }
         <path
           d={arc(step, target, @length)}
-          class.second={zoom != showing.shape.zoom}
+          class.second={zoom != showing.zooms.first}
           class.featured={@families.are_linked(step, @featured_step)}
         />
       }
@@ -180,7 +180,7 @@ fn spoken(note: Note, hidden_note: Note?, is_marked: Bool) -> Text {
 
 // Spells out the zoomed melody under the grid, so that anyone can check that they agree.
 view ZoomedRow(zoom: Zoom) {
-  <span class="margin zoom-title" class.second={zoom != showing.shape.zoom}>
+  <span class="margin zoom-title" class.second={zoom != showing.zooms.first}>
     "every {ordinal(zoom)}"
   </span>
   <ol class="steps zoomed" aria-label="Every {ordinal(zoom)} step, and its note">

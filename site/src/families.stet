@@ -26,8 +26,8 @@ pub fn Families.new(shape: Shape) -> Families {
   claim result.shape == shape
 
   var heads: List<Size> = List.filled_by(shape.length, step => step)
-  heads = linked(heads, shape.zoom)
-  if shape.second_zoom is some(second) { heads = linked(heads, second) }
+  heads = linked(heads, shape.zooms.first)
+  if shape.zooms.second is some(second) { heads = linked(heads, second) }
   Families { shape, heads }
 }
 

@@ -5,26 +5,13 @@ import ./notes { all_notes }
 import ./offers { Offer }
 import ./phrases { Mistake, Phrase, max_words, min_words }
 import ./player
-import ./shapes { Length, Zoom, max_zoom, min_zoom }
+import ./shapes { Length, Zooms, max_zoom, min_zoom }
 import ./showing
 import ./studio
 import ./wording { ordinal }
 
-data Setting { zoom: Zoom, second_zoom: Zoom? = none }
-
-fn Setting.name(self) -> Text {
-  second = @second_zoom else return ordinal(@zoom)
-  "{ordinal(@zoom)} and {ordinal(second)}"
-}
-
-fn Setting.offers_for(self, phrase: Phrase) -> List<Offer> {
-  offers.find(phrase, @zoom, @second_zoom)
-}
-
-live present = Setting { zoom: showing.shape.zoom, second_zoom: showing.shape.second_zoom }
-
 pub var is_open = false
-var picked = @present
+var picked = showing.zooms
 var chosen_length: Length? = none
 
 // This outlasts the dialog, so that another offer can be tried without typing the phrase again.
@@ -33,7 +20,7 @@ var typed = ""
 live reading = phrases.read(@typed, showing.scale)
 
 live found: List<Offer> = if @reading is :accepted(phrase) {
-  @picked.offers_for(phrase)
+  offers.find(phrase, @picked)
 } else {
   []
 }
@@ -41,7 +28,7 @@ live found: List<Offer> = if @reading is :accepted(phrase) {
 live chosen = @found.get(@found.find_where(offer => offer.length() == @chosen_length) else 0)
 
 pub fn open() {
-  pick(@present)
+  pick(showing.zooms)
   @is_open = true
 }
 
@@ -55,8 +42,8 @@ fn retype(text: Str) {
   @chosen_length = none
 }
 
-fn pick(setting: Setting) {
-  @picked = setting
+fn pick(zooms: Zooms) {
+  @picked = zooms
   @chosen_length = none
 }
 
@@ -111,9 +98,9 @@ pub view Finder() {
     if @reading is :accepted(phrase) {
       <fieldset id="zoom-counts">
         <legend>"Zoom"</legend>
-        if @present.second_zoom is not none { <SettingChoice setting={@present} phrase={phrase}/> }
+        if showing.zooms.second is not none { <ZoomsChoice zooms={showing.zooms} phrase={phrase}/> }
         for zoom in min_zoom..=max_zoom {
-          <SettingChoice setting={Setting { zoom }} phrase={phrase}/>
+          <ZoomsChoice zooms={Zooms { first: zoom }} phrase={phrase}/>
         }
       </fieldset>
     }
@@ -136,12 +123,14 @@ pub view Finder() {
   </Dialog>
 }
 
-view SettingChoice(setting: Setting, phrase: Phrase) {
-  live count = setting.offers_for(phrase).size
+view ZoomsChoice(zooms: Zooms, phrase: Phrase) {
+  live count = offers.find(phrase, zooms).size
 
-  <label class.pair={setting.second_zoom is not none}>
-    <input type="radio" name="setting" checked={setting == @picked} on.change={pick(setting)}/>
-    <span>"{setting.name()} " <small>{@count.with_noun("length", "lengths")}</small></span>
+  name = zooms.all().map(zoom => ordinal(zoom)).join(" and ")
+
+  <label class.pair={zooms.second is not none}>
+    <input type="radio" name="zooms" checked={zooms == @picked} on.change={pick(zooms)}/>
+    <span>"{name} " <small>{@count.with_noun("length", "lengths")}</small></span>
   </label>
 }
 
@@ -164,7 +153,7 @@ fn finding() -> Text {
   match @reading {
     :refused(mistake) => explanation(mistake)
     :accepted(phrase) if @found.is_empty() => {
-      count = offers.longest_opening(phrase, @picked.zoom, @picked.second_zoom)
+      count = offers.longest_opening(phrase, @picked)
       "The first {count} notes would fit."
     }
     :accepted(_) => "{@found.size.with_noun("length holds", "lengths hold")} your phrase."

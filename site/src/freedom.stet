@@ -1,16 +1,15 @@
 // Compares loop lengths by how many families they have, since each family is a note to choose.
 import ./families { Families }
-import ./shapes { Length, Shape, Zoom, max_length, min_length }
+import ./shapes { Length, Shape, Zooms, max_length, min_length }
 
 pub data Survey { key length: Length, families: Size, is_roomy: Bool }
 
 // Every length, from the shortest to the longest.
-pub fn survey(zoom: Zoom, second_zoom: Zoom?) -> List<Survey> {
-  require second_zoom != zoom
+pub fn survey(zooms: Zooms) -> List<Survey> {
   claim result.size == max_length - min_length + 1
   claim every index, bar in result { bar.length == min_length + index }
   claim every bar in result {
-    bar.families == Families(Shape { length: bar.length, zoom, second_zoom }).count()
+    bar.families == Families(Shape { length: bar.length, zooms }).count()
   }
 
   // The stars are just where the chart's legend says they are.
@@ -27,7 +26,7 @@ pub fn survey(zoom: Zoom, second_zoom: Zoom?) -> List<Survey> {
 
   counts = List.filled_by(
     max_length - min_length + 1,
-    index => Families(Shape { length: min_length + index, zoom, second_zoom }).count(),
+    index => Families(Shape { length: min_length + index, zooms }).count(),
   )
 
   List.filled_by(counts.size, index => Survey {
@@ -70,4 +69,4 @@ expect [0, 1, 2, 3, 4, 5].filter(index => stands_out([2, 3, 3, 1, 5, 5], index))
 expect stands_out([4, 2, 4], 0)
 
 // There are 13 necklaces of six black and white beads, if the all-white one is left out.
-expect freest(survey(2, none)) == [Survey { length: 63, families: 13, is_roomy: true }]
+expect freest(survey(Zooms { first: 2 })) == [Survey { length: 63, families: 13, is_roomy: true }]

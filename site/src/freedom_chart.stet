@@ -5,10 +5,8 @@ import ./showing
 import ./studio
 import ./wording { listed }
 
-// These are kept apart from the shape, so that a new length doesn't repeat the survey.
-live zoom = showing.shape.zoom
-live second_zoom = showing.shape.second_zoom
-live surveys = freedom.survey(@zoom, @second_zoom)
+// This reads the zooms and not the whole shape, so that a new length doesn't repeat the survey.
+live surveys = freedom.survey(showing.zooms)
 
 pub view FreedomChart() {
   freest = freedom.freest(@surveys)
@@ -18,7 +16,7 @@ pub view FreedomChart() {
     <header>
       <h2 id="freedom-title">"Room to compose"</h2>
       <p id="freest">
-        "For {wording.zooms(showing.shape)}, the most freedom is at "
+        "For {wording.zooms(showing.zooms)}, the most freedom is at "
         <strong>"{listed(freest.map(survey => Int(survey.length)))} steps"</strong>
         ", with {most.with_noun("note", "notes")} to choose."
       </p>

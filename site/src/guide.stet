@@ -5,7 +5,7 @@ import ./showing
 import ./wording { ordinal }
 
 pub view Guide() {
-  zoom = showing.shape.zoom
+  zoom = showing.zooms.first
 
   <aside class="sheet">
     <div>

@@ -16,7 +16,7 @@ pub fn heads_by_hand(shape: Shape) -> List<Int> {
   var first = List.filled_by(shape.length, step => Int(step))
   for _ in 0..shape.length {
     for step in 0..shape.length {
-      for zoom in [shape.zoom, shape.second_zoom else shape.zoom] {
+      for zoom in [shape.zooms.first, shape.zooms.second else shape.zooms.first] {
         other = Int(step) * zoom % shape.length
         first[step] = min(first[step], first[other])
         first[other] = first[step]

@@ -15,11 +15,10 @@ pub live is_offer = @offered is not none
 live stand_in = if @is_offer { @offered } else { showing.pending_merge?.after }
 pub live has_stand_in = @stand_in is not none
 pub live tune = @stand_in else showing.tune
-pub live zooms = @tune.shape().zooms()
 pub live beat_seconds = 60.0 / F64(showing.piece.tempo)
 
 // The copies of what's showing, each of which has a box to untick.
-pub live voices = score.voices(showing.shape)
+pub live voices = score.voices(showing.zooms)
 
 pub fn set_offer(take chosen: Tune?) { @offered = chosen }
 

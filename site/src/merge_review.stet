@@ -20,7 +20,7 @@ pub view MergeReview(merge: Merge) {
   >
     <h2 id="review-title">"{conflicts.size.with_noun("conflict", "conflicts")} to settle"</h2>
     <p>
-      "For {wording.zooms(merge.after.shape())} to both give the tune, some steps that differ now have to match. "
+      "For {wording.zooms(merge.after.shape().zooms)} to both give the tune, some steps that differ now have to match. "
       "Choose which note they keep. Nothing changes until you merge."
     </p>
     <Skyline

@@ -1,8 +1,9 @@
 import ./codes { encode }
 import ./helpers { tune_of }
+import ./shapes { Zooms }
 
 // With eight steps, a zoom of 5 joins steps 1 and 3 to steps 5 and 7.
-const with_fifths = Shape { length: 8, zoom: 3, second_zoom: 5 }
+const with_fifths = Shape { length: 8, zooms: Zooms { first: 3, second: 5 } }
 
 test "a conflict lists each note with the steps that have it" {
   merge = Merge(tune_of("3-12324535"), with_fifths)

@@ -2,7 +2,7 @@
 import ./families { Families }
 import ./notes { Note }
 import ./phrases { Phrase }
-import ./shapes { Length, Shape, Zoom, max_length, min_length }
+import ./shapes { Length, Shape, Zooms, max_length, min_length }
 import ./tunes { Tune }
 
 // A tune that has a phrase from `start`. A family is free if the phrase gives it no note.
@@ -39,19 +39,15 @@ pub spec fn has_room(shape: Shape, phrase: [Note?]) -> Bool {
   any start in 0..shape.length { holds(Families(shape), phrase, start) }
 }
 
-pub fn find(phrase: [Note?], zoom: Zoom, second_zoom: Zoom?) -> List<Offer> {
-  require second_zoom != zoom
-
+pub fn find(phrase: [Note?], zooms: Zooms) -> List<Offer> {
   // Exactly the lengths that hold the phrase are offered, shortest first.
   claim every length: Length {
-    has_room(Shape { length, zoom, second_zoom }, phrase)
-      == any offer in result { offer.length() == length }
+    has_room(Shape { length, zooms }, phrase) == any offer in result { offer.length() == length }
   }
 
   claim every index in 1..result.size { result[index - 1].length() < result[index].length() }
   claim every offer in result {
-    offer.is_earliest_for(phrase)
-      and offer.tune.shape() == Shape { length: offer.length(), zoom, second_zoom }
+    offer.is_earliest_for(phrase) and offer.tune.shape() == Shape { length: offer.length(), zooms }
   }
 
   var found = List<Offer>()
@@ -59,29 +55,27 @@ pub fn find(phrase: [Note?], zoom: Zoom, second_zoom: Zoom?) -> List<Offer> {
     invariant every offer in found {
       offer.length() < length
         and has_room(offer.tune.shape(), phrase)
-        and offer.tune.shape() == Shape { length: offer.length(), zoom, second_zoom }
+        and offer.tune.shape() == Shape { length: offer.length(), zooms }
     }
 
     // No shorter length that holds the phrase has been passed over.
     invariant every shorter: Length {
-      if shorter < length and has_room(Shape { length: shorter, zoom, second_zoom }, phrase) {
+      if shorter < length and has_room(Shape { length: shorter, zooms }, phrase) {
         any offer in found { offer.length() == shorter }
       }
     }
 
-    found.push(earliest(phrase, Shape { length, zoom, second_zoom }) else continue)
+    found.push(earliest(phrase, Shape { length, zooms }) else continue)
   }
 
   found
 }
 
 // How many of the phrase's first words some length holds.
-pub fn longest_opening(phrase: [Note?], zoom: Zoom, second_zoom: Zoom?) -> Size {
-  require second_zoom != zoom
-
+pub fn longest_opening(phrase: [Note?], zooms: Zooms) -> Size {
   var count: Size = 0
   for length in min_length..=max_length {
-    shape = Shape { length, zoom, second_zoom }
+    shape = Shape { length, zooms }
     while count < phrase.size and earliest(phrase[..count + 1], shape) is not none { count += 1 }
   }
 
@@ -182,7 +176,7 @@ pub fn Offer.free_count(self) -> Size {
 // step.
 pub proof fn misses_no_tune(tune: Tune, phrase: Phrase, start: Size) {
   require start < tune.notes.size and has_phrase(tune.notes, phrase, start)
-  claim any offer in find(phrase, tune.shape().zoom, tune.shape().second_zoom) {
+  claim any offer in find(phrase, tune.shape().zooms) {
     offer.tune.shape() == tune.shape() and offer.start <= start
   }
 

@@ -57,14 +57,14 @@ pub fn Playhead.cues(self, tune: Tune) -> List<Cue> {
   }
 
   // The copies stay in unison while diving through one of the tune's own holes.
-  claim if @dive is none or @dive is some(dive) and tune.shape().zooms().has(dive.zoom) {
+  claim if @dive is none or @dive is some(dive) and tune.shape().zooms.all().has(dive.zoom) {
     every cue in result { cue.note == tune.notes[@tick % tune.notes.size] }
   }
 
   progress = @progress(0.0)
   front = @cues_behind(tune, 1, 1.0 - progress)
   dive = @dive else return front
-  prove if tune.shape().zooms().has(dive.zoom) and @tick % dive.zoom == 0 {
+  prove if tune.shape().zooms.all().has(dive.zoom) and @tick % dive.zoom == 0 {
     tune.notes[@tick / dive.zoom % tune.notes.size] == tune.notes[@tick % tune.notes.size]
   } by {
     score.survives_on_any_lap(tune.notes, dive.zoom, @tick / dive.zoom)

@@ -21,7 +21,7 @@ fn Place.through(self, hole: Hole) -> Place {
   Place { depth: @depth + 1, pace: @pace * hole.zoom, scale: @scale * hole.scale }
 }
 
-live holes = scenery.holes(showing.shape)
+live holes = scenery.holes(showing.zooms)
 live entered_hole = @holes.first_where(hole => hole.zoom == follower.heard.dive?.zoom)
 live camera = @entered_hole?.camera(follower.descent)
 

@@ -1,7 +1,7 @@
 // Where things stand on a postcard. Every card is drawn at the same size, and then scaled down to
 // fit the hole that it's seen through.
 import ./notes { Note }
-import ./shapes { Shape, Zoom }
+import ./shapes { Zoom, Zooms }
 
 pub const card_width = 1000.0
 pub const card_height = 640.0
@@ -15,10 +15,10 @@ const storey = 14.0
 // A hole has the card's own proportions. Through it is the card of every `zoom`th note.
 pub data Hole { key zoom: Zoom, x: F64, y: F64, scale: F64 }
 
-pub fn holes(shape: Shape) -> List<Hole> {
-  second = shape.second_zoom else return [Hole { zoom: shape.zoom, x: 250.0, y: 50.0, scale: 0.5 }]
+pub fn holes(zooms: Zooms) -> List<Hole> {
+  second = zooms.second else return [Hole { zoom: zooms.first, x: 250.0, y: 50.0, scale: 0.5 }]
   [
-    Hole { zoom: shape.zoom, x: 54.0, y: 116.0, scale: 0.39 },
+    Hole { zoom: zooms.first, x: 54.0, y: 116.0, scale: 0.39 },
     Hole { zoom: second, x: 466.0, y: 56.0, scale: 0.39 },
   ]
 }

@@ -23,8 +23,10 @@ var has_started = false
 var upcoming = Playhead {}
 var upcoming_due = 0.0
 
+live open_holes = lineup.tune.shape().zooms.all()
+
 // With two holes, dives take each in turn.
-pub live next_hole = lineup.zooms[@upcoming.depth % lineup.zooms.size]
+pub live next_hole = @open_holes[@upcoming.depth % @open_holes.size]
 
 // Keeps the usual lead until the task that waits for it is stopped.
 pub fn run() {
@@ -73,7 +75,7 @@ fn schedule_tick() {
 // A dive is given up if its hole has been closed by a change of zoom.
 fn steer() {
   if lineup.is_offer { return }  // It has no postcard to fall through.
-  if @upcoming.dive is some(dive) and not lineup.zooms.has(dive.zoom) { @upcoming.dive = none }
+  if @upcoming.dive is some(dive) and not @open_holes.has(dive.zoom) { @upcoming.dive = none }
   if lineup.is_endless { begin_dive(@next_hole) }
 }
 

@@ -1,7 +1,7 @@
 // What the fast and slow copies play. Time is counted in ticks, one for each step of the fastest.
 import ./instruments { Instrument }
 import ./notes { Note }
-import ./shapes { Shape, Zoom, max_zoom, survives, zoomed_step }
+import ./shapes { Zoom, Zooms, max_zoom, survives, zoomed_step }
 import ./tunes { Tune }
 
 // How many ticks each of a copy's notes lasts.
@@ -14,15 +14,13 @@ pub data Entry { voice: Voice, note: Note }
 
 // The copies that are heard, from the fastest to the slowest: the tune, what's seen through each
 // hole, and what's seen through two holes.
-pub fn voices(shape: Shape) -> List<Voice> {
+pub fn voices(zooms: Zooms) -> List<Voice> {
   claim any voice in result { voice.pace == 1 }
-  claim every zoom in shape.zooms() {
+  claim every zoom in zooms.all() {
     any voice in result { voice.pace == zoom }
   }
 
-  claim any voice in result {
-    voice.pace == shape.zoom * (shape.second_zoom else shape.zoom)
-  }
+  claim any voice in result { voice.pace == zooms.first * (zooms.second else zooms.first) }
 
   // Each has its own speed and its own instrument, so muting one never silences another.
   claim every later in 0..result.size {
@@ -32,16 +30,16 @@ pub fn voices(shape: Shape) -> List<Voice> {
     }
   }
 
-  other = shape.second_zoom else shape.zoom
+  other = zooms.second else zooms.first
   var band: List<Voice> = [
     Voice { instrument: :chimes, pace: 1 },
-    Voice { instrument: :harp, pace: min(shape.zoom, other) },
+    Voice { instrument: :harp, pace: min(zooms.first, other) },
   ]
-  if other != shape.zoom {
-    band.push(Voice { instrument: :reed, pace: max(shape.zoom, other) })
+  if other != zooms.first {
+    band.push(Voice { instrument: :reed, pace: max(zooms.first, other) })
   }
 
-  band.push(Voice { instrument: :bass, pace: Int(shape.zoom) * other })
+  band.push(Voice { instrument: :bass, pace: Int(zooms.first) * other })
   band
 }
 
@@ -51,13 +49,13 @@ pub fn step_at(tune: Tune, pace: Pace, tick: Size) -> Size { tick / pace % tune.
 pub fn entries(tune: Tune, tick: Size) -> List<Entry> {
   // Every copy that's due begins one note, and no other does.
   claim result.map(entry => entry.voice)
-    == voices(tune.shape()).filter(voice => tick % voice.pace == 0)
+    == voices(tune.shape().zooms).filter(voice => tick % voice.pace == 0)
 
   // Whenever a slow copy begins a note or a rest, the fast one is beginning the same.
   claim every entry in result { entry.note == tune.notes[tick % tune.notes.size] }
 
   var begun = List<Entry>()
-  for voice in voices(tune.shape()) {
+  for voice in voices(tune.shape().zooms) {
     if tick % voice.pace != 0 { continue }
     proof voice_agrees(tune, voice, tick)
     begun.push(Entry { voice, note: tune.notes[step_at(tune, voice.pace, tick)] })
@@ -68,7 +66,7 @@ pub fn entries(tune: Tune, tick: Size) -> List<Entry> {
 
 // Every copy plays the whole tune, lap after lap, at its own pace.
 pub proof fn plays_every_note(tune: Tune, voice: Voice, count: Size, tick: Size) {
-  require voices(tune.shape()).has(voice) and tick == count * voice.pace
+  require voices(tune.shape().zooms).has(voice) and tick == count * voice.pace
   claim entries(tune, tick).has(Entry { voice, note: tune.notes[count % tune.notes.size] })
 
   voice_agrees(tune, voice, tick)
@@ -76,11 +74,11 @@ pub proof fn plays_every_note(tune: Tune, voice: Voice, count: Size, tick: Size)
 
 // A voice's pace is 1, a zoom or a product of two, and the tune survives each zoom in turn.
 proof fn voice_agrees(tune: Tune, voice: Voice, tick: Size) {
-  require voices(tune.shape()).has(voice) and tick % voice.pace == 0
+  require voices(tune.shape().zooms).has(voice) and tick % voice.pace == 0
   claim tune.notes[step_at(tune, voice.pace, tick)] == tune.notes[tick % tune.notes.size]
 
-  zoom = tune.shape().zoom
-  other = tune.shape().second_zoom else zoom
+  zoom = tune.shape().zooms.first
+  other = tune.shape().zooms.second else zoom
   count = tick / voice.pace
   if voice.pace == zoom or voice.pace == other {
     survives_on_any_lap(tune.notes, voice.pace, count)

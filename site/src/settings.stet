@@ -34,8 +34,8 @@ view ZoomChoices() {
       for zoom in min_zoom..=max_zoom {
         <button
           aria-label="Every {ordinal(zoom)} note"
-          aria-pressed={zoom == showing.shape.zoom}
-          disabled={zoom == showing.shape.second_zoom}
+          aria-pressed={zoom == showing.zooms.first}
+          disabled={zoom == showing.zooms.second}
           on.click={studio.set_zoom(zoom)}
         >
           {ordinal(zoom)}
@@ -49,17 +49,14 @@ view SecondZoomChoices() {
   <div class="setting">
     "Second zoom"
     <div class="choices second" role="group" aria-label="Second zoom">
-      <button
-        aria-pressed={showing.shape.second_zoom is none}
-        on.click={studio.set_second_zoom(none)}
-      >
+      <button aria-pressed={showing.zooms.second is none} on.click={studio.set_second_zoom(none)}>
         "Off"
       </button>
       for zoom in min_zoom..=max_zoom {
         <button
           aria-label="Also every {ordinal(zoom)} note"
-          aria-pressed={zoom == showing.shape.second_zoom}
-          disabled={zoom == showing.shape.zoom}
+          aria-pressed={zoom == showing.zooms.second}
+          disabled={zoom == showing.zooms.first}
           on.click={studio.set_second_zoom(zoom)}
         >
           {ordinal(zoom)}

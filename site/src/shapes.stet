@@ -11,15 +11,23 @@ pub type Length = Int where min_length <= it <= max_length
 pub type Zoom = Int where min_zoom <= it <= max_zoom
 
 // A code with two equal zooms is refused, so a piece that had them would be lost at a reload.
-pub data Shape { length: Length, zoom: Zoom, second_zoom: Zoom? = none } where second_zoom != zoom
+pub data Zooms { first: Zoom, second: Zoom? = none } where second != first
 
-pub fn Shape.zooms(self) -> List<Zoom> {
-  claim every other: Zoom {
-    result.has(other) == (other == @zoom or other == @second_zoom)
-  }
+// Accepts a choice from outside, but only if the two differ.
+pub fn Zooms.checked(first: Zoom, second: Zoom?) -> Zooms? {
+  claim (result is none) == (second == first)
+  claim if result is some(zooms) { zooms.first == first and zooms.second == second }
 
-  if @second_zoom is some(second) { [@zoom, second] } else { [@zoom] }
+  if second == first { none } else { Zooms { first, second } }
 }
+
+pub fn Zooms.all(self) -> List<Zoom> {
+  claim every other: Zoom { result.has(other) == (other == @first or other == @second) }
+
+  if @second is some(second) { [@first, second] } else { [@first] }
+}
+
+pub data Shape { length: Length, zooms: Zooms }
 
 // The same zooms on a loop that's twice as long, if there's room for one.
 pub fn Shape.doubled(self) -> Shape? { Shape { ..self, length: try Length.of(2 * @length) } }
@@ -47,6 +55,6 @@ pub spec fn survives<T: Equal>(melody: [T], zoom: Zoom) -> Bool {
 // Whether the melody has the shape's length, and is unchanged by each of its zooms.
 pub spec fn fits<T: Equal>(melody: [T], shape: Shape) -> Bool {
   melody.size == shape.length
-    and survives(melody, shape.zoom)
-    and (if shape.second_zoom is some(second) { survives(melody, second) } else { true })
+    and survives(melody, shape.zooms.first)
+    and (if shape.zooms.second is some(second) { survives(melody, second) } else { true })
 }

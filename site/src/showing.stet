@@ -12,6 +12,7 @@ pub live piece = @draft.piece
 pub live pending_merge = @draft.pending_merge
 pub live tune = @piece.tune
 pub live shape = @tune.shape()
+pub live zooms = @shape.zooms
 pub live scale = @piece.scale
 pub live your_tune_length = @draft.your_tune.shape().length
 pub live is_regrouped = @draft.is_regrouped()

@@ -8,7 +8,7 @@ import ./pieces { Tempo }
 import ./saves
 import ./scales { Scale }
 import ./scheduler
-import ./shapes { Length, Zoom, max_length }
+import ./shapes { Length, Zoom, Zooms, max_length }
 import ./showing
 import ./timelines { Move, Slider }
 import ./wording
@@ -63,11 +63,11 @@ pub fn set_length(length: Length) {
 }
 
 pub fn set_zoom(zoom: Zoom) {
-  change_to(showing.draft.with_zooms(zoom, showing.shape.second_zoom))
+  set_zooms(Zooms.checked(zoom, showing.zooms.second) else return)
 }
 
-pub fn set_second_zoom(second_zoom: Zoom?) {
-  change_to(showing.draft.with_zooms(showing.shape.zoom, second_zoom))
+pub fn set_second_zoom(zoom: Zoom?) {
+  set_zooms(Zooms.checked(showing.zooms.first, zoom) else return)
 }
 
 pub fn restore_your_tune() { change_to(showing.draft.restored()) }
@@ -85,6 +85,8 @@ pub fn set_tempo(tempo: Tempo) { change_to(showing.draft.with_tempo(tempo), slid
 pub fn undo() { make(:undo) }
 
 pub fn redo() { make(:redo) }
+
+fn set_zooms(zooms: Zooms) { change_to(showing.draft.with_zooms(zooms)) }
 
 fn rewrite_free_families(take changed: Draft) {
   if not showing.draft.has_free_family() {

@@ -1,4 +1,5 @@
 import ./album { Sample }
+import ./shapes { Zooms }
 
 fn on_link() -> Timeline {
   var timeline = Timeline([Draft(Sample.garden.piece())], Draft(Sample.harbor.piece()))
@@ -31,7 +32,8 @@ test "after a change, a link's piece is like any other" {
 
 test "a review doesn't change a link's piece, and Redo doesn't lead back into it" {
   var timeline = on_link()
-  expect timeline.apply(:change(timeline.draft().with_zooms(3, 2), none)) == :nothing_to_keep
+  expect timeline.apply(:change(timeline.draft().with_zooms(Zooms { first: 3, second: 2 }), none))
+    == :nothing_to_keep
   expect timeline.draft().pending_merge is not none
   expect timeline.apply(:undo) == :back_from_link
   expect timeline.apply(:redo) == :back_to_link("code") and timeline.draft().pending_merge is none

@@ -23,7 +23,7 @@ pub view Toolbar() {
         shape = sample.piece().tune.shape()
         <MenuItem on.click={studio.open_sample(sample)}>
           <span class="sample">
-            "{sample.title} " <small>"{shape.length} steps, {wording.zooms(shape)}"</small>
+            "{sample.title} " <small>"{shape.length} steps, {wording.zooms(shape.zooms)}"</small>
           </span>
         </MenuItem>
       }

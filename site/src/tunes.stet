@@ -108,8 +108,7 @@ fn with_gaps(melody: [Note]) -> List<Note> {
 
 // Whether `next` has the same zooms, and just these notes, in order and each followed by a rest.
 pub spec fn Tune.is_spread_in(self, next: Tune) -> Bool {
-  next.shape().zoom == @shape().zoom
-    and next.shape().second_zoom == @shape().second_zoom
+  next.shape().zooms == @shape().zooms
     and next.notes.size == 2 * @notes.size
     and every step, note in @notes {
       next.notes[2 * step] == note and next.notes[2 * step + 1] == :rest
@@ -118,13 +117,13 @@ pub spec fn Tune.is_spread_in(self, next: Tune) -> Bool {
 
 // With odd zooms, any tune that has room can be spread out.
 pub proof fn odd_zooms_spread(tune: Tune) {
-  require tune.notes.size <= 32 and every zoom in tune.shape().zooms() { zoom % 2 == 1 }
+  require tune.notes.size <= 32 and every zoom in tune.shape().zooms.all() { zoom % 2 == 1 }
   claim tune.spread_out() is not none
 
-  gaps_survive(tune.notes, tune.shape().zoom)
+  gaps_survive(tune.notes, tune.shape().zooms.first)
 
   // The same goes for a second zoom.
-  gaps_survive(tune.notes, tune.shape().second_zoom else tune.shape().zoom)
+  gaps_survive(tune.notes, tune.shape().zooms.second else tune.shape().zooms.first)
 }
 
 proof fn gaps_survive(melody: [Note], zoom: Zoom) {
@@ -150,7 +149,7 @@ proof fn zooms_in_doubled_loop(step: Size, zoom: Zoom, half: Size) {
 
 // With odd zooms, writing in a gap never changes a note that was spread out.
 pub proof fn gaps_are_free(spread: Tune, gap: Size, note: Note) {
-  require spread.notes.size % 2 == 0 and every zoom in spread.shape().zooms() { zoom % 2 == 1 }
+  require spread.notes.size % 2 == 0 and every zoom in spread.shape().zooms.all() { zoom % 2 == 1 }
   require gap < spread.notes.size and gap % 2 == 1
   claim every step, before in spread.notes {
     if step % 2 == 0 { spread.with_note(gap, note).notes[step] == before }
@@ -159,7 +158,7 @@ pub proof fn gaps_are_free(spread: Tune, gap: Size, note: Note) {
   // A melody that tells the gaps from the old steps fits the shape, so no family has both.
   spec size = spread.notes.size
   spec striped = List.filled_by(size, step => if step % 2 == 0 { Note.pitch(0) } else { Note.rest })
-  prove every zoom in spread.shape().zooms() {
+  prove every zoom in spread.shape().zooms.all() {
     every step in 0..size { striped[zoomed_step(step, zoom, size)] == striped[step] }
   } by {
     zooms_in_doubled_loop(step, zoom, size / 2)
@@ -170,7 +169,7 @@ pub proof fn gaps_are_free(spread: Tune, gap: Size, note: Note) {
 
 // Taking every chosen step, wrapping around the loop, reproduces the melody exactly.
 pub proof fn contains_itself(tune: Tune) {
-  claim every zoom in tune.shape().zooms() { zoomed(tune.notes, zoom) == tune.notes }
+  claim every zoom in tune.shape().zooms.all() { zoomed(tune.notes, zoom) == tune.notes }
 }
 
 // Linked steps are forced to match: any melody at all that gave them different notes would be
@@ -178,7 +177,7 @@ pub proof fn contains_itself(tune: Tune) {
 pub proof fn links_are_forced(families: Families, melody: List<Note>, a: Size, b: Size) {
   require melody.size == families.shape.length and a < melody.size and b < melody.size
   require families.are_linked(a, b) and melody[a] != melody[b]
-  claim any zoom in families.shape.zooms() { zoomed(melody, zoom) != melody }
+  claim any zoom in families.shape.zooms.all() { zoomed(melody, zoom) != melody }
 }
 
 // Steps that aren't linked are free: one can be given any note while the other stays as it is.

@@ -1,5 +1,6 @@
 import ./codes { encode }
 import ./helpers { tune_of }
+import ./shapes { Zooms }
 
 test "editing a step changes its whole family, to a pitch or to a rest" {
   tune = tune_of("3-12324535")
@@ -9,15 +10,15 @@ test "editing a step changes its whole family, to a pitch or to a rest" {
 
 test "in a new shape, each family takes the note that its first step had" {
   tune = tune_of("3-12324535")
-  expect encode(tune.reshaped(Shape { length: 7, zoom: 2 })) == "2-1222222"
-  expect encode(tune.reshaped(Shape { length: 13, zoom: 3 })) == "3-1232433552454"
+  expect encode(tune.reshaped(Shape { length: 7, zooms: Zooms { first: 2 } })) == "2-1222222"
+  expect encode(tune.reshaped(Shape { length: 13, zooms: Zooms { first: 3 } })) == "3-1232433552454"
 }
 
 test "a tune contains itself after any edits" (shape: Shape, edits: List<(u8, Note)>) {
   var tune = tune_of("3-12324535").reshaped(shape)
   for (place, note) in edits { tune = tune.with_note(Int(place) % shape.length, note) }
 
-  for zoom in shape.zooms() {
+  for zoom in shape.zooms.all() {
     var laps = List<Note>()
     for _ in 0..zoom { laps.extend(tune.notes) }
     expect laps.chunks(zoom).map(chunk => chunk[0]) == tune.notes
@@ -47,7 +48,7 @@ test "a lone note in any family is spread out exactly when every zoom is odd" (s
     tune = silence.with_note(head, :pitch(0))
     var spaced = List<Note>()
     for note in tune.notes { spaced.extend([note, :rest]) }
-    can_spread = shape.length <= 32 and shape.zooms().all(zoom => zoom % 2 == 1)
+    can_spread = shape.length <= 32 and shape.zooms.all().all(zoom => zoom % 2 == 1)
     expect tune.spread_out()?.notes == if can_spread { some(spaced) } else { none }
   }
 }

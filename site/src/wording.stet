@@ -1,5 +1,5 @@
 // Numbers and lists as they're written in a sentence.
-import ./shapes { Shape }
+import ./shapes { Zooms }
 
 pub fn ordinal(number: Int) -> Text {
   suffix = match number % 10 {
@@ -32,6 +32,6 @@ pub fn hidden(count: Int) -> Text {
   if count == 0 { "" } else { " {count.with_noun("note", "notes")} hidden." }
 }
 
-pub fn zooms(shape: Shape) -> Text {
-  shape.zooms().map(zoom => "every {ordinal(zoom)}").join(" and ") + " note"
+pub fn zooms(chosen: Zooms) -> Text {
+  chosen.all().map(zoom => "every {ordinal(zoom)}").join(" and ") + " note"
 }
