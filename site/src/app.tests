@@ -1,5 +1,5 @@
 import test_tabs { BrowserTab, css, open_blank_tab, open_tab }
-import ./page_helpers { first_melody, many_conflicts_link, melody }
+import ./page_helpers { entry_json, first_melody, many_conflicts_link, melody, open_saved }
 
 with test_tabs
 
@@ -126,12 +126,7 @@ test "the review's warnings are in sight, and hide no note that the keyboard rea
 
   // The last step of this tune is pinned, so the shorter loop breaks its phrase.
   code = "9-1234567812234576783312387454426718585537"
-  tab.store(
-    :local,
-    "notebook",
-    `{"entries":[{"piece":"` + code + `.major.280","original":"` + code + `","pins":[39]}]}`,
-  )
-  tab.visit("/")
+  open_saved(tab, entry_json("{code}.major.280", code, pins: [39]))
   tab.type("Length", "32")
   tab.press_in("Also every 3rd note", "enter")
   expect tab.texts(css("dialog footer p", showing: "Merging will")).size == 2

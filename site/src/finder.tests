@@ -1,5 +1,7 @@
 import test_tabs { BrowserTab, css, open_blank_tab, open_tab, role }
-import ./page_helpers { alberti_link, first_melody, look_for, marks, melody, use_offer }
+import ./page_helpers {
+  alberti_link, first_melody, grid_notes, look_for, marks, melody, use_offer, zooms,
+}
 
 with test_tabs
 
@@ -10,8 +12,6 @@ fn counts(tab: BrowserTab) -> List<Text> { tab.texts(css("#zoom-counts label")) 
 fn offered(tab: BrowserTab) -> List<Text> { tab.texts(css("#offers label")) }
 
 fn sentence(tab: BrowserTab) -> Text { tab.texts(css("#finding")).join("") }
-
-fn zooms(tab: BrowserTab) -> List<Text> { tab.texts(css(".choices [aria-pressed=true]")) }
 
 test "each zoom counts its lengths, and the present one offers them" {
   tab = open_tab("/")
@@ -58,7 +58,7 @@ test "a pair of zooms is picked first, and its offers keep both, with the scale 
     == ["44 steps, from step 7, 2 families free", "56 steps, from step 9, 3 families free"]
   tab.click("Use it")
   expect zooms(tab) == ["3rd", "5th"] and not tab.is_visible(role(:dialog))
-  expect tab.texts(css(".cell.written"))[7..15].join(" ") == "E D C D E E E –"
+  expect grid_notes(tab)[7..15].join(" ") == "E D C D E E E –"
   expect tab.value("Length") == "44"
     and tab.value("Tempo") == "360"
     and tab.value("Scale") == "major"

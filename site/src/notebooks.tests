@@ -40,3 +40,5 @@ test "the same notes with other pins have an entry of their own" {
 }
 
 expect Entry { ..short, pins: [4] }.draft() is none
+
+expect json.encode(short) == `{"piece":"3-1232.major.280","original":"3-1232","pins":[]}`

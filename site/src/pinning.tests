@@ -1,7 +1,8 @@
 // Composing around a phrase, which takes in several parts of the page.
 import test_tabs { BrowserTab, css, open_blank_tab, open_tab }
 import ./page_helpers {
-  click_cell, first_melody, look_for, marks, melody, pin_four_notes, pinned_melody, use_offer,
+  click_cell, entry_json, first_melody, grid_notes, look_for, marks, melody, open_saved,
+  pin_four_notes, pinned_melody, steps_changed_from, use_offer,
 }
 
 with test_tabs
@@ -77,8 +78,7 @@ test "a copied link has no pins, and slowing it down doesn't wipe out one's own"
 
 test "a notebook from before there were pins opens as it did" {
   tab = open_blank_tab()
-  tab.store(:local, "notebook", `{"entries":[{"piece":"2-1111.minor.120","original":"3-1232"}]}`)
-  tab.visit("/")
+  open_saved(tab, entry_json("2-1111.minor.120", "3-1232"))
   expect melody(tab) == "C C C C" and tab.is_disabled("Unpin")
   tab.click("Back to my tune")
   expect melody(tab) == "C D E♭ D"
@@ -110,18 +110,14 @@ test "a refusal names every step that pins the family, and isn't a step for Undo
   expect melody(tab) == first_melody
 }
 
-fn changed_steps(tab: BrowserTab) -> List<Int> {
-  (before, after) = (pinned_melody.words().list(), tab.texts(css(".cell.written")))
-  List.filled_by(16, step => Int(step)).filter(step => before[step] != after[step])
-}
-
 test "an edit, Surprise me and Clear change only free families, and keep the pins" {
   tab = open_tab("/")
   pin_four_notes(tab)
+  before = grid_notes(tab)
   click_cell(tab, 10, 5)
-  expect changed_steps(tab) == [10, 14] and marks(tab) == "2 3 4 5"
+  expect steps_changed_from(before, tab) == [10, 14] and marks(tab) == "2 3 4 5"
   for button in ["Undo", "Surprise me"] { tab.click(button) }
-  changed = changed_steps(tab)
+  changed = steps_changed_from(before, tab)
   expect not changed.is_empty() and changed.all(step => step is 0 | 8 | 10 | 14)
   tab.reload()
   tab.click("Clear")

@@ -1,7 +1,7 @@
-import test_tabs { BoundingBox, BrowserTab, css, open_blank_tab, open_tab, role }
+import test_tabs { BrowserTab, css, open_blank_tab, open_tab, role }
 import ./page_helpers {
   alberti_link, click_cell, first_melody, hide_six_notes, line, marks, melody, outlines,
-  pin_four_notes, pinned_melody, zooms,
+  pin_four_notes, pinned_melody, places, tops, zooms,
 }
 
 with test_tabs
@@ -178,12 +178,7 @@ test "a new tune at a length where the phrase is whole keeps its pins" {
   expect melody(tab).ends_with(" D C D E G C G") and marks(tab) == "2 3 4 5" and line(tab) == ""
 }
 
-// They're measured from the top of the page, since a step may scroll it.
-fn places(tab: BrowserTab) -> List<BoundingBox> {
-  top = tab.bounding_box(css("main")).y
-  boxes = ["Length", css(".roll"), css(".chart")].map(part => tab.bounding_box(part))
-  boxes.map(box => BoundingBox { ..box, y: box.y - top })
-}
+const still_parts: List<Text> = ["Length", css(".roll"), css(".chart")]
 
 test "the line's coming and going moves neither the slider, the grid nor the chart" {
   set_time_limit(120s)
@@ -192,16 +187,16 @@ test "the line's coming and going moves neither the slider, the grid nor the cha
   tab.visit("/?tune=3-12324535.major.280")
   for width in [320, 360, 390, 500, 700, 1024, 1280] {
     tab.resize(width, 800)
-    before = places(tab)
+    before = places(tab, still_parts)
     tab.type("Length", "10")
-    expect line(tab) == from_8 and places(tab) == before
+    expect line(tab) == from_8 and places(tab, still_parts) == before
     expect not tab.overflows_horizontally("Back to my tune")
     tab.type("Length", "8")
     tab.click("Every 5th note")
     expect line(tab) == "{from_8} 2 notes hidden."
-    expect places(tab).map(box => box.y) == before.map(box => box.y)  // The chart has other bars.
+    expect tops(places(tab, still_parts)) == tops(before)  // The chart has other bars.
     tab.click("Every 3rd note")
-    expect line(tab) == "" and places(tab) == before
+    expect line(tab) == "" and places(tab, still_parts) == before
   }
 }
 
@@ -211,9 +206,9 @@ test "the words about a broken phrase move nothing either" {
   pin_four_notes(tab)
   for width in [320, 390, 700, 1024] {
     tab.resize(width, 800)
-    before = places(tab).map(box => box.y)
+    before = tops(places(tab, still_parts))
     tab.click("Every 2nd note")
-    expect line(tab).ends_with(broken) and places(tab).map(box => box.y) == before
+    expect line(tab).ends_with(broken) and tops(places(tab, still_parts)) == before
     tab.click("Every 3rd note")
   }
 }

@@ -1,6 +1,6 @@
 // Whole sessions on the page, which are slow to draw and so are kept apart from any one module.
 import test_tabs { BrowserTab, css, open_tab }
-import ./page_helpers { first_melody, line, melody }
+import ./page_helpers { first_melody, grid_notes, line, melody }
 import ./scales { Scale }
 import ./shapes { Length, Zoom }
 import ./wording { ordinal }
@@ -104,7 +104,7 @@ type Acts = List<(Bool, Act)> where it.size <= 6
 // Each step's row of the grid, or none for a rest. Unlike its name, that's the same in any scale.
 fn rows(tab: BrowserTab) -> List<Size?> {
   names = tab.texts(css(".margin span"))
-  tab.texts(css(".cell.written")).map(name => names.find(name))
+  grid_notes(tab).map(name => names.find(name))
 }
 
 // The melody that's showing, and each one that Undo leads back to.

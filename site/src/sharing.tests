@@ -1,5 +1,8 @@
 import test_tabs { css, open_blank_tab, open_tab }
-import ./page_helpers { alberti_link, click_cell, first_melody, line, marks, melody, pinned_melody }
+import ./page_helpers {
+  alberti_link, click_cell, entry_json, first_melody, line, marks, melody, notebook_json,
+  open_saved, pinned_melody,
+}
 
 with test_tabs
 
@@ -58,8 +61,8 @@ const short_link = "/?tune=3-1232.major.280"
 
 test "only looking at a link never changes what's saved" {
   tab = open_blank_tab()
-  var saved: Text = `{"entries":[{"piece":"3-0000.major.280","original":"3-0000"}]}`
-  tab.store(:local, "notebook", saved)
+  var entries: List<Text> = [entry_json("3-0000.major.280", "3-0000")]
+  tab.store(:local, "notebook", notebook_json(entries))
   tab.visit(short_link)
   var is_comparing = false
   for _ in 0..3 {
@@ -73,12 +76,12 @@ test "only looking at a link never changes what's saved" {
         for button in ["Also every 2nd note", "Cancel"] { tab.click(button) }
       }
       :compose_elsewhere => {
-        saved = saved.replace("]\}", `,{"piece":"3-8000.major.280","original":"3-8000"}]}`)
-        tab.store(:local, "notebook", saved)
+        entries.push(entry_json("3-8000.major.280", "3-8000"))
+        tab.store(:local, "notebook", notebook_json(entries))
       }
     }
 
-    expect tab.stored(:local, "notebook") == saved
+    expect tab.stored(:local, "notebook") == notebook_json(entries)
 
     // The address is what a reload opens.
     expect (melody(tab) == "C D E D") == not is_comparing
@@ -204,7 +207,7 @@ test "a piece that an earlier version saved is opened, and outlasts a change" {
 test "saved text that can't be read isn't written over" {
   (key, text) = each(
     ("piece", `"3-1232.lydian.120"`),
-    ("notebook", `{"entries":[{"piece":"3-1232.lydian.120","original":"3-1232"}]}`),
+    ("notebook", notebook_json([entry_json("3-1232.lydian.120", "3-1232")])),
     ("notebook", `{"entries":[{"piece":"3-1232.lydian.120",`),
   )
   tab = open_blank_tab()
@@ -228,12 +231,9 @@ test "a damaged link is no step for Undo, and leaves the address at the first ch
 
 test "a save with a broken phrase opens as it was left, and Undo gives the phrase back" {
   tab = open_blank_tab()
-  tab.store(
-    :local,
-    "notebook",
-    `{"entries":[{"piece":"3-0212141212.pentatonic.280","original":"3-0212341402023404","pins":[2,3,4,5]}]}`,
-  )
-  tab.visit("/")
+  open_saved(tab, entry_json("3-0212141212.pentatonic.280", "3-0212341402023404", pins: [
+    2, 3, 4, 5,
+  ]))
   expect melody(tab) == "– D C D C G C D C D" and marks(tab) == ""
   expect line(tab).ends_with("Your phrase is broken here.")
   tab.click("Undo")

@@ -1,8 +1,8 @@
 // Spreading a tune out, which takes in several parts of the page.
 import test_tabs { BrowserTab, css, open_tab, role, wait }
 import ./page_helpers {
-  click_cell, first_melody, hide_six_notes, line, look_for, marks, melody, outlines, pin_four_notes,
-  pinned_melody, use_offer, zooms,
+  click_cell, first_melody, grid_notes, hide_six_notes, line, look_for, marks, melody, outlines,
+  pin_four_notes, pinned_melody, steps_changed_from, use_offer, zooms,
 }
 
 with test_tabs
@@ -12,23 +12,17 @@ const no_room = "A loop of more than 32 steps has no room to double."
 
 fn summary(tab: BrowserTab) -> Text { tab.texts(css("#summary")).join("") }
 
-fn notes(tab: BrowserTab) -> List<Text> { tab.texts(css(".cell.written")) }
-
-fn steps_changed_from(before: [Text], tab: BrowserTab) -> List<Int> {
-  after = notes(tab)
-  List.filled_by(after.size, step => Int(step)).filter(step => before[step] != after[step])
-}
-
 test "Spread out makes gaps that can be written in, and keeps the zoom, scale and tempo" {
   tab = open_tab("/")
   tab.click("Spread out")
   expect melody(tab) == spread_melody and summary(tab) == "32 steps in 9 families"
   expect zooms(tab) == ["3rd", "Off"] and line(tab) == "" and tab.count(css(".toast")) == 0
   expect tab.value("Scale") == "pentatonic" and tab.value("Tempo") == "280"
-  before = notes(tab)
+  before = grid_notes(tab)
   click_cell(tab, 1, 2)
   changed = steps_changed_from(before, tab)
-  expect changed == [1, 3, 9, 11, 17, 19, 25, 27] and changed.all(step => notes(tab)[step] == "D")
+  expect changed == [1, 3, 9, 11, 17, 19, 25, 27]
+    and changed.all(step => grid_notes(tab)[step] == "D")
   for _ in 0..2 { tab.click("Undo") }
   expect melody(tab) == first_melody and tab.is_disabled("Undo")
   tab.click("Redo")
@@ -67,7 +61,7 @@ test "the pins move with their notes even with no family free, and the gaps are 
   use_offer(tab, "13 steps, from step 11, 0 families free")
   tab.click("Spread out")
   expect melody(tab) == spread and marks(tab) == "0 2 4 22 24" and tab.count(css(".toast")) == 0
-  before = notes(tab)
+  before = grid_notes(tab)
   click_cell(tab, 6, 1)
   expect melody(tab) == spread
   expect tab.is_visible("That family is pinned by step 2. Unpin to change it.")
@@ -145,7 +139,7 @@ test "a tune that's spread out plays on, and its link opens the same steps" {
   wait(1s)
   tab.click("Spread out")
   wait(1s)
-  expect tab.is_visible("Stop") and notes(tab).size == 48
+  expect tab.is_visible("Stop") and grid_notes(tab).size == 48
   expect melody(tab).starts_with("C – E – G – A – D – E – G – – – G – ")
   tab.click("Copy a link")
   link = tab.copied() else panic("nothing was copied")

@@ -1,4 +1,5 @@
-import test_tabs { BrowserTab, css, open_blank_tab, open_tab }
+import test_tabs { css, open_blank_tab, open_tab }
+import ./page_helpers { places, tops }
 
 with test_tabs
 
@@ -10,22 +11,17 @@ test "the tempo's number follows the slider and Undo" {
   expect tab.texts(css("#tempo")) == ["280"]
 }
 
-// They're measured from the top of the page, since a step may scroll it.
-fn heights(tab: BrowserTab) -> List<F64> {
-  top = tab.bounding_box(css("main")).y
-  tab.bounding_boxes(css(".setting, .roll")).map(box => box.y - top)
-}
-
 test "on a phone, either way up, the fourth instrument's box moves no control" {
   set_time_limit(120s)
   tab = open_blank_tab()
   if each(false, true) { tab.add_touch_screen() }
   tab.visit("/?tune=8-1111.major.280")
+  controls = [css(".setting"), css(".roll")]
   for width in [320, 360, 390, 430, 480, 520, 700, 930] {
     tab.resize(width, 800)
-    before = heights(tab)
+    before = tops(places(tab, controls))
     tab.click("Also every 9th note")
-    expect tab.count(css(".voices label")) == 4 and heights(tab) == before
+    expect tab.count(css(".voices label")) == 4 and tops(places(tab, controls)) == before
     expect not tab.overflows_horizontally(css(".voices label:last-child"))
     tab.click("Off")
   }
