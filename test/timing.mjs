@@ -2,12 +2,10 @@
 // Listens to when the built page's notes begin, through holdups and after Stop.
 import assert from "node:assert/strict"
 import { test } from "node:test"
-import {
-  bass, chimes, melody, perform, piece, playOnly, record, tickSeconds,
-} from "./support/listening.mjs"
+import { chimes, listen, melody, piece, playOnly, tickSeconds } from "./support/listening.mjs"
 
 test("the rhythm is even, though the audio clock moves in jumps", async () => {
-  const [sound] = await record("3x5-1010.major.200", [...playOnly(chimes), { wait: 5 }])
+  const { sound } = await listen("3x5-1010.major.200", [...playOnly(chimes), { wait: 5 }])
   for (let tick = 2; tick < 16; tick += 2) {
     const lateness = sound.part(tick * tickSeconds).onset() - sound.onset()
     assert(Math.abs(lateness) < 0.002, `tick ${tick} is ${lateness} s late`)
@@ -16,7 +14,7 @@ test("the rhythm is even, though the audio clock moves in jumps", async () => {
 
 test("after a stall the tune goes on from where it was, and doesn't rush", async () => {
   const steps = [...playOnly(chimes), { wait: 0.8 }, { wait: 1.5, isStalled: true }, { wait: 2 }]
-  const [sound] = await record(piece, steps)
+  const { sound } = await listen(piece, steps)
   const later = sound.part(2)
   const heard = [0, 1, 2, 3].map(tick => later.noteAt(later.onset() + tick * tickSeconds, chimes))
   assert.deepEqual(heard, melody.slice(3, 7))
@@ -38,9 +36,9 @@ function assertInTime(starts, count) {
 
 test("an edit that holds the page up for 0.7 s doesn't make the tune stumble", async () => {
   const steps = [...playAndEdit, { wait: 0.7, isStalled: true }, { wait: 6.1 }]
-  const { left, starts } = await perform(alberti, steps)
+  const { sound, starts } = await listen(alberti, steps)
   assertInTime(starts, 44)
-  const heard = [1, 41].map(tick => left.part(0, starts[tick] + 1 / 6).noteAt(starts[tick], chimes))
+  const heard = [1, 41].map(tick => sound.part(0, starts[tick] + 1 / 6).noteAt(starts[tick], chimes))
   assert.deepEqual(heard, ["G", "D"])
 })
 
@@ -52,16 +50,16 @@ test("the tune keeps time while the pointer, on its way to an edit, delays the t
 
   // Each round falls at another part of a step.
   const rounds = Array(6).fill([...edit, { click: "Undo" }, { wait: 1.1 }])
-  const { starts } = await perform(alberti, [...playOnly(chimes), ...rounds.flat()])
+  const { starts } = await listen(alberti, [...playOnly(chimes), ...rounds.flat()])
   assertInTime(starts, 103)
 })
 
 test("after an edit and a longer stall, the tune still goes on from where it was", async () => {
   const steps = [...playAndEdit, { wait: 2, isStalled: true }, { wait: 1 }]
-  const { left, starts } = await perform(alberti, steps)
+  const { sound, starts } = await listen(alberti, steps)
   assertInTime(starts.slice(0, 9), 9)
   assertInTime(starts.slice(10, 14), 4)
-  const heard = starts.slice(9, 13).map(start => left.part(0, start + 1 / 6).noteAt(start, chimes))
+  const heard = starts.slice(9, 13).map(start => sound.part(0, start + 1 / 6).noteAt(start, chimes))
   assert.deepEqual(heard, ["D", "E", "D", "C"])
 })
 
@@ -70,11 +68,11 @@ for (const [when, again] of [
   ["in the same instant", [{ wait: 0.3 }, { click: "Stop", times: 2 }]],
 ]) {
   test(`after an edit and Stop, Play ${when} starts afresh, with nothing left over`, async () => {
-    const { left, starts, clicks } = await perform(alberti, [...playAndEdit, ...again, { wait: 1.4 }])
+    const { sound, starts, clicks } = await listen(alberti, [...playAndEdit, ...again, { wait: 1.4 }])
     const later = starts.filter(start => start >= clicks.at(-1))
     assertInTime(later, 8)
     assert(later[0] - clicks.at(-1) < 0.2)
-    const heard = later.slice(0, 2).map(start => left.part(0, start + 1 / 6).noteAt(start, chimes))
+    const heard = later.slice(0, 2).map(start => sound.part(0, start + 1 / 6).noteAt(start, chimes))
     assert.deepEqual(heard, ["C", "D"])
   })
 }
@@ -82,7 +80,7 @@ for (const [when, again] of [
 test("a note that's due just after Stop isn't struck", async () => {
   // Step 1, an E, is due at 0.45 s.
   const steps = [...playOnly(chimes), { wait: 0.44 }, { click: "Stop" }, { wait: 1 }]
-  const [sound] = await record(piece, steps)
+  const { sound } = await listen(piece, steps)
   const strength = sound.part(0.45, 0.05).strength(chimes.lowestHertz * 2 ** (4 / 12))
   assert(strength < 0.01, `the E has a strength of ${strength}`)
 })
@@ -92,7 +90,7 @@ for (const [opening, start, end] of [[[], "Play", "Stop"], [playOnly(), "Chimes"
     const rounds = Array.from({ length: 20 }, (_, round) => [
       { click: start }, { wait: 0.3 + round * 0.007 }, { click: end }, { wait: 1 },
     ])
-    const { starts, clicks } = await perform("3x5-1535.major.600", [...opening, ...rounds.flat()])
+    const { starts, clicks } = await listen("3x5-1535.major.600", [...opening, ...rounds.flat()])
     for (const time of clicks.slice(opening.length).filter((_, index) => index % 2 === 1)) {
       // The last note began within a step, and one jump of the audio clock.
       assert(starts.some(other => time - 0.122 < other && other < time), "nothing was playing")

@@ -61,19 +61,14 @@ class Sound {
   }
 }
 
-// Opens a piece, takes the steps, and returns what each ear heard, and the times in seconds at which
-// each note began and each click was made.
-export async function perform(code, steps) {
+// Opens a piece, and has recorder.js take the steps. Returns what the two ears heard, the left one's
+// `sound` by itself, and the times in seconds at which each note began and each click was made.
+export async function listen(code, steps) {
   await site.visit(`/?tune=${code}`)
-  const { rate, ears, starts, clicks } = await site.evaluate(`record(${JSON.stringify(steps)})`)
-  const bytes = ears.map(base64 => new Uint8Array(Buffer.from(base64, "base64")))
-  const [left, right] = bytes.map(({ buffer }) => new Sound(new Float32Array(buffer), rate))
-  return { left, right, starts, clicks }
-}
-
-export async function record(code, steps) {
-  const { left, right } = await perform(code, steps)
-  return [left, right]
+  const { rate, channels, starts, clicks } = await site.evaluate(`record(${JSON.stringify(steps)})`)
+  const bytes = channels.map(base64 => new Uint8Array(Buffer.from(base64, "base64")))
+  const ears = bytes.map(({ buffer }) => new Sound(new Float32Array(buffer), rate))
+  return { ears, sound: ears[0], starts, clicks }
 }
 
 export function playOnly(...wanted) {

@@ -96,13 +96,13 @@
     await renderBlock()
     await resumeRendering()
     const buffer = await rendering
-    const ears = [0, 1].map(ear => new Promise(resolve => {
+    const channels = [0, 1].map(ear => new Promise(resolve => {
       const reader = new FileReader()
       reader.onload = () => resolve(reader.result.split(",")[1] ?? "")
       reader.readAsDataURL(new Blob([buffer.getChannelData(ear).subarray(0, played)]))
     }))
 
     const starts = [...sources.values()].filter(time => time < played / rate)
-    return { rate, ears: await Promise.all(ears), starts, clicks }
+    return { rate, channels: await Promise.all(channels), starts, clicks }
   }
 })()
