@@ -1,5 +1,5 @@
 #!/usr/bin/env node
-// Listens to the built page. The tests in player.tests stop at the Speaker port, and these go on to
+// Listens to the built page. The tests in site/src stop at the Speaker port, and these go on to
 // the samples that Web Audio renders.
 import assert from "node:assert/strict"
 import { test } from "node:test"
