@@ -5,6 +5,7 @@
 :root {
   --desk: #14303a;
   --paper: #fbf4e4;
+  --shaded-paper: #efdfb9;  /* Behind what's picked or pointed at. */
   --ink: #22313c;
   --faint-ink: #655f52;
   --rule: #dfd2b6;
@@ -43,11 +44,12 @@ main {
 main > header { display: flex; flex-wrap: wrap; align-items: baseline; gap: 0.1rem 1.25rem }
 main > header h1 { margin: 0; font-size: clamp(1.5rem, 4vw, 2rem); font-weight: 500; color: var(--paper) }
 main > header button { align-self: center; margin-inline-start: auto }
-main > header p { flex: 1 1 12rem; display: grid; margin: 0; color: #b9d0d3 }
+main > header p { flex: 1 1 12rem; margin: 0; color: #b9d0d3 }
 
-/* An unseen copy of the longest sentence keeps its room, so that a second zoom moves nothing. */
-main > header p::before { content: attr(data-longest); visibility: hidden }
-main > header p::before, main > header p span { grid-area: 1 / 1 }
+/* Words that change move nothing, since an unseen copy of the longest that they can be keeps their room. */
+[data-longest] { display: grid }
+[data-longest]::before { content: attr(data-longest); visibility: hidden }
+[data-longest]::before, [data-longest] > span { grid-area: 1 / 1 }
 
 .front-and-back { display: grid; grid-template-columns: minmax(0, 4fr) minmax(0, 3fr); gap: 0.9rem }
 
@@ -95,6 +97,23 @@ h2 { margin: 0; font: italic 500 1.4rem / 1.2 var(--font-heading) }
 .choices [aria-pressed="true"] { border-color: transparent; background: var(--airmail-red); color: #fff }
 .choices.second [aria-pressed="true"] { background: var(--airmail-blue) }
 
+/* The frame of the finder and of the review. The buttons stay in sight however far it scrolls. */
+.paper-dialog { width: min(44rem, 100vw - 1.5rem); max-width: none; background: var(--paper); color: var(--ink) }
+.paper-dialog h2 { margin-bottom: 0.5rem }
+.paper-dialog footer {
+  position: sticky;
+  bottom: 0;
+  padding-top: 0.6rem;
+  background: var(--paper);
+  box-shadow: 0 2rem var(--paper);
+}
+
+/* The buttons hide what scrolls below them with that shadow, which high contrast would take away. */
+@media (forced-colors: active) {
+  .paper-dialog footer { forced-color-adjust: none; --paper: Canvas }
+  .paper-dialog footer > * { forced-color-adjust: auto }
+}
+
 /* A message may end in a link, which has no spaces to wrap at, and whose selection has to end with it. */
 .toast > span { overflow-wrap: anywhere; white-space: pre-line }
 .toast-dismiss { user-select: none }
@@ -102,10 +121,4 @@ h2 { margin: 0; font: italic 500 1.4rem / 1.2 var(--font-heading) }
 @media (width < 30rem) {
   .sheet > header p { min-height: 3lh }
   .setting:has(.choices) { grid-template-columns: minmax(0, 1fr) }
-}
-
-/* A dialog's buttons hide what scrolls below them with a shadow, which high contrast would take away. */
-@media (forced-colors: active) {
-  dialog footer { forced-color-adjust: none; --paper: Canvas }
-  dialog footer > * { forced-color-adjust: auto }
 }

@@ -3,13 +3,19 @@
   #family { flex-basis: 20.5rem }
 }
 
-/* The focus stays a step clear of the note names, which cover the grid's left edge. */
-.scroller { overflow-x: auto; scroll-padding-inline: calc(64px + 16px) 16px }
+.scroller {
+  --margin-width: 64px;
+  --least-step-width: 16px;
+  overflow-x: auto;
+
+  /* The focus stays a step clear of the note names, which cover the grid's left edge. */
+  scroll-padding-inline: calc(var(--margin-width) + var(--least-step-width)) var(--least-step-width);
+}
 
 .roll {
   --row: 1.15rem;
   display: grid;
-  grid-template-columns: 64px minmax(0, 1fr);
+  grid-template-columns: var(--margin-width) minmax(0, 1fr);
   font-size: 0.75rem;
   line-height: var(--row);
   user-select: none;
@@ -44,10 +50,10 @@
   text-align: center;
   white-space: nowrap;
 }
-.crowded .steps { font-size: 0.6rem; letter-spacing: -0.04em }
+.small-type .steps { font-size: 0.6rem; letter-spacing: -0.04em }
 
 .step { display: grid; grid-auto-rows: var(--row); border-radius: 5px; outline-offset: -2px }
-.step.featured { background: #efdfb9 }
+.step.featured { background: var(--shaded-paper) }
 .step-number { color: var(--faint-ink) }
 .featured .step-number { color: var(--airmail-red); font-weight: bold }
 

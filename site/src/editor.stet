@@ -11,6 +11,10 @@ import ./studio
 import ./toolbar { Toolbar }
 import ./wording { listed, ordinal }
 
+// In a window of 768 pixels, as on a tablet, about this many columns have room for a name such as
+// E♭′. A longer loop gets smaller type.
+const max_full_size_steps = 36
+
 // Step 0 is often alone in its family, so step 1 makes a better first example.
 var chosen_step: Size = 1
 var hovered_step: Size? = none
@@ -60,7 +64,11 @@ pub view Editor() {
     </header>
     <RegroupedLine/>
     <div class="scroller">
-      <div class="roll" class.crowded={@length > 36} style.min-width="{@length * 16 + 64}px">
+      <div
+        class="roll"
+        class.small-type={@length > max_full_size_steps}
+        style.min-width="calc(var(--margin-width) + {@length} * var(--least-step-width))"
+      >
         <span class="margin"></span>
         <Links/>
         <div class="margin" aria-hidden="true">

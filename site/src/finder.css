@@ -1,13 +1,5 @@
 /* It hangs from the top, so that the field stays put while the offers come and go. */
-.finder {
-  width: min(44rem, 100vw - 1.5rem);
-  max-width: none;
-  max-height: 92dvh;
-  margin-block: 4dvh auto;
-  background: var(--paper);
-  color: var(--ink);
-}
-h2 { margin-bottom: 0.5rem }
+.finder { max-height: 92dvh; margin-block: 4dvh auto }
 
 p { margin: 0.4rem 0 0 }
 #phrase-help { color: var(--faint-ink) }
@@ -27,15 +19,8 @@ fieldset label {
   border-radius: 6px;
   line-height: 1.2;
 }
-fieldset label:has(:checked) { border-color: var(--airmail-red); background: #efdfb9 }
+fieldset label:has(:checked) { border-color: var(--airmail-red); background: var(--shaded-paper) }
 small { display: block; color: var(--faint-ink); white-space: nowrap }
 
-/* The buttons stay in sight however many offers there are, and the focus stays above them. */
+/* The focus stays above the buttons. */
 .finder { scroll-padding-block: 1rem 6rem }
-footer {
-  position: sticky;
-  bottom: 0;
-  padding-top: 0.6rem;
-  background: var(--paper);
-  box-shadow: 0 2rem var(--paper);
-}

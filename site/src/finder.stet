@@ -73,7 +73,7 @@ fn use_chosen() {
 pub view Finder() {
   pitches = all_notes[1..].map(note => showing.scale.name_of(note))
 
-  <Dialog class="finder" aria-labelledby="finder-title" on.close={close()}>
+  <Dialog class="paper-dialog finder" aria-labelledby="finder-title" on.close={close()}>
     <h2 id="finder-title">"Start from a phrase"</h2>
     <label>
       "Your phrase"

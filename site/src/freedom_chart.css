@@ -34,7 +34,7 @@ button {
   text-align: center;
   outline-offset: -2px;
 }
-button:hover, button[aria-pressed="true"] { background: #efdfb9 }
+button:hover, button[aria-pressed="true"] { background: var(--shaded-paper) }
 
 .bar { border-radius: 3px 3px 0 0; background: #a9c3cf }
 .star { color: #b5760a; font-size: 0.9rem; line-height: 1 }

@@ -1,6 +1,3 @@
-.review { width: min(44rem, 100vw - 1.5rem); max-width: none; background: var(--paper); color: var(--ink) }
-h2 { margin-bottom: 0.5rem }
-
 figure { margin: 0 0 1rem }
 figcaption { margin: 0; color: var(--faint-ink) }
 
@@ -31,20 +28,13 @@ footer p { flex-basis: 100%; margin: 0; color: var(--airmail-red); font-weight: 
 /* Where there are pins, the warning's room is kept, so that a pick moves nothing. */
 #unpinning { min-height: 1lh }
 
-/* The buttons stay in sight however many conflicts there are, and the focus stays above them. */
+/* The focus stays above the buttons and the warnings. */
 .review { scroll-padding-bottom: 10rem }
-footer {
-  position: sticky;
-  bottom: 0;
-  padding-top: 0.6rem;
-  background: var(--paper);
-  box-shadow: 0 2rem var(--paper);
-}
 
 @media (width < 30rem) {
   .review:has(#replacing:not([hidden])) { scroll-padding-bottom: 16rem }
   footer button { flex: auto }
-  .tight div:not(:nth-child(5n + 1)) small { visibility: hidden }
+  .crowded-on-phone div:not(:nth-child(5n + 1)) small { visibility: hidden }
 }
 
 /* In high contrast, a highlighted note is solid, and the rest are hollow. */

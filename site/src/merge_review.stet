@@ -8,12 +8,18 @@ import ./showing
 import ./studio
 import ./wording
 
+// A step's number needs about 15 pixels. A picture has room for about this many of them in a window
+// of 320 pixels, and in one of 480, where the phone's layout ends. With more, only every fifth
+// shows.
+const max_numbered_on_phone = 16
+const max_numbered = 26
+
 pub view MergeReview(merge: Merge) {
   conflicts = merge.conflicts()
   heads = merge.after.families.heads
 
   <AlertDialog
-    class="review"
+    class="paper-dialog review"
     aria-labelledby="review-title"
     aria-describedby="replacing unpinning"
     on.close={studio.cancel_merge()}
@@ -66,8 +72,8 @@ view Skyline(title: Str, melody: List<Note>, highlighted: List<Bool>, ...figure)
     <figcaption>{title}</figcaption>
     <div
       class="skyline"
-      class.tight={melody.size > 16}
-      class.crowded={melody.size > 26}
+      class.crowded-on-phone={melody.size > max_numbered_on_phone}
+      class.crowded={melody.size > max_numbered}
       aria-hidden="true"
     >
       for step, note in melody key step {

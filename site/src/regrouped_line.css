@@ -1,5 +1,5 @@
 /* The line's room is always kept, so that nothing moves as it comes and goes. The button has a fixed
-   size, and an unseen copy of the longest message holds the rest open. */
+   size, and the message's data-longest holds the rest open. */
 #regrouped {
   --button-width: 8rem;
   --button-height: 2.25rem;
@@ -15,9 +15,7 @@
 }
 #regrouped.shown { background: #dfe9ec }
 
-p { display: grid; align-items: center; margin: 0; font-variant-numeric: tabular-nums }
-p::before { content: attr(data-longest); visibility: hidden }
-p::before, p span { grid-area: 1 / 1 }
+p { align-items: center; margin: 0; font-variant-numeric: tabular-nums }
 
 button {
   height: var(--button-height);
