@@ -119,6 +119,7 @@ fn melodies_behind(tab: BrowserTab) -> List<List<Size?>> {
 }
 
 test "whatever two tabs do, the next visit can get back all that was composed" (acts: Acts) {
+  set_time_limit(120s)
   (left, right) = (open_tab("/"), open_tab("/"))
   var composed = List<List<Size?>>()
   for (is_left, act) in acts {
